@@ -1,0 +1,33 @@
+// What's known about one sign-up. Nothing here depends on any other account.
+import time { Date }
+
+// The product's own name for an account. It appears in paths, so it has nothing to escape.
+pub type AccountId = Text
+  where is_account_id(it),
+    "must be 1 to 128 letters, digits and - _ . @ +, and can't begin with a dot"
+
+fn is_account_id(text: Str) -> Bool {
+  1 <= text.size <= 128
+    and not text.starts_with(".")
+    and text.bytes.all(c => c.is_letter() or c.is_digit() or c is '-' | '_' | '.' | '@' | '+')
+}
+
+// An opaque name for a company domain or a payment method. A blank one is refused, since it would
+// link every sign-up that left the field blank.
+pub type Label = Text
+  where it.size <= 512 and not it.is_blank(), "must be 1 to 512 bytes, and not blank"
+
+pub const max_days = 3_650
+pub type Days = Int where 1 <= it <= max_days
+
+// What a new sign-up is offered.
+pub data Terms { active_days: Days, calendar_days: Days } where active_days < calendar_days
+
+pub data Account {
+  // The order of arrival, which a date can't give: two may share a day, or the clock be set back.
+  number: Int,
+  signed_up: Date,
+  terms: Terms,
+  domain: Label?,
+  payment: Label?,
+}

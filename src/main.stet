@@ -1,0 +1,53 @@
+// One Fair Trial: a service that gives each customer one trial, counted in days of use.
+// NOTES.md lists the rules that must always hold, and README.md says what checks each of them.
+
+import cores
+import settings
+import system
+import server/config
+import server/http
+import server/saved_state
+import ./access
+import ./account { Days, Terms, max_days }
+import ./product
+import ./state { database }
+
+fn add_routes(edit router: http.Router<Text>) {
+  product.add_routes(edit router)
+  router.health("/healthz", () => true)
+}
+
+fn terms_from_settings() -> Terms {
+  active_days = settings.int("TRIAL_ACTIVE_DAYS", 1, max_days) else 14
+  calendar_days = settings.int("TRIAL_CALENDAR_DAYS", 1, max_days) else 45
+  if calendar_days <= active_days {
+    fail settings.invalid("TRIAL_CALENDAR_DAYS", "must be more than TRIAL_ACTIVE_DAYS")
+  }
+
+  Terms { active_days, calendar_days }
+}
+
+fn main() {
+  system.private_file_modes()  // so that this machine's other users can't read what it saves
+  host = settings.host("HOST") else "127.0.0.1"
+  port = settings.port("PORT") else 8080
+  terms = terms_from_settings()
+  callers = access.callers_from_settings()
+  http_config = http.Config { max_body: 65_536, staff_role: access.sales_role }
+
+  // Check the settings first, since opening the data may upgrade it, and that can't be undone.
+  http_config.validate(host)
+  with saved_state.Store = database.open(), settings.Given = settings.give(terms) {
+    cores.each(config.core_count(port), _ => {
+      http.serve(
+        host,
+        port,
+        http_config,
+        request => callers.sign_in(request),
+        http.coded_errors,
+        add_routes,
+        store: database.upkeep(),
+      )
+    })
+  }
+}

@@ -1,0 +1,41 @@
+// The stored data, the changes that are made to it, and the rules that every change has to pass.
+import time { Date }
+import server/saved_state { Tx }
+import server/store
+import ./account { Account, AccountId, Label, Terms }
+
+pub type State { pub accounts: store.Table<Text, Account> = store.Table() }
+
+pub State is store.Tables
+
+pub const database = saved_state.Database<State>.new()
+
+// Returns false if the id is taken.
+pub fn State.sign_up(
+  edit self,
+  id: AccountId,
+  domain: Label?,
+  payment: Label?,
+  terms: Terms,
+  today: Date,
+) -> Bool {
+  if @accounts.has(id) { return false }
+  number = @accounts.size() + 1
+  @accounts.insert(id, Account { number, signed_up: today, terms, domain, payment })
+  true
+}
+
+pub State is saved_state.Stored {
+  fn rules(before: State, after: State, edit tx: Tx) {
+    State { accounts } = after
+
+    start_is_fixed = accounts.all_changes(before.accounts, (_, old_row, new_row) => {
+      was = old_row else return true
+      now = new_row else return false
+      now.number == was.number and now.signed_up == was.signed_up and now.terms == was.terms
+    })
+
+    kept_start = tx.keeps_rule("a sign-up is never removed or started again", start_is_fixed)
+    proved require kept_start
+  }
+}
