@@ -30,4 +30,31 @@ pub data Account {
   terms: Terms,
   domain: Label?,
   payment: Label?,
+  active_days: List<Date> = [],
+}
+
+// The last day of the calendar days that this account was offered, of which its sign-up was the
+// first.
+pub fn Account.own_deadline(self) -> Date {
+  claim time.days_between(@signed_up, result) == @terms.calendar_days - 1
+
+  @signed_up.plus_days(@terms.calendar_days - 1) else panic("a trial ends before the year 10000")
+}
+
+pub type BadDay = before_sign_up | in_the_future
+
+// Notes that the account used the product on `day`. The state of its trial has no say in this, or a
+// mistaken link could lose a day that the account would have had counted without it.
+pub fn Account.record_use(edit self, day: Date, today: Date) {
+  // Today is always accepted, even if the clock has been set back to before the sign-up.
+  claim succeeds == (day == today or @signed_up <= day < today)
+  claim every other: Date {
+    @active_days.has(other) == ((old @active_days).has(other) or (succeeds and other == day))
+  }
+
+  claim self == Account { ..old self, active_days: @active_days }
+
+  if day > today { fail BadDay.in_the_future }
+  if day < min(@signed_up, today) { fail BadDay.before_sign_up }
+  @active_days.push_unique(day)
 }

@@ -1,7 +1,9 @@
 // These tests run the real server on a simulated network, disk and clock. Each begins on
 // 2027-03-01 at 09:00 UTC, with trials of 3 active days within 10 calendar days.
 import json
-import server/scenarios { Reply, TestClient, anonymous, as_user, kill, start }
+import server/scenarios {
+  Reply, TestClient, anonymous, as_user, day, hour, kill, move_clock, start, wait,
+}
 
 with scenarios
 
@@ -29,6 +31,25 @@ data SignUp is json.Json { id: Text, domain: Text?, payment: Text? }
 
 fn try_sign_up(id: Str, domain: Str? = none, payment: Str? = none) -> Reply {
   app().post("/accounts", json.encode(SignUp { id, domain, payment }))
+}
+
+fn sign_up(id: Str, domain: Str? = none, payment: Str? = none) {
+  expect try_sign_up(id, domain, payment).status() == 201
+}
+
+fn use_product(id: Str) {
+  expect app().post("/accounts/{id}/activity", `{}`).status() == 204
+}
+
+fn report_day(id: Str, date: Str) -> Reply {
+  app().post("/accounts/{id}/activity", json.object().put("day", date).finish())
+}
+
+// An account's trial in brief, as in "open 1/3 until 2027-03-10".
+fn trial(id: Str) -> Text {
+  reply = app().get("/accounts/{id}/trial")
+  days = "{reply.int_at("days_used")}/{reply.int_at("days_allowed")}"
+  "{reply.text_at("status")} {days} until {reply.text_at("deadline")}"
 }
 
 test "a sign-up survives a crash, and its id can't be used again" {
@@ -60,5 +81,63 @@ test "a bad id or label is refused" {
 
     expect try_sign_up("a".repeat(128), "d".repeat(512), "p".repeat(512)).status() == 201
     expect try_sign_up("Ann_1-b+c@d.e").status() == 201
+  })
+}
+
+test "only days of use are counted, and the last one lasts until midnight" {
+  with_server(() => {
+    sign_up("ann")
+    expect trial("ann") == "open 0/3 until 2027-03-10"
+    use_product("ann")
+    use_product("ann")
+    wait(day * 4)
+    expect app().get("/accounts/ann/trial").body
+      == `{"status":"open","today":"2027-03-05","started":"2027-03-01","deadline":"2027-03-10",`
+        + `"days_allowed":3,"days_used":1,"days_left":2}`
+
+    use_product("ann")
+    wait(day)
+    use_product("ann")
+    wait(hour * 14)
+    expect trial("ann") == "open 3/3 until 2027-03-10"
+    wait(hour)
+    expect trial("ann") == "used_up 3/3 until 2027-03-10"
+  })
+}
+
+test "a trial ends after its deadline, though it has days left" {
+  with_server(() => {
+    sign_up("ann")
+    wait(day * 9)
+    expect trial("ann") == "open 0/3 until 2027-03-10"
+    wait(day)
+    expect trial("ann") == "expired 0/3 until 2027-03-10"
+  })
+}
+
+test "a late report counts for its own day, if the account could have been active then" {
+  with_server(() => {
+    sign_up("ann")
+    wait(day)
+    expect report_day("ann", "2027-02-28").text_at("error") == "before_sign_up"
+    expect report_day("ann", "2027-03-03").text_at("error") == "in_the_future"
+    expect report_day("ann", "2027-02-30").status() == 400
+    expect trial("ann") == "open 0/3 until 2027-03-10"
+    for date in ["2027-03-02", "2027-03-01", "2027-03-02"] {
+      expect report_day("ann", date).status() == 204
+    }
+
+    expect trial("ann") == "open 2/3 until 2027-03-10"
+    expect report_day("nobody", "2027-03-01").status() == 404
+    expect app().get("/accounts/nobody/trial").status() == 404
+  })
+}
+
+test "use is still recorded when the clock is set back past the sign-up" {
+  with_server(() => {
+    sign_up("ann")
+    move_clock(hour * -10)
+    use_product("ann")
+    expect trial("ann") == "open 1/3 until 2027-03-10"
   })
 }

@@ -5,10 +5,16 @@ import settings
 import time { Date }
 import server/http { Created, Reply, Request, Response, SignedIn }
 import server/verbs { Verbs }
-import ./account { AccountId, Label, Terms }
+import ./account { AccountId, BadDay, Label, Terms }
 import ./state { database }
+import ./trial
+import ./views { TrialView }
 
-pub fn add_routes(edit router: http.Router<Text>) { router.write("POST /accounts", sign_up) }
+pub fn add_routes(edit router: http.Router<Text>) {
+  router.write("POST /accounts", sign_up)
+  router.write("POST /accounts/:id/activity", report_use)
+  router.read("GET /accounts/:id/trial", show_trial)
+}
 
 data SignUp is Json { id: AccountId, domain: Label?, payment: Label? }
 data SignedUp is Json { id: Text, signed_up: Date }
@@ -22,5 +28,32 @@ fn sign_up(caller: SignedIn<Text>, request: Request, new: SignUp) -> Response {
     }
 
     Created(SignedUp { id: new.id, signed_up: today }).respond()
+  })
+}
+
+data Activity is Json { day: Date? }  // A report that's late says which day it's for.
+
+fn report_use(caller: SignedIn<Text>, request: Request, id: Str, activity: Activity) -> Response {
+  database.write(request, caller, (state, tx) => {
+    today = time.date(tx.now)
+    var account = error.found(state.accounts.get(id))
+    account.record_use(activity.day else today, today) catch bad_day { fail refusal_of(bad_day) }
+    state.accounts.put(id, account)
+    http.empty(204)
+  })
+}
+
+fn refusal_of(bad_day: BadDay) -> error.Error {
+  match bad_day {
+    :before_sign_up => error.bad_request("the day is before the sign-up", code: "before_sign_up")
+    :in_the_future => error.bad_request("the day hasn't begun in UTC", code: "in_the_future")
+  }
+}
+
+fn show_trial(_: SignedIn<Text>, request: Request, id: Str) -> TrialView {
+  today = time.date(Clock.now())
+  database.read(request, state => {
+    account = error.found(state.accounts.get(id))
+    views.trial_view(trial.trial_of([account]), today)
   })
 }

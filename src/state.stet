@@ -37,5 +37,14 @@ pub State is saved_state.Stored {
 
     kept_start = tx.keeps_rule("a sign-up is never removed or started again", start_is_fixed)
     proved require kept_start
+
+    days_are_kept = accounts.all_changes(before.accounts, (_, old_row, new_row) => {
+      was = old_row else return true
+      now = new_row else return false
+      was.active_days.all(day => now.active_days.has(day))
+    })
+
+    kept_days = tx.keeps_rule("a day of use is never forgotten", days_are_kept)
+    proved require kept_days
   }
 }

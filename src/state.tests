@@ -5,10 +5,11 @@ const today = Date { year: 2027, month: 3, day: 1 }
 const tomorrow = Date { year: 2027, month: 3, day: 2 }
 const terms = Terms { active_days: 3, calendar_days: 10 }
 
-// Returns whether the rules allow this edit to a State in which Ann has signed up.
+// Returns whether the rules allow this edit to a State in which Ann has signed up and used a day.
 fn is_allowed(make_edit: fn(edit State)) -> Bool {
   var before = State {}
   _ = before.sign_up("ann", "acme", "card", terms, today)
+  _ = before.accounts.update("ann", ann => ann.record_use(today, today))
   var after = copy before, tx = saved_state.fake_tx("", Moment.epoch())
   make_edit(edit after)
   saved_state.run_rules(before, after, edit tx)
@@ -25,4 +26,9 @@ test "a sign-up is never removed or started again" {
   expect not may_edit_ann(ann => { ann.signed_up = tomorrow })
   expect not may_edit_ann(ann => { ann.number = 2 })
   expect not may_edit_ann(ann => { ann.terms = Terms { ..terms, active_days: 4 } })
+}
+
+test "a day of use is never forgotten" {
+  expect may_edit_ann(ann => ann.active_days.push(tomorrow))
+  expect not may_edit_ann(ann => { ann.active_days = [tomorrow] })
 }

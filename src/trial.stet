@@ -1,0 +1,59 @@
+// The trial that a group of accounts has. It's worked out from their own facts, and never stored.
+import time { Date }
+import ./account { Account }
+
+pub data Trial {
+  started: Date,
+  deadline: Date,  // the last day on which it can be open
+  days_allowed: Int,
+  active_days: Set<Date>,
+}
+
+pub type Status = open | used_up | expired
+
+pub fn trial_of(accounts: [Account]) -> Trial {
+  require not accounts.is_empty()
+
+  first = accounts.min_by(account => account.number) else panic("a group has an account")
+  Trial {
+    started: first.signed_up,
+    deadline: first.own_deadline(),
+    days_allowed: first.terms.active_days,
+    active_days: active_days_of(accounts),
+  }
+}
+
+fn active_days_of(accounts: [Account]) -> Set<Date> {
+  // A day counts if and only if one of the accounts was active on it. A set has it only once.
+  claim every day: Date {
+    result.has(day) == accounts.any(account => account.active_days.has(day))
+  }
+
+  var days = Set<Date>()
+  for account in accounts { days.extend(account.active_days) }
+  days
+}
+
+// A day that has been counted stays open until it ends, even if it was the last one.
+pub fn Trial.status(self, today: Date) -> Status {
+  claim (result is :expired) == (today > @deadline)
+
+  // It's open just when using it today would keep the group within its days and its deadline.
+  claim (result is :open) == (today <= @deadline and @days_used_with(today) <= @days_allowed)
+
+  if today > @deadline { return :expired }
+  other_days = @active_days.size - if @active_days.has(today) { 1 } else { 0 }
+  if other_days < @days_allowed { :open } else { :used_up }
+}
+
+spec fn Trial.days_used_with(self, day: Date) -> Int {
+  if @active_days.has(day) { @active_days.size } else { @active_days.size + 1 }
+}
+
+// How many more active days the group is allowed, whether or not they fit before the deadline.
+pub fn Trial.days_left(self) -> Int {
+  claim result >= 0
+  claim result + @active_days.size == max(@days_allowed, @active_days.size)
+
+  if @active_days.size < @days_allowed { @days_allowed - @active_days.size } else { 0 }
+}
