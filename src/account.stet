@@ -17,6 +17,8 @@ fn is_account_id(text: Str) -> Bool {
 pub type Label = Text
   where it.size <= 512 and not it.is_blank(), "must be 1 to 512 bytes, and not blank"
 
+pub type LabelKind = domain | payment
+
 pub const max_days = 3_650
 pub type Days = Int where 1 <= it <= max_days
 

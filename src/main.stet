@@ -10,10 +10,12 @@ import server/saved_state
 import ./access
 import ./account { Days, Terms, max_days }
 import ./product
+import ./sales
 import ./state { database }
 
 fn add_routes(edit router: http.Router<Text>) {
   product.add_routes(edit router)
+  sales.add_routes(edit router)
   router.health("/healthz", () => true)
 }
 

@@ -27,6 +27,10 @@ fn app() -> TestClient {
   as_user("app").with_header("authorization", "Bearer {product_token}")
 }
 
+fn sam() -> TestClient {
+  as_user("sam").with_header("authorization", "Bearer {sales_token}")
+}
+
 data SignUp is json.Json { id: Text, domain: Text?, payment: Text? }
 
 fn try_sign_up(id: Str, domain: Str? = none, payment: Str? = none) -> Reply {
@@ -139,5 +143,47 @@ test "use is still recorded when the clock is set back past the sign-up" {
     move_clock(hour * -10)
     use_product("ann")
     expect trial("ann") == "open 1/3 until 2027-03-10"
+  })
+}
+
+test "a colleague who joins late inherits what remains, and a shared day counts once" {
+  with_server(() => {
+    sign_up("ann", "acme", "visa")
+    use_product("ann")
+    wait(day * 3)
+    sign_up("bo", "acme", "amex")
+    expect trial("bo") == "open 1/3 until 2027-03-10"
+    for id in ["ann", "bo"] { use_product(id) }
+    for id in ["ann", "bo"] { expect trial(id) == "open 2/3 until 2027-03-10" }
+    wait(day * 7)
+    sign_up("cy", "other", "amex")
+    expect trial("cy") == "expired 2/3 until 2027-03-10"
+    sign_up("di", "elsewhere", "cash")
+    expect trial("di") == "open 0/3 until 2027-03-20"
+  })
+}
+
+test "a sign-up that joins two groups leaves one trial, which sales can look into" {
+  with_server(() => {
+    sign_up("bo", domain: "acme")
+    wait(day)
+    use_product("bo")
+    sign_up("ann", payment: "visa")
+    expect report_day("bo", "2027-03-01").status() == 204
+    wait(day)
+    use_product("ann")
+    sign_up("cy", "acme", "visa")
+    expect trial("ann") == "open 3/3 until 2027-03-10"
+
+    group = sam().get("/accounts/cy/group")
+    expect group.json_at("trial") == app().get("/accounts/bo/trial").body
+    expect group.json_at("active_days") == `["2027-03-01","2027-03-02","2027-03-03"]`
+    expect group.int_at("accounts.size") == 3 and group.text_at("accounts.0.id") == "bo"
+    expect group.json_at("accounts.0.active_days") == `["2027-03-01","2027-03-02"]`
+    expect group.text_at("accounts.1.signed_up") == "2027-03-02"
+    expect group.json_at("accounts.1.domain") == "null"
+    expect group.text_at("accounts.1.payment") == "visa"
+    expect app().get("/accounts/cy/group").status() == 403
+    expect sam().get("/accounts/nobody/group").status() == 404
   })
 }

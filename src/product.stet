@@ -6,8 +6,8 @@ import time { Date }
 import server/http { Created, Reply, Request, Response, SignedIn }
 import server/verbs { Verbs }
 import ./account { AccountId, BadDay, Label, Terms }
+import ./groups
 import ./state { database }
-import ./trial
 import ./views { TrialView }
 
 pub fn add_routes(edit router: http.Router<Text>) {
@@ -53,7 +53,7 @@ fn refusal_of(bad_day: BadDay) -> error.Error {
 fn show_trial(_: SignedIn<Text>, request: Request, id: Str) -> TrialView {
   today = time.date(Clock.now())
   database.read(request, state => {
-    account = error.found(state.accounts.get(id))
-    views.trial_view(trial.trial_of([account]), today)
+    group = error.found(groups.group_of(state, id))
+    views.trial_view(group.trial, today)
   })
 }

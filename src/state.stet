@@ -2,13 +2,30 @@
 import time { Date }
 import server/saved_state { Tx }
 import server/store
-import ./account { Account, AccountId, Label, Terms }
+import ./account { Account, AccountId, Label, LabelKind, Terms }
 
-pub type State { pub accounts: store.Table<Text, Account> = store.Table() }
+pub type State { pub accounts: store.Table<Text, Account, store.InMemory, ByLabel> = store.Table() }
 
 pub State is store.Tables
 
 pub const database = saved_state.Database<State>.new()
+
+pub data ByLabel { domain: store.Index<Text>, payment: store.Index<Text> }
+
+ByLabel is store.Indexes<Text, Account> {
+  fn add_keys(edit self, _id: Text, account: Account) {
+    if account.domain is some(label) { @domain.add(label) }
+    if account.payment is some(label) { @payment.add(label) }
+  }
+}
+
+// The ids of the accounts that have this label.
+pub fn State.holders(self, kind: LabelKind, label: Str) -> List<Text> {
+  match kind {
+    :domain => @accounts.all_with_key(it => it.domain, label).keys()
+    :payment => @accounts.all_with_key(it => it.payment, label).keys()
+  }
+}
 
 // Returns false if the id is taken.
 pub fn State.sign_up(

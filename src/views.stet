@@ -1,6 +1,7 @@
 // What callers are sent. These have their own types, so that a stored field isn't sent by accident.
 import json { Json }
 import time { Date }
+import ./groups { Group, Member }
 import ./trial { Status, Trial }
 
 pub data TrialView is Json {
@@ -22,5 +23,36 @@ pub fn trial_view(trial: Trial, today: Date) -> TrialView {
     days_allowed: trial.days_allowed,
     days_used: trial.active_days.size,
     days_left: trial.days_left(),
+  }
+}
+
+pub data GroupView is Json { trial: TrialView, active_days: List<Date>, accounts: List<MemberView> }
+
+pub data MemberView {
+  id: Text,
+  signed_up: Date,
+  domain: Text?,
+  payment: Text?,
+  active_days: List<Date>,
+}
+
+pub MemberView is Json { writes_null = true }
+
+pub fn group_view(group: Group, today: Date) -> GroupView {
+  GroupView {
+    trial: trial_view(group.trial, today),
+    active_days: group.trial.active_days.keys().sorted(),
+    accounts: group.members.map(member_view),
+  }
+}
+
+fn member_view(member: Member) -> MemberView {
+  account = member.account
+  MemberView {
+    id: member.id,
+    signed_up: account.signed_up,
+    domain: account.domain,
+    payment: account.payment,
+    active_days: account.active_days.sorted(),
   }
 }

@@ -1,0 +1,35 @@
+import time { Date }
+import ./account { Label, Terms }
+
+fn sign_up(edit state: State, id: Str, domain: Label?, payment: Label?) {
+  terms = Terms { active_days: 3, calendar_days: 10 }
+  expect state.sign_up(id, domain, payment, terms, Date { year: 2027, month: 3, day: 1 })
+}
+
+fn members(state: State, id: Str) -> Text {
+  group = group_of(state, id) else panic("there's no such account")
+  group.members.map(member => member.id).join(" ")
+}
+
+test "a chain of shared labels makes one group, in order of arrival" {
+  var state = State {}
+  sign_up(edit state, "di", "acme", "visa")
+  sign_up(edit state, "bo", "bolt", "amex")
+  sign_up(edit state, "ed", "edge", "cash")
+  expect members(state, "di") == "di" and members(state, "bo") == "bo"
+  sign_up(edit state, "cy", "acme", "amex")
+  sign_up(edit state, "al", "bolt", none)
+  for id in ["al", "bo", "cy", "di"] { expect members(state, id) == "di bo cy al" }
+  expect members(state, "ed") == "ed"
+  expect group_of(state, "nobody") is none
+}
+
+test "missing labels, other spellings and labels of the other kind link nobody" {
+  var state = State {}
+  sign_up(edit state, "al", none, none)
+  sign_up(edit state, "bo", none, none)
+  sign_up(edit state, "cy", "x", "y")
+  sign_up(edit state, "di", "y", "x")
+  sign_up(edit state, "ed", "X", "yy")
+  for id in ["al", "bo", "cy", "di", "ed"] { expect members(state, id) == id }
+}
