@@ -23,3 +23,4 @@ SPEC.md is a short brief. These are the places where another reading would chang
 - The day of the sign-up is the first calendar day, and the deadline is the last day on which the trial is open. Signing up isn't use.
 - The last active day lasts until midnight, for everyone in the group.
 - An account keeps the terms that were in force when it signed up. New settings apply only to later sign-ups.
+- Marking a domain as public, or removing the mark, also regroups the accounts that signed up earlier.

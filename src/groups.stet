@@ -44,7 +44,10 @@ fn linked_ids(state: State, start: Str) -> List<Text> {
 fn links_of(state: State, id: Str) -> List<Link> {
   account = state.accounts.get(id) else panic("a linked account exists")
   var links = List<Link>()
-  if account.domain is some(label) { links.push(Link { kind: :domain, label }) }
+  if account.domain is some(label) and not state.public_domains.has(label) {
+    links.push(Link { kind: :domain, label })
+  }
+
   if account.payment is some(label) { links.push(Link { kind: :payment, label }) }
   links
 }

@@ -1,5 +1,6 @@
 import time { Date }
 import ./account { Label, Terms }
+import ./state { Marking }
 
 fn sign_up(edit state: State, id: Str, domain: Label?, payment: Label?) {
   terms = Terms { active_days: 3, calendar_days: 10 }
@@ -32,4 +33,14 @@ test "missing labels, other spellings and labels of the other kind link nobody" 
   sign_up(edit state, "di", "y", "x")
   sign_up(edit state, "ed", "X", "yy")
   for id in ["al", "bo", "cy", "di", "ed"] { expect members(state, id) == id }
+}
+
+test "a public domain links nobody, and leaves payment methods alone" {
+  var state = State {}
+  state.public_domains.put("mail", Marking { by: "sam", at: Moment.epoch() })
+  sign_up(edit state, "al", "mail", "visa")
+  sign_up(edit state, "bo", "mail", "mail")
+  sign_up(edit state, "cy", "mail", "visa")
+  sign_up(edit state, "di", none, "mail")
+  expect members(state, "al") == "al cy" and members(state, "bo") == "bo di"
 }

@@ -187,3 +187,33 @@ test "a sign-up that joins two groups leaves one trial, which sales can look int
     expect sam().get("/accounts/nobody/group").status() == 404
   })
 }
+
+test "marking a domain as public parts those that it linked, until the mark is removed" {
+  with_server(() => {
+    sign_up("ann", "mail")
+    use_product("ann")
+    wait(day)
+    sign_up("bo", "mail")
+    for _ in 0..2 {
+      expect sam().post("/public-domains", `{"domain":"mail"}`).status() == 204
+    }
+
+    sign_up("cy", "mail")
+    expect trial("ann") == "open 1/3 until 2027-03-10"
+    for id in ["bo", "cy"] { expect trial(id) == "open 0/3 until 2027-03-11" }
+
+    expect sam().post("/public-domains/remove", `{"domain":"mail"}`).status() == 204
+    expect sam().post("/public-domains/remove", `{"domain":"mail"}`).status() == 404
+    expect trial("cy") == "open 1/3 until 2027-03-10"
+  })
+}
+
+test "public domains are listed in pages" {
+  with_server(() => {
+    for body in [`{"domain":"b"}`, `{"domain":"a/+"}`] { _ = sam().post("/public-domains", body) }
+    first = sam().get("/public-domains?limit=1")
+    expect first.text_at("domains.0.domain") == "a/+" and first.text_at("domains.0.by") == "sam"
+    second = sam().get("/public-domains?from={first.text_at("next")}")
+    expect second.text_at("domains.0.domain") == "b" and second.json_at("next") == "null"
+  })
+}

@@ -2,9 +2,15 @@
 import time { Date }
 import server/saved_state { Tx }
 import server/store
+import ./access { sales_role }
 import ./account { Account, AccountId, Label, LabelKind, Terms }
 
-pub type State { pub accounts: store.Table<Text, Account, store.InMemory, ByLabel> = store.Table() }
+pub data Marking { by: Text, at: Moment }
+
+pub type State {
+  pub accounts: store.Table<Text, Account, store.InMemory, ByLabel> = store.Table(),
+  pub public_domains: store.Table<Text, Marking> = store.Table(),
+}
 
 pub State is store.Tables
 
@@ -44,7 +50,7 @@ pub fn State.sign_up(
 
 pub State is saved_state.Stored {
   fn rules(before: State, after: State, edit tx: Tx) {
-    State { accounts } = after
+    State { accounts, public_domains } = after
 
     start_is_fixed = accounts.all_changes(before.accounts, (_, old_row, new_row) => {
       was = old_row else return true
@@ -63,5 +69,9 @@ pub State is saved_state.Stored {
 
     kept_days = tx.keeps_rule("a day of use is never forgotten", days_are_kept)
     proved require kept_days
+
+    is_sales = tx.role >= sales_role
+    marked_by_sales = public_domains.all_changes(before.public_domains, (_, _, _) => is_sales)
+    tx.guard_rule("only sales can say which domains are public", marked_by_sales)
   }
 }
