@@ -24,3 +24,5 @@ SPEC.md is a short brief. These are the places where another reading would chang
 - The last active day lasts until midnight, for everyone in the group.
 - An account keeps the terms that were in force when it signed up. New settings apply only to later sign-ups.
 - Marking a domain as public, or removing the mark, also regroups the accounts that signed up earlier.
+- Extensions' active days add up, and the latest deadline wins. Active days alone don't move the deadline, so they don't reopen a trial that has expired.
+- Use that's reported after a trial is over still counts, so a later extension pays for those days first.

@@ -25,6 +25,19 @@ pub type Days = Int where 1 <= it <= max_days
 // What a new sign-up is offered.
 pub data Terms { active_days: Days, calendar_days: Days } where active_days < calendar_days
 
+pub type Reason = Text where it.size <= 500
+
+// More active days, a later deadline, or both. The deadline is a date and not a number of days to
+// add, so it means the same in whichever group the account ends up, and can reopen an old trial.
+pub data Extension {
+  id: Text,
+  active_days: Days?,
+  deadline: Date?,
+  reason: Reason,
+  by: Text,
+  at: Moment,
+}
+
 pub data Account {
   // The order of arrival, which a date can't give: two may share a day, or the clock be set back.
   number: Int,
@@ -33,6 +46,7 @@ pub data Account {
   domain: Label?,
   payment: Label?,
   active_days: List<Date> = [],
+  extensions: List<Extension> = [],
 }
 
 // The last day of the calendar days that this account was offered, of which its sign-up was the
@@ -59,4 +73,8 @@ pub fn Account.record_use(edit self, day: Date, today: Date) {
   if day > today { fail BadDay.in_the_future }
   if day < min(@signed_up, today) { fail BadDay.before_sign_up }
   @active_days.push_unique(day)
+}
+
+pub fn Account.extra_days(self) -> Int {
+  @extensions.sum(extension => extension.active_days else 0)
 }

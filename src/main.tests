@@ -217,3 +217,47 @@ test "public domains are listed in pages" {
     expect second.text_at("domains.0.domain") == "b" and second.json_at("next") == "null"
   })
 }
+
+fn extend(id: Str, body: Str) -> Reply { sam().post("/accounts/{id}/extensions", body) }
+
+test "an extension reopens the whole group's trial, until it's withdrawn" {
+  with_server(() => {
+    for id in ["ann", "bo"] { sign_up(id, "acme") }
+    wait(day * 20)
+    granted = extend("bo", `{"active_days":2,"deadline":"2027-03-21","reason":"a pilot"}`)
+    expect granted.status() == 201 and granted.text_at("by") == "sam"
+    expect granted.int_at("active_days") == 2 and granted.text_at("reason") == "a pilot"
+    expect extend("bo", `{"active_days":1}`).status() == 201
+    expect trial("ann") == "open 0/6 until 2027-03-21"
+    expect sam().get("/accounts/ann/group").json_at("accounts.1.extensions.0") == granted.body
+
+    path = "/accounts/bo/extensions/{granted.text_at("id")}"
+    expect sam().delete(path).status() == 204
+    expect sam().delete(path).status() == 404
+    expect trial("ann") == "expired 0/4 until 2027-03-10"
+  })
+}
+
+test "a bad extension is refused" {
+  with_server(() => {
+    sign_up("ann")
+    expect extend("ann", `{"reason":"why"}`).text_at("error") == "empty_extension"
+    for days in [-1, 0, 3651] {
+      expect extend("ann", json.object().put("active_days", days).finish()).status() == 400
+    }
+
+    for date in ["2027-02-28", "2037-02-27", "9999-12-31"] {
+      expect extend("ann", json.object().put("deadline", date).finish()).text_at("error")
+        == "bad_deadline"
+    }
+
+    expect extend("nobody", `{"active_days":1}`).status() == 404
+    expect trial("ann") == "open 0/3 until 2027-03-10"
+    for _ in 0..100 {
+      expect extend("ann", `{"active_days":3650,"deadline":"2037-02-26"}`).status() == 201
+    }
+
+    expect extend("ann", `{"active_days":1}`).text_at("error") == "too_many_extensions"
+    expect trial("ann") == "open 0/365003 until 2037-02-26"
+  })
+}

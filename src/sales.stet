@@ -1,16 +1,18 @@
 // The routes that only sales staff may call.
 import error
 import json { Json }
-import time
-import server/http { Request, Response, Staff }
+import time { Date }
+import server/http { Created, Reply, Request, Response, Staff }
 import server/verbs { Verbs }
-import ./account { Label }
+import ./account { Days, Extension, Label, Reason, max_days }
 import ./groups
 import ./state { database, Marking }
 import ./views { GroupView }
 
 pub fn add_routes(edit router: http.Router<Text>) {
   router.read("GET /accounts/:id/group", show_group)
+  router.write("POST /accounts/:id/extensions", grant_extension)
+  router.write("DELETE /accounts/:id/extensions/:extension_id", withdraw_extension)
   router.read("GET /public-domains", list_public_domains)
   router.write("POST /public-domains", mark_public)
   router.write("POST /public-domains/remove", unmark_public)
@@ -19,6 +21,56 @@ pub fn add_routes(edit router: http.Router<Text>) {
 fn show_group(_: Staff<Text>, request: Request, id: Str) -> GroupView {
   today = time.date(Clock.now())
   database.read(request, state => views.group_view(error.found(groups.group_of(state, id)), today))
+}
+
+const max_extensions = 100  // for each account
+
+data NewExtension is Json { active_days: Days?, deadline: Date?, reason: Reason = "" }
+
+fn grant_extension(caller: Staff<Text>, request: Request, id: Str, new: NewExtension) -> Response {
+  if new.active_days is none and new.deadline is none {
+    fail error.bad_request("give active_days, a deadline or both", code: "empty_extension")
+  }
+
+  database.write(request, caller, (state, tx) => {
+    var account = error.found(state.accounts.get(id))
+    if new.deadline is some(day)
+        and not (0 <= time.days_between(time.date(tx.now), day) <= max_days) {
+      fail error.bad_request("the deadline is past, or over ten years away", code: "bad_deadline")
+    }
+
+    if account.extensions.size >= max_extensions {
+      fail error.conflict("that account has too many extensions", code: "too_many_extensions")
+    }
+
+    extension = Extension {
+      id: tx.new_id(),
+      active_days: new.active_days,
+      deadline: new.deadline,
+      reason: new.reason,
+      by: tx.user_id,
+      at: tx.now,
+    }
+
+    account.extensions.push(extension)
+    state.accounts.put(id, account)
+    Created(views.extension_view(extension)).respond()
+  })
+}
+
+fn withdraw_extension(
+  caller: Staff<Text>,
+  request: Request,
+  id: Str,
+  extension_id: Str,
+) -> Response {
+  database.write(request, caller, (state, _) => {
+    var account = error.found(state.accounts.get(id))
+    at = error.found(account.extensions.find_where(extension => extension.id == extension_id))
+    _ = account.extensions.remove(at)
+    state.accounts.put(id, account)
+    http.empty(204)
+  })
 }
 
 type PageSize = Int where 1 <= it <= 200

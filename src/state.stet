@@ -73,5 +73,17 @@ pub State is saved_state.Stored {
     is_sales = tx.role >= sales_role
     marked_by_sales = public_domains.all_changes(before.public_domains, (_, _, _) => is_sales)
     tx.guard_rule("only sales can say which domains are public", marked_by_sales)
+
+    extended_by_sales = accounts.all_changes(before.accounts, (_, old_row, new_row) => {
+      now = new_row else return true
+      is_sales
+        or if old_row is some(was) {
+          now.extensions == was.extensions
+        } else {
+          now.extensions.is_empty()
+        }
+    })
+
+    tx.guard_rule("only sales can grant or withdraw an extension", extended_by_sales)
   }
 }

@@ -1,6 +1,7 @@
 // These tests break each rule in `State.rules` on purpose. The routes never do, so nothing else
 // would notice if a rule were weakened.
 import ./access { product_role }
+import ./account { Extension }
 
 const today = Date { year: 2027, month: 3, day: 1 }
 const tomorrow = Date { year: 2027, month: 3, day: 2 }
@@ -38,4 +39,24 @@ test "only sales can say which domains are public" {
   marking = Marking { by: "sam", at: Moment.epoch() }
   expect is_allowed(sales_role, state => state.public_domains.put("mail", marking))
   expect not is_allowed(product_role, state => state.public_domains.put("mail", marking))
+}
+
+test "only sales can grant an extension" {
+  extension = Extension {
+    id: "1",
+    active_days: 5,
+    deadline: none,
+    reason: "",
+    by: "sam",
+    at: Moment.epoch(),
+  }
+
+  expect may_edit_ann(sales_role, ann => ann.extensions.push(extension))
+  expect not may_edit_ann(product_role, ann => ann.extensions.push(extension))
+  bo = Account { number: 2, signed_up: today, terms, domain: none, payment: none }
+  expect is_allowed(product_role, state => state.accounts.insert("bo", bo))
+  expect not is_allowed(product_role, state => state.accounts.insert("bo", Account {
+    ..bo,
+    extensions: [extension],
+  }))
 }

@@ -14,13 +14,66 @@ pub type Status = open | used_up | expired
 pub fn trial_of(accounts: [Account]) -> Trial {
   require not accounts.is_empty()
 
+  // The terms are those of the first to arrive. The others add their extensions, and nothing else.
+  claim any first in accounts {
+    accounts.all(other => first.number <= other.number)
+      and result.started == first.signed_up
+      and result.days_allowed
+        == first.terms.active_days + accounts.sum(account => account.extra_days())
+      and result.deadline >= first.own_deadline()
+      and (result.deadline == first.own_deadline() or grants_deadline(accounts, result.deadline))
+  }
+
+  claim every day: Date {
+    if grants_deadline(accounts, day) { day <= result.deadline }
+  }
+
+  claim every day: Date {
+    result.active_days.has(day) == accounts.any(account => account.active_days.has(day))
+  }
+
   first = accounts.min_by(account => account.number) else panic("a group has an account")
   Trial {
     started: first.signed_up,
-    deadline: first.own_deadline(),
-    days_allowed: first.terms.active_days,
+    deadline: extended_deadline(first.own_deadline(), accounts),
+    days_allowed: first.terms.active_days + accounts.sum(account => account.extra_days()),
     active_days: active_days_of(accounts),
   }
+}
+
+spec fn grants_deadline(accounts: [Account], day: Date) -> Bool {
+  any account in accounts {
+    any extension in account.extensions { extension.deadline == day }
+  }
+}
+
+fn extended_deadline(original: Date, accounts: [Account]) -> Date {
+  claim result >= original
+  claim result == original or grants_deadline(accounts, result)
+  claim every day: Date {
+    if grants_deadline(accounts, day) { day <= result }
+  }
+
+  var latest = original
+  for done, account in accounts {
+    invariant every day: Date {
+      if grants_deadline(accounts[..done], day) { day <= latest }
+    }
+
+    for at, extension in account.extensions {
+      invariant every day: Date {
+        if grants_deadline(accounts[..done], day) { day <= latest }
+      }
+
+      invariant every earlier in account.extensions[..at] {
+        if earlier.deadline is some(day) { day <= latest }
+      }
+
+      if extension.deadline is some(day) and day > latest { latest = day }
+    }
+  }
+
+  latest
 }
 
 fn active_days_of(accounts: [Account]) -> Set<Date> {

@@ -1,4 +1,4 @@
-import ./account { Terms }
+import ./account { Days, Extension, Terms }
 
 fn march(day: Int) -> Date { Date.of(2027, 3, day) else panic("March has that day") }
 
@@ -35,4 +35,20 @@ test "the last active day and the deadline are both open" {
 test "use beyond the trial doesn't open it, or make its days negative" {
   trial = trial_of([account(1, 1, [1, 2, 3, 4])])
   expect trial.status(march(4)) is :used_up and trial.days_left() == 0
+}
+
+fn extended(take account: Account, active_days: Days?, deadline: Date?) -> Account {
+  extension = Extension { id: "", active_days, deadline, reason: "", by: "sam", at: Moment.epoch() }
+  account.extensions.push(extension)
+  account
+}
+
+test "extensions add their days, and the latest deadline wins" {
+  first = extended(extended(account(1, 1, []), 2, march(25)), none, march(20))
+  trial = trial_of([first, extended(account(2, 2, []), 4, none)])
+  expect trial.days_allowed == 9 and trial.deadline == march(25)
+}
+
+test "an extension never brings a deadline forward" {
+  expect trial_of([extended(account(1, 1, []), none, march(5))]).deadline == march(10)
 }

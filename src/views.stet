@@ -1,6 +1,7 @@
 // What callers are sent. These have their own types, so that a stored field isn't sent by accident.
 import json { Json }
 import time { Date }
+import ./account { Extension }
 import ./groups { Group, Member }
 import ./trial { Status, Trial }
 
@@ -34,6 +35,7 @@ pub data MemberView {
   domain: Text?,
   payment: Text?,
   active_days: List<Date>,
+  extensions: List<ExtensionView>,
 }
 
 pub MemberView is Json { writes_null = true }
@@ -54,5 +56,22 @@ fn member_view(member: Member) -> MemberView {
     domain: account.domain,
     payment: account.payment,
     active_days: account.active_days.sorted(),
+    extensions: account.extensions.map(extension_view),
   }
+}
+
+pub data ExtensionView {
+  id: Text,
+  active_days: Int?,
+  deadline: Date?,
+  reason: Text,
+  by: Text,
+  at: Moment,
+}
+
+pub ExtensionView is Json { writes_null = true }
+
+pub fn extension_view(extension: Extension) -> ExtensionView {
+  Extension { id, active_days, deadline, reason, by, at } = extension
+  ExtensionView { id, active_days, deadline, reason, by, at }
 }
