@@ -1,4 +1,5 @@
 // What's known about one sign-up. Nothing here depends on any other account.
+import json { Json }
 import time { Date }
 
 // The product's own name for an account. It appears in paths, so it has nothing to escape.
@@ -18,6 +19,7 @@ pub type Label = Text
   where it.size <= 512 and not it.is_blank(), "must be 1 to 512 bytes, and not blank"
 
 pub type LabelKind = domain | payment
+pub LabelKind is Json
 
 pub const max_days = 3_650
 pub type Days = Int where 1 <= it <= max_days
@@ -43,10 +45,24 @@ pub data Account {
   number: Int,
   signed_up: Date,
   terms: Terms,
-  domain: Label?,
+  domain: Label?,  // Each label is none if it wasn't given, or has been cut.
   payment: Label?,
   active_days: List<Date> = [],
   extensions: List<Extension> = [],
+}
+
+pub fn Account.label(self, kind: LabelKind) -> Label? {
+  match kind {
+    :domain => @domain
+    :payment => @payment
+  }
+}
+
+pub fn Account.set_label(edit self, kind: LabelKind, take label: Label?) {
+  match kind {
+    :domain => @domain = label
+    :payment => @payment = label
+  }
 }
 
 // The last day of the calendar days that this account was offered, of which its sign-up was the

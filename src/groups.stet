@@ -20,6 +20,21 @@ pub fn group_of(state: State, id: Str) -> Group? {
   Group { members, trial }
 }
 
+// The groups at the two ends of a link that was cut: the account's own, and then that of the
+// label's other holders. There's just one if they're still joined another way, or the label links
+// nobody.
+pub fn sides_of_cut(state: State, id: Str, kind: LabelKind) -> List<Group> {
+  var sides: List<Group> = [group_of(state, id) else panic("an account is never removed")]
+  cut = state.cuts.get((id, kind.name)) else return sides
+  if not is_linking(state, kind, cut.label) { return sides }
+  if state.holders(kind, cut.label).first() is some(other)
+      and not sides[0].members.any(member => member.id == other) {
+    sides.push(group_of(state, other) else panic("a label's holder exists"))
+  }
+
+  sides
+}
+
 // A label that joins all of the accounts that hold it.
 data Link { kind: LabelKind, label: Text }
 
@@ -43,11 +58,12 @@ fn linked_ids(state: State, start: Str) -> List<Text> {
 
 fn links_of(state: State, id: Str) -> List<Link> {
   account = state.accounts.get(id) else panic("a linked account exists")
-  var links = List<Link>()
-  if account.domain is some(label) and not state.public_domains.has(label) {
-    links.push(Link { kind: :domain, label })
-  }
+  LabelKind.all.filter_map(kind => {
+    label = try account.label(kind)
+    if is_linking(state, kind, label) { Link { kind, label } } else { none }
+  })
+}
 
-  if account.payment is some(label) { links.push(Link { kind: :payment, label }) }
-  links
+fn is_linking(state: State, kind: LabelKind, label: Str) -> Bool {
+  kind is :payment or not state.public_domains.has(label)
 }

@@ -261,3 +261,70 @@ test "a bad extension is refused" {
     expect trial("ann") == "open 0/365003 until 2037-02-26"
   })
 }
+
+fn cut(id: Str, link: Str) -> Reply {
+  sam().post(
+    "/accounts/{id}/cuts",
+    json.object().put("link", link).put("reason", "an agency's card").finish(),
+  )
+}
+
+test "a cut gives each side its own start, days and extensions, and can be undone" {
+  with_server(() => {
+    sign_up("ann", "acme", "visa")
+    for _ in 0..3 {
+      use_product("ann")
+      wait(day)
+    }
+
+    sign_up("bo", "bolt", "visa")
+    sign_up("cy", "bolt")
+    use_product("cy")
+    expect extend("cy", `{"active_days":1}`).status() == 201
+    wait(day)
+    expect trial("bo") == "used_up 4/4 until 2027-03-10"
+
+    sides = cut("bo", "payment")
+    expect sides.int_at("groups.size") == 2
+    expect sides.json_at("groups.0") == sam().get("/accounts/cy/group").body
+    expect sides.json_at("groups.1") == sam().get("/accounts/ann/group").body
+    expect sides.text_at("groups.0.accounts.0.cuts.0.label") == "visa"
+    expect sides.text_at("groups.0.accounts.0.cuts.0.reason") == "an agency's card"
+    expect sides.text_at("groups.0.accounts.0.cuts.0.by") == "sam"
+    expect trial("ann") == "used_up 3/3 until 2027-03-10"
+    expect trial("bo") == "open 1/4 until 2027-03-13"
+    expect cut("bo", "payment").body == sides.body
+
+    sign_up("di", payment: "visa")  // A new holder of the label doesn't bring the link back.
+    expect trial("bo") == "open 1/4 until 2027-03-13"
+
+    expect sam().delete("/accounts/bo/cuts/payment").status() == 204
+    expect sam().delete("/accounts/bo/cuts/payment").status() == 404
+    expect trial("bo") == "used_up 4/4 until 2027-03-10"
+    expect sam().get("/accounts/bo/group").int_at("accounts.1.cuts.size") == 0
+  })
+}
+
+test "a cut shows one group if another link remains, or the label linked nobody" {
+  with_server(() => {
+    for id in ["ann", "bo"] { sign_up(id, "acme", "visa") }
+    still_joined = cut("bo", "domain")
+    expect still_joined.int_at("groups.size") == 1
+    expect still_joined.int_at("groups.0.accounts.size") == 2
+    expect cut("bo", "payment").int_at("groups.size") == 2
+    expect cut("ann", "payment").int_at("groups.size") == 1
+
+    for id in ["cy", "di"] { sign_up(id, "mail") }
+    _ = sam().post("/public-domains", `{"domain":"mail"}`)
+    expect cut("cy", "domain").int_at("groups.size") == 1
+  })
+}
+
+test "a link that never existed can't be cut" {
+  with_server(() => {
+    sign_up("ann", "acme")
+    expect cut("ann", "payment").text_at("error") == "no_such_link"
+    expect cut("ann", "phone").status() == 400
+    expect cut("nobody", "domain").status() == 404
+  })
+}

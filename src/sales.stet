@@ -4,13 +4,15 @@ import json { Json }
 import time { Date }
 import server/http { Created, Reply, Request, Response, Staff }
 import server/verbs { Verbs }
-import ./account { Days, Extension, Label, Reason, max_days }
+import ./account { Days, Extension, Label, LabelKind, Reason, max_days }
 import ./groups
 import ./state { database, Marking }
 import ./views { GroupView }
 
 pub fn add_routes(edit router: http.Router<Text>) {
   router.read("GET /accounts/:id/group", show_group)
+  router.write("POST /accounts/:id/cuts", cut_link)
+  router.write("DELETE /accounts/:id/cuts/:link", restore_link)
   router.write("POST /accounts/:id/extensions", grant_extension)
   router.write("DELETE /accounts/:id/extensions/:extension_id", withdraw_extension)
   router.read("GET /public-domains", list_public_domains)
@@ -20,7 +22,39 @@ pub fn add_routes(edit router: http.Router<Text>) {
 
 fn show_group(_: Staff<Text>, request: Request, id: Str) -> GroupView {
   today = time.date(Clock.now())
-  database.read(request, state => views.group_view(error.found(groups.group_of(state, id)), today))
+  database.read(request, state => {
+    views.group_view(state, error.found(groups.group_of(state, id)), today)
+  })
+}
+
+data NewCut is Json { link: LabelKind, reason: Reason = "" }
+data Sides is Json { groups: List<GroupView> }
+
+fn cut_link(caller: Staff<Text>, request: Request, id: Str, new: NewCut) -> Sides {
+  _ = database.write(request, caller, (state, tx) => {
+    if not state.accounts.has(id) { fail error.not_found() }
+    was_cut = state.cuts.has((id, new.link.name))
+    if not was_cut and not state.cut_link(id, new.link, new.reason, tx.user_id, tx.now) {
+      fail error.conflict("that account has no such label", code: "no_such_link")
+    }
+
+    http.empty(204)
+  })
+
+  // The groups are found after the change, so that a large one doesn't hold up other writers. If
+  // this read fails, the caller can safely send the same cut again.
+  today = time.date(Clock.now())
+  database.read(request, state => {
+    sides = groups.sides_of_cut(state, id, new.link)
+    Sides { groups: sides.map(group => views.group_view(state, group, today)) }
+  })
+}
+
+fn restore_link(caller: Staff<Text>, request: Request, id: Str, link: LabelKind) -> Response {
+  database.write(request, caller, (state, _) => {
+    if not state.restore_link(id, link) { fail error.not_found() }
+    http.empty(204)
+  })
 }
 
 const max_extensions = 100  // for each account

@@ -3,13 +3,18 @@ import time { Date }
 import server/saved_state { Tx }
 import server/store
 import ./access { sales_role }
-import ./account { Account, AccountId, Label, LabelKind, Terms }
+import ./account { Account, AccountId, Label, LabelKind, Reason, Terms }
 
 pub data Marking { by: Text, at: Moment }
+
+pub data Cut { label: Label, reason: Reason, by: Text, at: Moment }
 
 pub type State {
   pub accounts: store.Table<Text, Account, store.InMemory, ByLabel> = store.Table(),
   pub public_domains: store.Table<Text, Marking> = store.Table(),
+
+  // By account and kind of label. These are only shown and undone: no group or trial reads them.
+  pub cuts: store.Table<(Text, Text), Cut> = store.Table(),
 }
 
 pub State is store.Tables
@@ -48,9 +53,49 @@ pub fn State.sign_up(
   true
 }
 
+// Takes a label from an account, which is left just as if it had signed up without it. Returns
+// false if there's no such account, or it has no such label.
+pub fn State.cut_link(
+  edit self,
+  id: Str,
+  kind: LabelKind,
+  reason: Reason,
+  by: Str,
+  at: Moment,
+) -> Bool {
+  claim result == ((old @accounts).row(id) is some(was) and was.label(kind) is not none)
+  claim if (old @accounts).row(id) is some(was) {
+    @accounts.row(id) is some(now)
+      and now == match kind {
+        :domain => Account { ..was, domain: none }
+        :payment => Account { ..was, payment: none }
+      }
+  }
+
+  claim @accounts.differs_only_at(old @accounts, id)
+  claim identical(@public_domains, old @public_domains)
+
+  var account = @accounts.get(id) else return false
+  label = account.label(kind) else return false
+  @cuts.put((id, kind.name), Cut { label, reason, by, at })
+  account.set_label(kind, none)
+  @accounts.put(id, account)
+  true
+}
+
+// Gives an account back a label that was cut. Returns false if there's no such cut.
+pub fn State.restore_link(edit self, id: Str, kind: LabelKind) -> Bool {
+  cut = @cuts.get((id, kind.name)) else return false
+  var account = @accounts.get(id) else panic("an account is never removed")
+  account.set_label(kind, cut.label)
+  @accounts.put(id, account)
+  @cuts.remove((id, kind.name))
+  true
+}
+
 pub State is saved_state.Stored {
   fn rules(before: State, after: State, edit tx: Tx) {
-    State { accounts, public_domains } = after
+    State { accounts, public_domains, cuts } = after
 
     start_is_fixed = accounts.all_changes(before.accounts, (_, old_row, new_row) => {
       was = old_row else return true
@@ -85,5 +130,13 @@ pub State is saved_state.Stored {
     })
 
     tx.guard_rule("only sales can grant or withdraw an extension", extended_by_sales)
+
+    cut_by_sales = cuts.all_changes(before.cuts, (_, _, _) => is_sales)
+      and accounts.all_changes(before.accounts, (_, old_row, new_row) => {
+        (some(was), some(now)) = (old_row, new_row) else return true
+        is_sales or (now.domain == was.domain and now.payment == was.payment)
+      })
+
+    tx.guard_rule("only sales can cut or restore a link", cut_by_sales)
   }
 }

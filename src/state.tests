@@ -60,3 +60,13 @@ test "only sales can grant an extension" {
     extensions: [extension],
   }))
 }
+
+test "only sales can cut a link" {
+  cut = Cut { label: "card", reason: "", by: "sam", at: Moment.epoch() }
+  expect is_allowed(sales_role, state => {
+    _ = state.cut_link("ann", :payment, "", cut.by, cut.at)
+  })
+
+  expect not may_edit_ann(product_role, ann => ann.set_label(each(LabelKind.all), none))
+  expect not is_allowed(product_role, state => state.cuts.put(("ann", "payment"), cut))
+}

@@ -1,8 +1,9 @@
 // What callers are sent. These have their own types, so that a stored field isn't sent by accident.
 import json { Json }
 import time { Date }
-import ./account { Extension }
+import ./account { Extension, LabelKind }
 import ./groups { Group, Member }
+import ./state { State }
 import ./trial { Status, Trial }
 
 pub data TrialView is Json {
@@ -36,19 +37,22 @@ pub data MemberView {
   payment: Text?,
   active_days: List<Date>,
   extensions: List<ExtensionView>,
+  cuts: List<CutView>,
 }
 
 pub MemberView is Json { writes_null = true }
 
-pub fn group_view(group: Group, today: Date) -> GroupView {
+pub data CutView { link: LabelKind, label: Text, reason: Text, by: Text, at: Moment }
+
+pub fn group_view(state: State, group: Group, today: Date) -> GroupView {
   GroupView {
     trial: trial_view(group.trial, today),
     active_days: group.trial.active_days.keys().sorted(),
-    accounts: group.members.map(member_view),
+    accounts: group.members.map(member => member_view(state, member)),
   }
 }
 
-fn member_view(member: Member) -> MemberView {
+fn member_view(state: State, member: Member) -> MemberView {
   account = member.account
   MemberView {
     id: member.id,
@@ -57,6 +61,10 @@ fn member_view(member: Member) -> MemberView {
     payment: account.payment,
     active_days: account.active_days.sorted(),
     extensions: account.extensions.map(extension_view),
+    cuts: LabelKind.all.filter_map(link => {
+      cut = try state.cuts.get((member.id, link.name))
+      CutView { link, label: cut.label, reason: cut.reason, by: cut.by, at: cut.at }
+    }),
   }
 }
 
