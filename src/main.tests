@@ -328,3 +328,17 @@ test "a link that never existed can't be cut" {
     expect cut("nobody", "domain").status() == 404
   })
 }
+
+test "each group is listed once, under its first sign-up" {
+  with_server(() => {
+    for id in ["cy", "al", "ed"] { sign_up(id, "acme") }
+    sign_up("bo")
+    use_product("al")
+    first = sam().get("/groups?limit=1")
+    expect first.int_at("groups.size") == 1 and first.text_at("groups.0.first_account") == "bo"
+    rest = sam().get("/groups?from={first.text_at("next")}")
+    expect rest.int_at("groups.size") == 1 and rest.json_at("next") == "null"
+    expect rest.text_at("groups.0.first_account") == "cy" and rest.int_at("groups.0.size") == 3
+    expect rest.json_at("groups.0.trial") == app().get("/accounts/ed/trial").body
+  })
+}

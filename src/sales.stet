@@ -7,9 +7,10 @@ import server/verbs { Verbs }
 import ./account { Days, Extension, Label, LabelKind, Reason, max_days }
 import ./groups
 import ./state { database, Marking }
-import ./views { GroupView }
+import ./views { GroupView, TrialView }
 
 pub fn add_routes(edit router: http.Router<Text>) {
+  router.read("GET /groups", list_groups)
   router.read("GET /accounts/:id/group", show_group)
   router.write("POST /accounts/:id/cuts", cut_link)
   router.write("DELETE /accounts/:id/cuts/:link", restore_link)
@@ -18,6 +19,31 @@ pub fn add_routes(edit router: http.Router<Text>) {
   router.read("GET /public-domains", list_public_domains)
   router.write("POST /public-domains", mark_public)
   router.write("POST /public-domains/remove", unmark_public)
+}
+
+type PageSize = Int where 1 <= it <= 200
+data Wanted is http.Query { from: Text = "", limit: PageSize = 50 }
+
+data GroupSummary { first_account: Text, size: Int, trial: TrialView }
+data Groups { groups: List<GroupSummary>, next: Text? }
+Groups is Json { writes_null = true }
+
+// Each group is listed under the id of its first sign-up.
+fn list_groups(_: Staff<Text>, request: Request, wanted: Wanted) -> Groups {
+  today = time.date(Clock.now())
+  database.read(request, state => {
+    var joined_later = Set<Text>()  // so that a group isn't found again for each of its members
+    page = state.accounts.all().page(wanted.from, wanted.limit, (id, _) => {
+      if joined_later.has(id) { return none }
+      group = groups.group_of(state, id) else panic("a listed account exists")
+      for member in group.members[1..] { joined_later.add(member.id) }
+      if group.members[0].id != id { return none }
+      trial = views.trial_view(group.trial, today)
+      GroupSummary { first_account: id, size: group.members.size, trial }
+    })
+
+    Groups { groups: page.items, next: page.next }
+  })
 }
 
 fn show_group(_: Staff<Text>, request: Request, id: Str) -> GroupView {
@@ -106,9 +132,6 @@ fn withdraw_extension(
     http.empty(204)
   })
 }
-
-type PageSize = Int where 1 <= it <= 200
-data Wanted is http.Query { from: Text = "", limit: PageSize = 50 }
 
 data PublicDomain { domain: Text, by: Text, at: Moment }
 data PublicDomains { domains: List<PublicDomain>, next: Text? }
