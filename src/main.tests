@@ -4,6 +4,7 @@ import json
 import server/scenarios {
   Reply, TestClient, anonymous, as_user, day, hour, kill, move_clock, start, wait,
 }
+import ./model { Action, Kind, Labels, Model, Person }
 
 with scenarios
 
@@ -340,5 +341,101 @@ test "each group is listed once, under its first sign-up" {
     expect rest.int_at("groups.size") == 1 and rest.json_at("next") == "null"
     expect rest.text_at("groups.0.first_account") == "cy" and rest.int_at("groups.0.size") == 3
     expect rest.json_at("groups.0.trial") == app().get("/accounts/ed/trial").body
+  })
+}
+
+// Takes an action on the server, and returns whether it was accepted. Ids and labels begin with
+// `world`, so that one server can hold two histories that have nothing in common.
+fn act(world: Str, action: Action, today: Int) -> Bool {
+  reply = match action {
+    :sign_up(person, Labels { domain, payment }) => {
+      new = SignUp {
+        id: "{world}{person.name}",
+        domain: domain.map(name => "{world}{name.name}"),
+        payment: payment.map(name => "{world}{name.name}"),
+      }
+
+      app().post("/accounts", json.encode(new))
+    }
+    :use_product(person) => app().post("/accounts/{world}{person.name}/activity", `{}`)
+    :extend(person, active_days, days_from_now) => {
+      body = json.object()
+        .put("active_days", active_days)
+        .put("deadline", model.date_of(today + days_from_now))
+      extend("{world}{person.name}", body.finish())
+    }
+    :cut(person, kind) => cut("{world}{person.name}", kind.name)
+    :set_public(name, is_public) => {
+      path = if is_public { "/public-domains" } else { "/public-domains/remove" }
+      sam().post(path, json.object().put("domain", "{world}{name.name}").finish())
+    }
+    :wait_days(days) => {
+      wait(day * days)
+      return true
+    }
+  }
+
+  expect reply.status() is 200 | 201 | 204 | 404 | 409
+  reply.status() < 300
+}
+
+type Actions = List<Action> where it.size <= 30
+
+// Three people sign up first, on different days, so that most actions have an account to act on.
+fn history(first_labels: [Labels; 3], rest: Actions) -> List<Action> {
+  var actions = List<Action>()
+  for at, labels in first_labels {
+    person = Person.all[at]
+    actions.extend([:sign_up(person, labels), :use_product(person), :wait_days(1)])
+  }
+
+  actions + rest
+}
+
+test "the server agrees with a plain model" (first_labels: [Labels; 3], rest: Actions) {
+  set_time_limit(120s)
+  with_server(() => {
+    var expected = Model()
+    for action in history(first_labels, rest) {
+      expect act("", action, expected.today) == expected.apply(action)
+      for person in Person.all.filter(each => expected.has(each)) {
+        expect trial(person.name) == expected.trial(person)
+      }
+    }
+  })
+}
+
+// In world "a." the links exist until they're cut. In world "b." those labels are never sent. The
+// model only says which cuts there will be.
+test "after cuts, everyone has the trial they'd have had if those links had never existed" (
+  first_labels: [Labels; 3],
+  rest: Actions,
+  last_cut: (Person, Kind),
+) {
+  set_time_limit(120s)
+  actions = history(first_labels, rest) + [:cut(last_cut.0, last_cut.1)]
+  var outcome = Model()
+  for action in actions { _ = outcome.apply(action) }
+
+  with_server(() => {
+    var today = 0
+    for action in actions {
+      _ = act("a.", action, today)
+      match action {
+        :sign_up(person, labels) => {
+          domain = if outcome.cuts.has((person, :domain)) { none } else { labels.domain }
+          payment = if outcome.cuts.has((person, :payment)) { none } else { labels.payment }
+          _ = act("b.", :sign_up(person, Labels { domain, payment }), today)
+        }
+        :use_product(_) | :extend(_, _, _) | :set_public(_, _) => _ = act("b.", action, today)
+        :cut(_, _) => {}
+        :wait_days(days) => today += days
+      }
+    }
+
+    for person in Person.all.filter(each => outcome.has(each)) {
+      expect app().get("/accounts/a.{person.name}/trial").body
+        == app().get("/accounts/b.{person.name}/trial").body
+    }
   })
 }

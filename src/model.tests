@@ -1,0 +1,117 @@
+// A slow, plain version of the service, written from SPEC.md and NOTES.md. It calls none of the
+// real code. Days are counted from 2027-03-01, and a trial has 3 active days within 10.
+import time
+
+pub type Person = ann | bo | cy | di | ed
+pub type Name = red | green | blue  // With so few labels, sign-ups often share one.
+pub type Kind = domain | payment
+pub type Few = Int where 1 <= it <= 4
+
+pub data Labels { domain: Name?, payment: Name? }
+
+pub type Action =
+  | sign_up(Person, Labels)
+  | use_product(Person)
+  | extend(Person, active_days: Few, days_from_now: Few)
+  | cut(Person, Kind)
+  | set_public(Name, Bool)
+  | wait_days(Few)
+
+data Arrival { person: Person, day: Int, labels: Labels }
+data Grant { person: Person, active_days: Int, deadline: Int }
+
+pub type Model {
+  pub readonly today: Int = 0,
+  arrivals: List<Arrival> = [],
+  uses: List<(Person, Int)> = [],
+  grants: List<Grant> = [],
+  pub readonly cuts: List<(Person, Kind)> = [],
+  public: Set<Name> = Set(),
+}
+
+pub fn Model.new() -> Model { Model {} }
+
+pub fn Model.has(self, person: Person) -> Bool { @arrivals.any(each => each.person == person) }
+
+// Returns whether the service should accept the action.
+pub fn Model.apply(edit self, action: Action) -> Bool {
+  match action {
+    :sign_up(person, labels) => {
+      if @has(person) { return false }
+      @arrivals.push(Arrival { person, day: @today, labels })
+    }
+    :use_product(person) => {
+      if not @has(person) { return false }
+      @uses.push((person, @today))
+    }
+    :extend(person, active_days, days_from_now) => {
+      if not @has(person) { return false }
+      @grants.push(Grant { person, active_days, deadline: @today + days_from_now })
+    }
+    :cut(person, kind) => {
+      arrival = @arrivals.first_where(each => each.person == person) else return false
+      if arrival.labels.of(kind) is none { return false }
+      @cuts.push((person, kind))
+    }
+    :set_public(name, true) => @public.add(name)
+    :set_public(name, false) => return @public.swap_remove(name)
+    :wait_days(days) => @today += days
+  }
+
+  true
+}
+
+fn Labels.of(self, kind: Kind) -> Name? {
+  if kind is :domain { @domain } else { @payment }
+}
+
+fn Model.are_linked(self, a: Arrival, b: Arrival) -> Bool {
+  Kind.all.any(kind => {
+    name = a.labels.of(kind) else return false
+    if kind is :domain and @public.has(name) { return false }
+    b.labels.of(kind) == name
+      and not @cuts.has((a.person, kind))
+      and not @cuts.has((b.person, kind))
+  })
+}
+
+// The person's group, in order of arrival.
+fn Model.group(self, person: Person) -> List<Arrival> {
+  var group = @arrivals.filter(each => each.person == person)
+  for _ in @arrivals {
+    group = @arrivals.filter(a => group.any(b => a == b or @are_linked(a, b)))
+  }
+
+  group
+}
+
+// The person's trial in brief, as in "open 1/3 until 2027-03-10".
+pub fn Model.trial(self, person: Person) -> Text {
+  group = @group(person)
+  people = group.map(each => each.person)
+  var allowed = 3, deadline = group[0].day + 9
+  for grant in @grants.filter(each => people.has(each.person)) {
+    allowed += grant.active_days
+    deadline = max(deadline, grant.deadline)
+  }
+
+  var used = 0, used_before_today = 0
+  for day in 0..=@today {
+    if people.any(each => @uses.has((each, day))) { used += 1 }
+    if day < @today { used_before_today = used }
+  }
+
+  status = if @today > deadline {
+    "expired"
+  } else if used_before_today >= allowed {
+    "used_up"
+  } else {
+    "open"
+  }
+
+  "{status} {used}/{allowed} until {date_of(deadline)}"
+}
+
+pub fn date_of(day: Int) -> Text {
+  "{time.date((time.parse("2027-03-01T00:00:00Z") else panic("that's a time")) + 24h * day)}"
+}
