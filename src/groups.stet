@@ -1,5 +1,6 @@
 // Which accounts belong to one customer. Groups are found when they're read, and never stored, so
 // there's nothing to bring up to date when a link comes or goes.
+import time { Date }
 import ./account { Account, LabelKind }
 import ./state { State }
 import ./trial { Trial }
@@ -11,6 +12,21 @@ pub data Group { members: List<Member>, trial: Trial }
 
 // Returns none if there's no such account.
 pub fn group_of(state: State, id: Str) -> Group? {
+  claim (result is none) == (state.accounts.row(id) is none)
+  claim if result is some(group) {
+    every other: Text {
+      group.members.any(member => member.id == other) == linked_ids(state, id).has(other)
+    }
+  }
+
+  // The group is charged for just the days on which one of its accounts was active.
+  claim if result is some(group) {
+    every day: Date {
+      group.trial.active_days.has(day)
+        == any each in linked_ids(state, id) { was_active(state, each, day) }
+    }
+  }
+
   if not state.accounts.has(id) { return none }
   ids = linked_ids(state, id)
   accounts = ids.map(each => state.accounts.get(each) else panic("a linked account exists"))
@@ -18,6 +34,10 @@ pub fn group_of(state: State, id: Str) -> Group? {
   var members = List.filled_by(ids.size, at => Member { id: ids[at], account: accounts[at] })
   members.sort_by_int(member => member.account.number)
   Group { members, trial }
+}
+
+spec fn was_active(state: State, id: Str, day: Date) -> Bool {
+  state.accounts.row(id) is some(account) and account.active_days.has(day)
 }
 
 // The groups at the two ends of a link that was cut: the account's own, and then that of the
@@ -35,33 +55,133 @@ pub fn sides_of_cut(state: State, id: Str, kind: LabelKind) -> List<Group> {
   sides
 }
 
+// Two accounts are linked if they share a payment method, or a domain that isn't public.
+spec fn are_linked(state: State, a: Str, b: Str) -> Bool {
+  one = state.accounts.row(a) else return false
+  other = state.accounts.row(b) else return false
+  (one.payment is some(payment) and other.payment == payment)
+    or (one.domain is some(domain)
+      and other.domain == domain
+      and state.public_domains.row(domain) is none)
+}
+
 // A label that joins all of the accounts that hold it.
 data Link { kind: LabelKind, label: Text }
+
+spec fn holds(state: State, id: Str, link: Link) -> Bool {
+  state.accounts.row(id) is some(account) and account.label(link.kind) == link.label
+}
 
 // The account `start`, and all those that a chain of links leads to. Each label is followed once,
 // so a label that thousands share doesn't take thousands of passes over them.
 fn linked_ids(state: State, start: Str) -> List<Text> {
+  claim result.size > 0 and result[0] == start
+
+  // Someone who gave only a public domain is alone, whoever else has signed up.
+  claim if state.accounts.row(start) is some(account)
+      and account.payment is none
+      and account.domain is some(domain)
+      and state.public_domains.row(domain) is not none {
+    result.size == 1
+  }
+
+  // No stranger is let in, no colleague is left out, and nobody is there twice.
+  claim every i in 1..result.size {
+    any j in 0..i { are_linked(state, result[j], result[i]) }
+  }
+
+  claim every id in result {
+    every other: Text {
+      if are_linked(state, id, other) { result.has(other) }
+    }
+  }
+
+  claim every i in 0..result.size {
+    every j in 0..i { result[i] != result[j] }
+  }
+
   var ids: List<Text> = [start], found = Set.of(ids), followed = Set<Link>(), at = 0
   while at < ids.size {
-    for link in links_of(state, ids[at]) {
-      if not followed.add(link) { continue }
-      for holder in state.holders(link.kind, link.label) {
-        if found.add(holder) { ids.push(holder) }
+    invariant ids.size > 0 and ids[0] == start
+    invariant every id: Text { found.has(id) == ids.has(id) }
+    invariant every i in 0..ids.size {
+      every j in 0..i { ids[i] != ids[j] }
+    }
+
+    invariant every i in 1..ids.size {
+      any j in 0..i { are_linked(state, ids[j], ids[i]) }
+    }
+
+    invariant every link: Link {
+      every id: Text {
+        if followed.has(link) and holds(state, id, link) { found.has(id) }
       }
     }
 
+    invariant every i in 0..at {
+      every other: Text {
+        if are_linked(state, ids[i], other) { found.has(other) }
+      }
+    }
+
+    neighbors = follow_links(state, ids[at], edit followed)
+    add_new(edit ids, edit found, neighbors)
     at += 1
   }
 
   ids
 }
 
-fn links_of(state: State, id: Str) -> List<Link> {
+// Adds those of `more` that aren't in `ids` yet. `found` is the same ids as a set.
+fn add_new(edit ids: List<Text>, edit found: Set<Text>, more: [Text]) {
+  proved require every id: Text { found.has(id) == ids.has(id) }
+  proved require every i in 0..ids.size {
+    every j in 0..i { ids[i] != ids[j] }
+  }
+
+  claim every id: Text { found.has(id) == ids.has(id) }
+  claim every id: Text { found.has(id) == ((old found).has(id) or more.has(id)) }
+  claim every i in 0..ids.size {
+    every j in 0..i { ids[i] != ids[j] }
+  }
+
+  claim (old ids).is_prefix_of(ids)
+  claim every i in (old ids).size..ids.size { more.has(ids[i]) }
+
+  for id in more {
+    if found.add(id) { ids.push(id) }
+  }
+}
+
+// Follows those of an account's links that haven't been followed yet, and returns their holders.
+fn follow_links(state: State, id: Str, edit followed: Set<Link>) -> List<Text> {
+  claim every other in result { are_linked(state, id, other) }
+  claim every other: Text {
+    if are_linked(state, id, other) {
+      any link: Link { followed.has(link) and holds(state, other, link) }
+    }
+  }
+
+  claim every link: Link {
+    every other: Text {
+      if followed.has(link) and not (old followed).has(link) and holds(state, other, link) {
+        result.has(other)
+      }
+    }
+  }
+
   account = state.accounts.get(id) else panic("a linked account exists")
-  LabelKind.all.filter_map(kind => {
-    label = try account.label(kind)
-    if is_linking(state, kind, label) { Link { kind, label } } else { none }
-  })
+  follow(state, :domain, account.domain, edit followed)
+    + follow(state, :payment, account.payment, edit followed)
+}
+
+fn follow(state: State, kind: LabelKind, given: Text?, edit followed: Set<Link>) -> List<Text> {
+  label = given else return []
+  if is_linking(state, kind, label) and followed.add(Link { kind, label }) {
+    state.holders(kind, label)
+  } else {
+    []
+  }
 }
 
 fn is_linking(state: State, kind: LabelKind, label: Str) -> Bool {

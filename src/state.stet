@@ -32,6 +32,10 @@ ByLabel is store.Indexes<Text, Account> {
 
 // The ids of the accounts that have this label.
 pub fn State.holders(self, kind: LabelKind, label: Str) -> List<Text> {
+  claim every id: Text {
+    result.has(id) == (@accounts.row(id) is some(account) and account.label(kind) == label)
+  }
+
   match kind {
     :domain => @accounts.all_with_key(it => it.domain, label).keys()
     :payment => @accounts.all_with_key(it => it.payment, label).keys()
@@ -47,6 +51,14 @@ pub fn State.sign_up(
   terms: Terms,
   today: Date,
 ) -> Bool {
+  claim result == ((old @accounts).row(id) is none)
+  claim if result {
+    @accounts.row(id)
+      == Account { number: (old @accounts).size() + 1, signed_up: today, terms, domain, payment }
+  }
+
+  claim @accounts.differs_only_at(old @accounts, id)
+
   if @accounts.has(id) { return false }
   number = @accounts.size() + 1
   @accounts.insert(id, Account { number, signed_up: today, terms, domain, payment })

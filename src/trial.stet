@@ -19,7 +19,7 @@ pub fn trial_of(accounts: [Account]) -> Trial {
     accounts.all(other => first.number <= other.number)
       and result.started == first.signed_up
       and result.days_allowed
-        == first.terms.active_days + accounts.sum(account => account.extra_days())
+        == first.terms.active_days + accounts.sum(account => days_granted(account))
       and result.deadline >= first.own_deadline()
       and (result.deadline == first.own_deadline() or grants_deadline(accounts, result.deadline))
   }
@@ -39,6 +39,10 @@ pub fn trial_of(accounts: [Account]) -> Trial {
     days_allowed: first.terms.active_days + accounts.sum(account => account.extra_days()),
     active_days: active_days_of(accounts),
   }
+}
+
+spec fn days_granted(account: Account) -> Int {
+  account.extensions.sum(extension => if extension.active_days is some(days) { days } else { 0 })
 }
 
 spec fn grants_deadline(accounts: [Account], day: Date) -> Bool {
