@@ -1,6 +1,9 @@
 // These tests run the real server on a simulated network, disk and clock. Each begins on
 // 2027-03-01 at 09:00 UTC, with trials of 3 active days within 10 calendar days.
 import json
+import tasks
+import server/access_test { Customer }
+import server/request_search
 import server/scenarios {
   Reply, TestClient, anonymous, as_user, day, hour, kill, move_clock, start, wait,
 }
@@ -438,4 +441,94 @@ test "after cuts, everyone has the trial they'd have had if those links had neve
         == app().get("/accounts/b.{person.name}/trial").body
     }
   })
+}
+
+// With `only: []` there are no faults, and just the order of the server's tasks changes.
+test "callers who act at the same time lose nothing, and their day counts once" {
+  with_server(() => {
+    sign_up("ann", "acme", "visa")
+    sign_up("bo", "acme", "amex")
+    statuses = simulate(only: [], () => tasks.map_index(7, caller => match caller {
+      0 => report_day("ann", "2027-03-01").status()
+      1 => report_day("bo", "2027-03-01").status()
+      2 | 3 => extend("ann", `{"active_days":2}`).status()
+      4 => cut("ann", "payment").status()
+      else => try_sign_up("cy", payment: "visa").status()
+    }))
+
+    expect statuses[..5] == [204, 204, 201, 201, 200] and statuses[5..].sorted() == [201, 409]
+    expect trial("bo") == "open 1/7 until 2027-03-10"
+    expect trial("cy") == "open 0/3 until 2027-03-10"
+  })
+}
+
+fn one_of_each_write() -> List<Reply> {
+  [
+    app().with_header("idempotency-key", "1").post("/accounts", `{"id":"cy","domain":"bolt"}`),
+    report_day("bo", "2027-03-01"),
+    sam().with_header("idempotency-key", "2").post("/accounts/bo/extensions", `{"active_days":2}`),
+    cut("bo", "payment"),
+  ]
+}
+
+// This runs many times, with a crash, a power loss or a bad disk at each write and sync in turn.
+test "whatever fails, what was acknowledged is kept, and a retry does nothing twice" {
+  set_time_limit(120s)
+  with_server(() => {
+    sign_up("ann", "acme", "visa")
+    sign_up("bo", "bolt", "visa")
+    replies = simulate(one_of_each_write)
+
+    bo = sam().get("/accounts/bo/group")
+    if replies[0].end is :status(201) { expect bo.contains(`"id":"cy"`) }
+    if replies[1].end is :status(204) { expect bo.int_at("trial.days_used") == 1 }
+    if replies[2].end is :status(201) { expect bo.int_at("trial.days_allowed") == 5 }
+    if replies[3].end is :status(200) { expect bo.text_at("accounts.0.id") == "bo" }
+
+    expect one_of_each_write().map(reply => reply.status()) == [201, 204, 201, 200]
+    expect trial("cy") == "open 1/5 until 2027-03-10"
+    expect trial("ann") == "open 0/3 until 2027-03-10"
+  })
+}
+
+test "the product can't use any of sales' routes" {
+  with_server(() => {
+    sign_up("ann", "acme")
+    for (method, path) in [
+      ("GET", "/groups"),
+      ("GET", "/accounts/ann/group"),
+      ("POST", "/accounts/ann/cuts"),
+      ("DELETE", "/accounts/ann/cuts/domain"),
+      ("POST", "/accounts/ann/extensions"),
+      ("DELETE", "/accounts/ann/extensions/1"),
+      ("GET", "/public-domains"),
+      ("POST", "/public-domains"),
+      ("POST", "/public-domains/remove"),
+    ] {
+      expect app().call(method, path, "").status() == 403
+      expect anonymous().call(method, path, "").status() == 401
+    }
+
+    expect anonymous().get("/accounts/ann/trial").status() == 401
+    expect anonymous().post("/accounts/ann/activity", `{}`).status() == 401
+  })
+}
+
+// Sends each kind of write once, which gives the search requests to vary.
+fn set_up_customer(name: Str) -> Customer {
+  sign_up(name, "acme", "visa")
+  use_product(name)
+  granted = extend(name, `{"active_days":1}`)
+  _ = sam().delete("/accounts/{name}/extensions/{granted.text_at("id")}")
+  for link in ["domain", "payment"] { _ = cut(name, link) }
+  _ = sam().delete("/accounts/{name}/cuts/domain")
+  for path in ["/public-domains", "/public-domains/remove"] {
+    _ = sam().post(path, `{"domain":"acme"}`)
+  }
+
+  Customer { people: [sam(), app()] }
+}
+
+test "no sequence of requests breaks a rule or causes a panic" (seed: request_search.Seed) {
+  request_search.run(with_server, seed, set_up_customer)
 }
