@@ -532,3 +532,33 @@ fn set_up_customer(name: Str) -> Customer {
 test "no sequence of requests breaks a rule or causes a panic" (seed: request_search.Seed) {
   request_search.run(with_server, seed, set_up_customer)
 }
+
+test "trials are 14 days within 45 by default, and new terms apply only to new customers" {
+  tokens = ["PRODUCT_TOKENS=app:{product_token}", "SALES_TOKENS=sam:{sales_token}"]
+  scenarios.run(main, settings: [tokens[0], tokens[1]], () => {
+    sign_up("ann", "acme")
+    start(["TRIAL_ACTIVE_DAYS=3", "TRIAL_CALENDAR_DAYS=10"])
+    sign_up("bo", "acme")
+    sign_up("cy", "other")
+    expect trial("bo") == "open 0/14 until 2027-04-14"
+    expect trial("cy") == "open 0/3 until 2027-03-10"
+  })
+}
+
+test "the server doesn't start with bad settings" {
+  (bad, named) = each(
+    (["SALES_TOKENS=sam:{sales_token}", "TRIAL_CALENDAR_DAYS=14"], "TRIAL_CALENDAR_DAYS"),
+    (["SALES_TOKENS=sam:{product_token}", "TRIAL_CALENDAR_DAYS=15"], "SALES_TOKENS"),
+    (["SALES_TOKENS=app:{sales_token}", "TRIAL_CALENDAR_DAYS=15"], "SALES_TOKENS"),
+  )
+
+  scenarios.run(
+    main,
+    autostart: false,
+    settings: ["PRODUCT_TOKENS=app:{product_token}", bad[0], bad[1]],
+    () => {
+      ended = scenarios.run_command("")
+      expect ended.exit_code == 2 and ended.stderr.contains(named)
+    },
+  )
+}
