@@ -333,6 +333,19 @@ test "a link that never existed can't be cut" {
   })
 }
 
+test "a group's accounts come in pages, and a cut between two of them skips nobody" {
+  with_server(() => {
+    for id in ["di", "cy", "bo", "al"] { sign_up(id, "acme") }
+    first = sam().get("/accounts/al/group?limit=2")
+    expect first.int_at("size") == 4 and first.int_at("accounts.size") == 2
+    expect first.text_at("accounts.0.id") == "di" and first.text_at("accounts.1.id") == "cy"
+    _ = cut("di", "domain")
+    second = sam().get("/accounts/al/group?limit=2&from={first.int_at("next")}")
+    expect second.text_at("accounts.0.id") == "bo" and second.text_at("accounts.1.id") == "al"
+    expect second.int_at("size") == 3 and second.json_at("next") == "null"
+  })
+}
+
 test "each group is listed once, under its first sign-up" {
   with_server(() => {
     for id in ["cy", "al", "ed"] { sign_up(id, "acme") }

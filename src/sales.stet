@@ -7,7 +7,7 @@ import server/verbs { Verbs }
 import ./account { Days, Extension, Label, LabelKind, Reason, max_days }
 import ./groups
 import ./state { database, Marking }
-import ./views { GroupView, TrialView }
+import ./views { GroupView, PageSize, TrialView, usual_page_size }
 
 pub fn add_routes(edit router: http.Router<Text>) {
   router.read("GET /groups", list_groups)
@@ -21,8 +21,7 @@ pub fn add_routes(edit router: http.Router<Text>) {
   router.write("POST /public-domains/remove", unmark_public)
 }
 
-type PageSize = Int where 1 <= it <= 200
-data Wanted is http.Query { from: Text = "", limit: PageSize = 50 }
+data Wanted is http.Query { from: Text = "", limit: PageSize = usual_page_size }
 
 data GroupSummary { first_account: Text, size: Int, trial: TrialView }
 data Groups { groups: List<GroupSummary>, next: Text? }
@@ -46,10 +45,13 @@ fn list_groups(_: Staff<Text>, request: Request, wanted: Wanted) -> Groups {
   })
 }
 
-fn show_group(_: Staff<Text>, request: Request, id: Str) -> GroupView {
+data WantedMembers is http.Query { from: Int = 0, limit: PageSize = usual_page_size }
+
+fn show_group(_: Staff<Text>, request: Request, id: Str, wanted: WantedMembers) -> GroupView {
   today = time.date(Clock.now())
   database.read(request, state => {
-    views.group_view(state, error.found(groups.group_of(state, id)), today)
+    group = error.found(groups.group_of(state, id))
+    views.group_view(state, group, today, wanted.from, wanted.limit)
   })
 }
 

@@ -28,7 +28,19 @@ pub fn trial_view(trial: Trial, today: Date) -> TrialView {
   }
 }
 
-pub data GroupView is Json { trial: TrialView, active_days: List<Date>, accounts: List<MemberView> }
+// `accounts` is one page of the group's accounts, and `next` is where the following page starts.
+pub data GroupView {
+  trial: TrialView,
+  active_days: List<Date>,
+  size: Int,
+  accounts: List<MemberView>,
+  next: Int?,
+}
+
+pub GroupView is Json { writes_null = true }
+
+pub type PageSize = Int where 1 <= it <= 200
+pub const usual_page_size = 50
 
 pub data MemberView {
   id: Text,
@@ -44,11 +56,21 @@ pub MemberView is Json { writes_null = true }
 
 pub data CutView { link: LabelKind, label: Text, reason: Text, by: Text, at: Moment }
 
-pub fn group_view(state: State, group: Group, today: Date) -> GroupView {
+// The page starts at the account whose number is `from`, so a cut between two pages skips nobody.
+pub fn group_view(
+  state: State,
+  group: Group,
+  today: Date,
+  from: Int = 0,
+  limit: PageSize = usual_page_size,
+) -> GroupView {
+  rest = group.members[group.members.partition_point(member => member.account.number < from)..]
   GroupView {
     trial: trial_view(group.trial, today),
     active_days: group.trial.active_days.keys().sorted(),
-    accounts: group.members.map(member => member_view(state, member)),
+    size: group.members.size,
+    accounts: rest.first_items(limit).map(member => member_view(state, member)),
+    next: rest.get(limit)?.account.number,
   }
 }
 
