@@ -4,7 +4,7 @@
 SPEC.md is a short brief. These are the places where another reading would change what users get.
 
 1. **What is a link?** Here it's one account's hold on one of its two labels. Cutting it parts that account from everyone who shares the label, now or later. They stay in one group if another link still joins them. The other reading, a pair of accounts, would let the next sign-up with that label undo the cut.
-2. **Does the service refuse use once a trial is over?** It says that the trial is over, and the product turns the user away. Use that the product reports is always recorded. If a link could get a report refused, cutting that link couldn't give back the trial that would have been.
+2. **Does the service refuse use once a trial is over?** It says that the trial is over, and the product turns the user away. Use that the product reports is always recorded. If a link could get a report refused, cutting that link couldn't give back the trial that would have been. A day on which a mistaken link kept someone out isn't use, and isn't added to their deadline either. Sales can grant an extension for that.
 3. **Who keeps an extension after a cut?** The account that it was granted to, and so that account's side.
 4. **What if a sign-up joins two groups?** They become one, with the terms of the earliest sign-up, the active days of both, and the extensions of both. That may end a trial at once. If they've used more days than they're allowed, an extension pays for those first.
 5. **Whose day is it?** A day is a date in UTC, since colleagues may be in different time zones.

@@ -1,3 +1,78 @@
 # One Fair Trial
 
 An HTTP service that links sign-ups belonging to the same customer, gives them one trial between them, and counts only the days on which they use the product.
+
+Accounts that share a payment method, or a company domain that isn't marked as public, form a group, even through a chain of others. A group has the terms of its first sign-up, plus its accounts' extensions. Only facts about single accounts are stored, and groups are worked out on each read, so a cut takes effect at once and leaves no trace in either trial. NOTES.md has the finer rules.
+
+## Running it
+
+    stet build
+    PRODUCT_TOKENS=app:[REDACTED] SALES_TOKENS=sam:[REDACTED] tmp/main
+
+| Setting | Default | Meaning |
+|-|-|-|
+| `PRODUCT_TOKENS`, `SALES_TOKENS` | required | Bearer tokens, as `name:token,name:token` |
+| `TRIAL_ACTIVE_DAYS` | 14 | The days of use in a new trial |
+| `TRIAL_CALENDAR_DAYS` | 45 | The days until it expires: more than the above, and at most 3,650 |
+| `HOST`, `PORT`, `DATA` | 127.0.0.1, 8080, data | Where it listens, and the folder for its data |
+
+Ann and Bo sign up with the same card, and Bo inherits the day that Ann has used. Then sales cut the link, and give Bo five more days:
+
+    app() { curl -s -H 'Authorization: Bearer [REDACTED]' 127.0.0.1:8080"$@"; echo; }
+    sam() { curl -s -H 'Authorization: Bearer [REDACTED]' 127.0.0.1:8080"$@"; echo; }
+
+    app /accounts --json '{"id": "ann", "domain": "d-acme", "payment": "card-7"}'
+    app /accounts/ann/activity --json '{}'
+    app /accounts --json '{"id": "bo", "domain": "d-bolt", "payment": "card-7"}'
+    app /accounts/bo/trial      # "days_left":13
+
+    sam /accounts/bo/cuts --json '{"link": "payment", "reason": "an agency paid for both"}'
+    sam /accounts/bo/extensions --json '{"active_days": 5}'
+    app /accounts/bo/trial      # "days_left":19
+
+## Routes
+
+The product asks for the trial, lets the user in if its `status` is `open`, and then reports their use. Sales staff may call these three too. A `?` marks a field that may be left out, and dates are in UTC, as `2027-03-01`.
+
+| Route | Body | What it does |
+|-|-|-|
+| `POST /accounts` | `id`, `domain?`, `payment?` | Records a sign-up, or gives 409 if the id is taken |
+| `GET /accounts/:id/trial` | | Gives `status` (`open`, `used_up` or `expired`), `today`, `started`, `deadline`, `days_allowed`, `days_used` and `days_left` |
+| `POST /accounts/:id/activity` | `day?` | Records use today, or on an earlier day since the sign-up |
+
+Only sales staff may call the rest.
+
+| Route | Body | What it does |
+|-|-|-|
+| `GET /groups` | | Lists each group's first account, size and trial |
+| `GET /accounts/:id/group` | | Gives the group's trial and active days, and its accounts with their labels, days, extensions and cuts |
+| `POST /accounts/:id/extensions` | `active_days?`, `deadline?`, `reason?` | Grants more active days, a later deadline or both |
+| `DELETE /accounts/:id/extensions/:extension_id` | | Withdraws an extension |
+| `POST /accounts/:id/cuts` | `link` (`domain` or `payment`), `reason?` | Parts the account from that label, and gives the `groups` on each side. There's just one if another link still joins them |
+| `DELETE /accounts/:id/cuts/:link` | | Restores a link |
+| `GET /public-domains` | | Lists the public domains |
+| `POST /public-domains` | `domain` | Marks a domain as public |
+| `POST /public-domains/remove` | `domain` | Removes the mark |
+
+- Lists come in pages. Pass `?limit=` (50 by default, up to 200), and a reply's `next` as `?from=`.
+- An error is `{"error": CODE, "message": TEXT}`. `GET /healthz` needs no token.
+- To retry a write safely, send the same `Idempotency-Key` header each time. Without one, a repeated extension is granted twice.
+- An id is up to 128 letters, digits and `- _ . @ +`, and can't begin with a dot. A label is up to 512 bytes, and a reason up to 500. An account may have 100 extensions, each of up to 3,650 days.
+
+## What's proved, and what isn't
+
+**Proved,** taking the store's word for its tables and indexes:
+- A group is exactly the accounts that a chain of shared payment methods and non-public domains leads to. Someone who gave only a public domain is alone.
+- A group's active days are exactly those on which one of its accounts was active, each counted once.
+- Given a group's accounts, its trial has the first sign-up's start and terms, plus every extension. A later colleague's own terms add nothing.
+- A trial is open just when using it today would keep the group within its days and its deadline.
+- A cut leaves the account as it would be without that label, and changes no other account and no public domain.
+- No route removes a sign-up, changes its start or its terms, or forgets a day of use.
+
+**Checked on every change:** only sales staff can extend a trial, cut or restore a link, or say which domains are public.
+
+**Only tested:**
+- That after a history of sign-ups, use, extensions and cuts, each side has the trial it would have had without the cut links. Generated histories are run both ways, and against a plain model.
+- That the routes pass the right values to the proved code, and send what it returns. Also tokens, settings, paging, restoring a link and withdrawing an extension.
+- That acknowledged writes survive crashes, power cuts and callers who act at the same time.
+- Size. Reading a trial takes time in proportion to its group, and a script tries a group of 20,000.

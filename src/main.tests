@@ -89,6 +89,7 @@ test "a bad id or label is refused" {
 
     expect try_sign_up("a".repeat(128), "d".repeat(512), "p".repeat(512)).status() == 201
     expect try_sign_up("Ann_1-b+c@d.e").status() == 201
+    expect trial("Ann_1-b+c@d.e") == "open 0/3 until 2027-03-10"
   })
 }
 
