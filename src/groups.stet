@@ -102,25 +102,17 @@ fn linked_ids(state: State, start: Str) -> List<Text> {
 
   var ids: List<Text> = [start], found = Set.of(ids), followed = Set<Link>(), at = 0
   while at < ids.size {
-    invariant ids.size > 0 and ids[0] == start
-    invariant every id: Text { found.has(id) == ids.has(id) }
-    invariant every i in 0..ids.size {
-      every j in 0..i { ids[i] != ids[j] }
-    }
-
-    invariant every i in 1..ids.size {
-      any j in 0..i { are_linked(state, ids[j], ids[i]) }
-    }
-
-    invariant every link: Link {
-      every id: Text {
-        if followed.has(link) and holds(state, id, link) { found.has(id) }
-      }
-    }
-
+    // Everyone who's linked to an account before `at` has been found.
     invariant every i in 0..at {
       every other: Text {
         if are_linked(state, ids[i], other) { found.has(other) }
+      }
+    }
+
+    // So has every holder of a label that was followed, which is why it needn't be followed again.
+    invariant every link: Link {
+      every id: Text {
+        if followed.has(link) and holds(state, id, link) { found.has(id) }
       }
     }
 

@@ -65,10 +65,6 @@ fn extended_deadline(original: Date, accounts: [Account]) -> Date {
     }
 
     for at, extension in account.extensions {
-      invariant every day: Date {
-        if grants_deadline(accounts[..done], day) { day <= latest }
-      }
-
       invariant every earlier in account.extensions[..at] {
         if earlier.deadline is some(day) { day <= latest }
       }
