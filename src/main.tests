@@ -142,6 +142,21 @@ test "a late report counts for its own day, if the account could have been activ
   })
 }
 
+test "use that's reported after the deadline is kept, whichever day it was on" {
+  with_server(() => {
+    sign_up("ann")
+    wait(day * 20)
+    for date in ["2027-03-02", "2027-03-15"] { expect report_day("ann", date).status() == 204 }
+    use_product("ann")
+    expect sam().get("/accounts/ann/group").json_at("active_days")
+      == `["2027-03-02","2027-03-15","2027-03-21"]`
+
+    expect extend("ann", `{"deadline":"2027-03-30"}`).status() == 201
+    wait(day)
+    expect trial("ann") == "used_up 3/3 until 2027-03-30"
+  })
+}
+
 test "use is still recorded when the clock is set back past the sign-up" {
   with_server(() => {
     sign_up("ann")
@@ -243,6 +258,23 @@ test "an extension reopens the whole group's trial, until it's withdrawn" {
   })
 }
 
+test "withdrawing an extension takes the one that's named, and only from its own account" {
+  withdrawn = each(0..3)
+  with_server(() => {
+    for id in ["ann", "bo"] { sign_up(id, "acme") }
+    var granted = [`{"active_days":1}`, `{"active_days":2}`, `{"active_days":4}`].map(
+      body => extend("ann", body)
+    )
+    mistake = granted.remove(withdrawn)
+    expect sam().delete("/accounts/bo/extensions/{mistake.text_at("id")}").status() == 404
+    expect trial("bo") == "open 0/10 until 2027-03-10"
+    expect sam().delete("/accounts/ann/extensions/{mistake.text_at("id")}").status() == 204
+    expect trial("bo") == "open 0/{10 - mistake.int_at("active_days")} until 2027-03-10"
+    expect sam().get("/accounts/ann/group").json_at("accounts.0.extensions")
+      == "[{granted[0].body},{granted[1].body}]"
+  })
+}
+
 test "a bad extension is refused" {
   with_server(() => {
     sign_up("ann")
@@ -310,6 +342,24 @@ test "a cut gives each side its own start, days and extensions, and can be undon
   })
 }
 
+test "restoring a link keeps the account's days, its extensions and its other cut" {
+  (first, second) = each(("domain", "payment"), ("payment", "domain"))
+  with_server(() => {
+    for id in ["ann", "bo"] { sign_up(id, "acme", "visa") }
+    use_product("bo")
+    expect extend("bo", `{"active_days":2}`).status() == 201
+    uncut = sam().get("/accounts/bo/group").body
+    expect cut("bo", second).status() == 200
+    cut_once = sam().get("/accounts/bo/group").body
+    expect cut("bo", first).status() == 200
+
+    expect sam().delete("/accounts/bo/cuts/{first}").status() == 204
+    expect sam().get("/accounts/bo/group").body == cut_once
+    expect sam().delete("/accounts/bo/cuts/{second}").status() == 204
+    expect sam().get("/accounts/bo/group").body == uncut
+  })
+}
+
 test "a cut shows one group if another link remains, or the label linked nobody" {
   with_server(() => {
     for id in ["ann", "bo"] { sign_up(id, "acme", "visa") }
@@ -322,6 +372,17 @@ test "a cut shows one group if another link remains, or the label linked nobody"
     for id in ["cy", "di"] { sign_up(id, "mail") }
     _ = sam().post("/public-domains", `{"domain":"mail"}`)
     expect cut("cy", "domain").int_at("groups.size") == 1
+  })
+}
+
+// The route doesn't send the response to its write, so it could lose a refusal that came that way.
+test "a cut that reuses another's idempotency key isn't acknowledged" {
+  with_server(() => {
+    sign_up("ann", "acme", "visa")
+    keyed = sam().with_header("idempotency-key", "1")
+    expect keyed.post("/accounts/ann/cuts", `{"link":"domain"}`).status() == 200
+    expect keyed.post("/accounts/ann/cuts", `{"link":"payment"}`).text_at("error") == "key_reused"
+    expect sam().get("/accounts/ann/group").text_at("accounts.0.payment") == "visa"
   })
 }
 
