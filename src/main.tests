@@ -422,30 +422,60 @@ test "each group is listed once, under its first sign-up" {
   })
 }
 
-// Takes an action on the server, and returns whether it was accepted. Ids and labels begin with
-// `world`, so that one server can hold two histories that have nothing in common.
-fn act(world: Str, action: Action, today: Int) -> Bool {
+// One history on the server. Its ids and labels begin with `prefix`, so that one server can hold
+// two that have nothing in common. It keeps the path of each extension and each cut that stands.
+type World { prefix: Text, extensions: List<Text> = [], cuts: List<Text> = [] }
+
+fn World.id(self, person: Person) -> Text { "{@prefix}{person.name}" }
+
+// Takes an action on the server, and returns whether it was accepted.
+fn World.act(edit self, action: Action, today: Int) -> Bool {
   reply = match action {
     :sign_up(person, Labels { domain, payment }) => {
       new = SignUp {
-        id: "{world}{person.name}",
-        domain: domain.map(name => "{world}{name.name}"),
-        payment: payment.map(name => "{world}{name.name}"),
+        id: @id(person),
+        domain: domain.map(name => "{@prefix}{name.name}"),
+        payment: payment.map(name => "{@prefix}{name.name}"),
       }
 
       app().post("/accounts", json.encode(new))
     }
-    :use_product(person) => app().post("/accounts/{world}{person.name}/activity", `{}`)
+    :use_product(person) => app().post("/accounts/{@id(person)}/activity", `{}`)
+    :report_late(person, days_ago) => {
+      reported = report_day(@id(person), model.date_of(today - days_ago))
+      if reported.status() == 400 and reported.text_at("error") == "before_sign_up" { return false }
+      reported
+    }
     :extend(person, active_days, days_from_now) => {
       body = json.object()
         .put("active_days", active_days)
         .put("deadline", model.date_of(today + days_from_now))
-      extend("{world}{person.name}", body.finish())
+      granted = extend(@id(person), body.finish())
+      if granted.status() == 201 {
+        @extensions.push("/accounts/{@id(person)}/extensions/{granted.text_at("id")}")
+      }
+
+      granted
     }
-    :cut(person, kind) => cut("{world}{person.name}", kind.name)
+    :withdraw(pick) => {
+      if @extensions.is_empty() { return false }
+      sam().delete(@extensions.remove(pick % @extensions.size))
+    }
+    :cut(person, kind) => {
+      sides = cut(@id(person), kind.name)
+      if sides.status() == 200 {
+        @cuts.push_unique("/accounts/{@id(person)}/cuts/{kind.name}")
+      }
+
+      sides
+    }
+    :restore(pick) => {
+      if @cuts.is_empty() { return false }
+      sam().delete(@cuts.remove(pick % @cuts.size))
+    }
     :set_public(name, is_public) => {
       path = if is_public { "/public-domains" } else { "/public-domains/remove" }
-      sam().post(path, json.object().put("domain", "{world}{name.name}").finish())
+      sam().post(path, json.object().put("domain", "{@prefix}{name.name}").finish())
     }
     :wait_days(days) => {
       wait(day * days)
@@ -457,7 +487,7 @@ fn act(world: Str, action: Action, today: Int) -> Bool {
   reply.status() < 300
 }
 
-type Actions = List<Action> where it.size <= 30
+type Actions = List<Action> where it.size <= 45
 
 // Three people sign up first, on different days, so that most actions have an account to act on.
 fn history(first_labels: [Labels; 3], rest: Actions) -> List<Action> {
@@ -473,18 +503,26 @@ fn history(first_labels: [Labels; 3], rest: Actions) -> List<Action> {
 test "the server agrees with a plain model" (first_labels: [Labels; 3], rest: Actions) {
   set_time_limit(120s)
   with_server(() => {
-    var expected = Model()
+    var world = World { prefix: "" }, expected = Model()
     for action in history(first_labels, rest) {
-      expect act("", action, expected.today) == expected.apply(action)
+      expect world.act(action, expected.today) == expected.apply(action)
       for person in Person.all.filter(each => expected.has(each)) {
         expect trial(person.name) == expected.trial(person)
       }
     }
+
+    // A fact that was lost may not have changed a trial yet. All of them have to be on the disk.
+    kill()
+    start([])
+    for person in Person.all.filter(each => expected.has(each)) {
+      expect json.decode<model.Shown>(sam().get("/accounts/{person.name}/group").body)
+        == expected.shown(person)
+    }
   })
 }
 
-// In world "a." the links exist until they're cut. In world "b." those labels are never sent. The
-// model only says which cuts there will be.
+// In one world, links are cut and restored. In the other, nothing is ever cut, and the labels whose
+// cuts stand at the end are never sent. The model only says which those will be.
 test "after cuts, everyone has the trial they'd have had if those links had never existed" (
   first_labels: [Labels; 3],
   rest: Actions,
@@ -496,24 +534,30 @@ test "after cuts, everyone has the trial they'd have had if those links had neve
   for action in actions { _ = outcome.apply(action) }
 
   with_server(() => {
-    var today = 0
+    var with_cuts = World { prefix: "a." }, never_linked = World { prefix: "b." }, today = 0
     for action in actions {
-      _ = act("a.", action, today)
+      _ = with_cuts.act(action, today)
       match action {
         :sign_up(person, labels) => {
           domain = if outcome.cuts.has((person, :domain)) { none } else { labels.domain }
           payment = if outcome.cuts.has((person, :payment)) { none } else { labels.payment }
-          _ = act("b.", :sign_up(person, Labels { domain, payment }), today)
+          _ = never_linked.act(:sign_up(person, Labels { domain, payment }), today)
         }
-        :use_product(_) | :extend(_, _, _) | :set_public(_, _) => _ = act("b.", action, today)
-        :cut(_, _) => {}
+        :use_product(_)
+            | :report_late(_, _)
+            | :extend(_, _, _)
+            | :withdraw(_)
+            | :set_public(_, _) => {
+          _ = never_linked.act(action, today)
+        }
+        :cut(_, _) | :restore(_) => {}
         :wait_days(days) => today += days
       }
     }
 
     for person in Person.all.filter(each => outcome.has(each)) {
-      expect app().get("/accounts/a.{person.name}/trial").body
-        == app().get("/accounts/b.{person.name}/trial").body
+      expect app().get("/accounts/{with_cuts.id(person)}/trial").body
+        == app().get("/accounts/{never_linked.id(person)}/trial").body
     }
   })
 }

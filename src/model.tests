@@ -1,21 +1,28 @@
 // A slow, plain version of the service, written from SPEC.md and NOTES.md. It calls none of the
 // real code. Days are counted from 2027-03-01, and a trial has 3 active days within 10.
+import json { Json }
 import time
 
 pub type Person = ann | bo | cy | di | ed
 pub type Name = red | green | blue  // With so few labels, sign-ups often share one.
 pub type Kind = domain | payment
 pub type Few = Int where 1 <= it <= 4
+pub type Span = Int where 1 <= it <= 12  // in days, and long enough to pass a deadline
 
 pub data Labels { domain: Name?, payment: Name? }
 
+// `withdraw` and `restore` pick from the extensions and the cuts that stand, counting round from
+// the oldest, so that they seldom miss.
 pub type Action =
   | sign_up(Person, Labels)
   | use_product(Person)
-  | extend(Person, active_days: Few, days_from_now: Few)
+  | report_late(Person, days_ago: Span)
+  | extend(Person, active_days: Few, days_from_now: Span)
+  | withdraw(pick: Few)
   | cut(Person, Kind)
+  | restore(pick: Few)
   | set_public(Name, Bool)
-  | wait_days(Few)
+  | wait_days(Span)
 
 data Arrival { person: Person, day: Int, labels: Labels }
 data Grant { person: Person, active_days: Int, deadline: Int }
@@ -44,14 +51,27 @@ pub fn Model.apply(edit self, action: Action) -> Bool {
       if not @has(person) { return false }
       @uses.push((person, @today))
     }
+    :report_late(person, days_ago) => {
+      arrival = @arrivals.first_where(each => each.person == person) else return false
+      if @today - days_ago < arrival.day { return false }
+      @uses.push((person, @today - days_ago))
+    }
     :extend(person, active_days, days_from_now) => {
       if not @has(person) { return false }
       @grants.push(Grant { person, active_days, deadline: @today + days_from_now })
     }
+    :withdraw(pick) => {
+      if @grants.is_empty() { return false }
+      _ = @grants.remove(pick % @grants.size)
+    }
     :cut(person, kind) => {
       arrival = @arrivals.first_where(each => each.person == person) else return false
       if arrival.labels.of(kind) is none { return false }
-      @cuts.push((person, kind))
+      @cuts.push_unique((person, kind))
+    }
+    :restore(pick) => {
+      if @cuts.is_empty() { return false }
+      _ = @cuts.remove(pick % @cuts.size)
     }
     :set_public(name, true) => @public.add(name)
     :set_public(name, false) => return @public.swap_remove(name)
@@ -110,6 +130,52 @@ pub fn Model.trial(self, person: Person) -> Text {
   }
 
   "{status} {used}/{allowed} until {date_of(deadline)}"
+}
+
+// What sales see of each account in a group.
+pub data Shown { accounts: List<ShownAccount> }
+pub Shown is Json
+
+pub data ShownAccount {
+  id: Text,
+  signed_up: Text,
+  domain: Name?,
+  payment: Name?,
+  active_days: List<Text>,
+  extensions: List<ShownExtension>,
+  cuts: List<ShownCut>,
+}
+
+pub data ShownExtension { active_days: Int, deadline: Text }
+pub data ShownCut { link: Kind, label: Name }
+
+pub fn Model.shown(self, person: Person) -> Shown {
+  Shown { accounts: @group(person).map(arrival => @shown_account(arrival)) }
+}
+
+fn Model.shown_account(self, arrival: Arrival) -> ShownAccount {
+  Arrival { person, day, labels } = arrival
+  var active_days = List<Text>()
+  for each in 0..=@today {
+    if @uses.has((person, each)) { active_days.push(date_of(each)) }
+  }
+
+  cut_kinds = Kind.all.filter(kind => @cuts.has((person, kind)))
+  ShownAccount {
+    id: person.name,
+    signed_up: date_of(day),
+    domain: if cut_kinds.has(:domain) { none } else { labels.domain },
+    payment: if cut_kinds.has(:payment) { none } else { labels.payment },
+    active_days,
+    extensions: @grants.filter(grant => grant.person == person).map(grant => ShownExtension {
+      active_days: grant.active_days,
+      deadline: date_of(grant.deadline),
+    }),
+    cuts: cut_kinds.map(link => ShownCut {
+      link,
+      label: labels.of(link) else panic("only a label is cut"),
+    }),
+  }
 }
 
 pub fn date_of(day: Int) -> Text {
