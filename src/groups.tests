@@ -13,7 +13,7 @@ fn members(state: State, id: Str) -> Text {
 }
 
 test "a chain of shared labels makes one group, in order of arrival" {
-  var state = State {}
+  var state = State()
   sign_up(edit state, "di", "acme", "visa")
   sign_up(edit state, "bo", "bolt", "amex")
   sign_up(edit state, "ed", "edge", "cash")
@@ -26,7 +26,7 @@ test "a chain of shared labels makes one group, in order of arrival" {
 }
 
 test "missing labels, other spellings and labels of the other kind link nobody" {
-  var state = State {}
+  var state = State()
   sign_up(edit state, "al", none, none)
   sign_up(edit state, "bo", none, none)
   sign_up(edit state, "cy", "x", "y")
@@ -36,8 +36,8 @@ test "missing labels, other spellings and labels of the other kind link nobody" 
 }
 
 test "a public domain links nobody, and leaves payment methods alone" {
-  var state = State {}
-  state.public_domains.put("mail", Marking { by: "sam", at: Moment.epoch() })
+  var state = State()
+  state.mark_public("mail", Marking { by: "sam", at: Moment.epoch() })
   sign_up(edit state, "al", "mail", "visa")
   sign_up(edit state, "bo", "mail", "mail")
   sign_up(edit state, "cy", "mail", "visa")

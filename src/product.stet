@@ -36,9 +36,9 @@ data Activity is Json { day: Date? }  // A report that's late says which day it'
 fn report_use(caller: SignedIn<Text>, request: Request, id: Str, activity: Activity) -> Response {
   database.write(request, caller, (state, tx) => {
     today = time.date(tx.now)
-    var account = error.found(state.accounts.get(id))
-    account.record_use(activity.day else today, today) catch bad_day { fail refusal_of(bad_day) }
-    state.accounts.put(id, account)
+    day = activity.day else today
+    is_known = state.record_use(id, day, today) catch bad_day { fail refusal_of(bad_day) }
+    if not is_known { fail error.not_found() }
     http.empty(204)
   })
 }

@@ -85,8 +85,6 @@ fn restore_link(caller: Staff<Text>, request: Request, id: Str, link: LabelKind)
   })
 }
 
-const max_extensions = 100  // for each account
-
 data NewExtension is Json { active_days: Days?, deadline: Date?, reason: Reason = "" }
 
 fn grant_extension(caller: Staff<Text>, request: Request, id: Str, new: NewExtension) -> Response {
@@ -95,14 +93,10 @@ fn grant_extension(caller: Staff<Text>, request: Request, id: Str, new: NewExten
   }
 
   database.write(request, caller, (state, tx) => {
-    var account = error.found(state.accounts.get(id))
+    if not state.accounts.has(id) { fail error.not_found() }
     if new.deadline is some(day)
         and not (0 <= time.days_between(time.date(tx.now), day) <= max_days) {
       fail error.bad_request("the deadline is past, or over ten years away", code: "bad_deadline")
-    }
-
-    if account.extensions.size >= max_extensions {
-      fail error.conflict("that account has too many extensions", code: "too_many_extensions")
     }
 
     extension = Extension {
@@ -114,8 +108,10 @@ fn grant_extension(caller: Staff<Text>, request: Request, id: Str, new: NewExten
       at: tx.now,
     }
 
-    account.extensions.push(extension)
-    state.accounts.put(id, account)
+    if not state.grant_extension(id, extension) {
+      fail error.conflict("that account has too many extensions", code: "too_many_extensions")
+    }
+
     Created(views.extension_view(extension)).respond()
   })
 }
@@ -127,10 +123,7 @@ fn withdraw_extension(
   extension_id: Str,
 ) -> Response {
   database.write(request, caller, (state, _) => {
-    var account = error.found(state.accounts.get(id))
-    at = error.found(account.extensions.find_where(extension => extension.id == extension_id))
-    _ = account.extensions.remove(at)
-    state.accounts.put(id, account)
+    if not state.withdraw_extension(id, extension_id) { fail error.not_found() }
     http.empty(204)
   })
 }
@@ -154,18 +147,14 @@ data Domain is Json { domain: Label }
 
 fn mark_public(caller: Staff<Text>, request: Request, given: Domain) -> Response {
   database.write(request, caller, (state, tx) => {
-    if not state.public_domains.has(given.domain) {
-      state.public_domains.insert(given.domain, Marking { by: tx.user_id, at: tx.now })
-    }
-
+    state.mark_public(given.domain, Marking { by: tx.user_id, at: tx.now })
     http.empty(204)
   })
 }
 
 fn unmark_public(caller: Staff<Text>, request: Request, given: Domain) -> Response {
   database.write(request, caller, (state, _) => {
-    if not state.public_domains.has(given.domain) { fail error.not_found() }
-    state.public_domains.remove(given.domain)
+    if not state.unmark_public(given.domain) { fail error.not_found() }
     http.empty(204)
   })
 }

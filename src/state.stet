@@ -3,21 +3,25 @@ import time { Date }
 import server/saved_state { Tx }
 import server/store
 import ./access { sales_role }
-import ./account { Account, AccountId, Label, LabelKind, Reason, Terms }
+import ./account { Account, AccountId, Extension, Label, LabelKind, Reason, Terms }
 
 pub data Marking { by: Text, at: Moment }
 
 pub data Cut { label: Label, reason: Reason, by: Text, at: Moment }
 
+// Only this module can edit the tables, so every write is one of the methods below. Their claims
+// say just what each one changes.
 pub type State {
-  pub accounts: store.Table<Text, Account, store.InMemory, ByLabel> = store.Table(),
-  pub public_domains: store.Table<Text, Marking> = store.Table(),
+  pub readonly accounts: store.Table<Text, Account, store.InMemory, ByLabel> = store.Table(),
+  pub readonly public_domains: store.Table<Text, Marking> = store.Table(),
 
   // By account and kind of label. These are only shown and undone: no group or trial reads them.
-  pub cuts: store.Table<(Text, Text), Cut> = store.Table(),
+  pub readonly cuts: store.Table<(Text, Text), Cut> = store.Table(),
 }
 
 pub State is store.Tables
+
+pub fn State.new() -> State { State {} }
 
 pub const database = saved_state.Database<State>.new()
 
@@ -42,6 +46,12 @@ pub fn State.holders(self, kind: LabelKind, label: Str) -> List<Text> {
   }
 }
 
+pub spec fn State.only_account_differs(self, was: State, id: Str) -> Bool {
+  @accounts.differs_only_at(was.accounts, id)
+    and identical(@public_domains, was.public_domains)
+    and identical(@cuts, was.cuts)
+}
+
 // Returns false if the id is taken.
 pub fn State.sign_up(
   edit self,
@@ -57,11 +67,76 @@ pub fn State.sign_up(
       == Account { number: (old @accounts).size() + 1, signed_up: today, terms, domain, payment }
   }
 
-  claim @accounts.differs_only_at(old @accounts, id)
+  claim if result { @only_account_differs(old self, id) } else { identical(self, old self) }
 
   if @accounts.has(id) { return false }
   number = @accounts.size() + 1
   @accounts.insert(id, Account { number, signed_up: today, terms, domain, payment })
+  true
+}
+
+// Returns false if there's no such account.
+pub fn State.record_use(edit self, id: Str, day: Date, today: Date) -> Bool {
+  claim if (old @accounts).row(id) is some(was) {
+    // Only the sign-up's date can get a day refused, and never the state of a trial.
+    succeeds == (day == today or was.signed_up <= day < today)
+  } else {
+    succeeds
+  }
+
+  claim if succeeds and (old @accounts).row(id) is some(was) {
+    result
+      and @only_account_differs(old self, id)
+      and @accounts.row(id) is some(now)
+      and now == Account { ..was, active_days: now.active_days }
+      and now.active_days
+        == if was.active_days.has(day) { was.active_days } else { was.active_days + [day] }
+  } else {
+    (fails or not result) and identical(self, old self)
+  }
+
+  var account = @accounts.get(id) else return false
+  account.record_use(day, today)
+  @accounts.put(id, account)
+  true
+}
+
+const max_extensions = 100  // for each account
+
+// Returns false if there's no such account, or it has too many extensions.
+pub fn State.grant_extension(edit self, id: Str, extension: Extension) -> Bool {
+  claim result == ((old @accounts).row(id) is some(was) and was.extensions.size < 100)
+  claim if result { @only_account_differs(old self, id) } else { identical(self, old self) }
+  claim if result and (old @accounts).row(id) is some(was) {
+    @accounts.row(id) is some(now)
+      and now == Account { ..was, extensions: now.extensions }
+      and now.extensions == was.extensions + [extension]
+  }
+
+  var account = @accounts.get(id) else return false
+  if account.extensions.size >= max_extensions { return false }
+  account.extensions.push(extension)
+  @accounts.put(id, account)
+  true
+}
+
+// Returns false if there's no such account, or it has no such extension.
+pub fn State.withdraw_extension(edit self, id: Str, extension_id: Str) -> Bool {
+  claim result
+    == ((old @accounts).row(id) is some(was)
+      and was.extensions.any(each => each.id == extension_id))
+  claim if result { @only_account_differs(old self, id) } else { identical(self, old self) }
+  claim if result and (old @accounts).row(id) is some(was) {
+    @accounts.row(id) is some(now)
+      and now == Account { ..was, extensions: now.extensions }
+      and was.extensions.find_where(each => each.id == extension_id) is some(at)
+      and now.extensions == was.extensions.without(at)
+  }
+
+  var account = @accounts.get(id) else return false
+  at = account.extensions.find_where(extension => extension.id == extension_id) else return false
+  _ = account.extensions.remove(at)
+  @accounts.put(id, account)
   true
 }
 
@@ -84,8 +159,13 @@ pub fn State.cut_link(
       }
   }
 
-  claim @accounts.differs_only_at(old @accounts, id)
-  claim identical(@public_domains, old @public_domains)
+  claim if result and (old @accounts).row(id) is some(was) {
+    @cuts.row((id, kind.name)) is some(cut)
+      and was.label(kind) == cut.label
+      and cut == Cut { label: cut.label, reason, by, at }
+  }
+
+  claim if result { @only_link_differs(old self, id, kind) } else { identical(self, old self) }
 
   var account = @accounts.get(id) else return false
   label = account.label(kind) else return false
@@ -97,12 +177,55 @@ pub fn State.cut_link(
 
 // Gives an account back a label that was cut. Returns false if there's no such cut.
 pub fn State.restore_link(edit self, id: Str, kind: LabelKind) -> Bool {
+  claim result == ((old @cuts).row((id, kind.name)) is not none)
+  claim if (old @cuts).row((id, kind.name)) is some(cut) {
+    (old @accounts).row(id) is some(was)
+      and @accounts.row(id) == match kind {
+        :domain => Account { ..was, domain: cut.label }
+        :payment => Account { ..was, payment: cut.label }
+      }
+  }
+
+  claim @cuts.row((id, kind.name)) is none
+  claim if result { @only_link_differs(old self, id, kind) } else { identical(self, old self) }
+
   cut = @cuts.get((id, kind.name)) else return false
   var account = @accounts.get(id) else panic("an account is never removed")
   account.set_label(kind, cut.label)
   @accounts.put(id, account)
   @cuts.remove((id, kind.name))
   true
+}
+
+pub spec fn State.only_link_differs(self, was: State, id: Str, kind: LabelKind) -> Bool {
+  @accounts.differs_only_at(was.accounts, id)
+    and identical(@public_domains, was.public_domains)
+    and @cuts.differs_only_at(was.cuts, (id, kind.name))
+}
+
+// A domain that's public already keeps its first marking.
+pub fn State.mark_public(edit self, domain: Str, marking: Marking) {
+  claim @public_domains.row(domain) == ((old @public_domains).row(domain) else marking)
+  claim @only_marking_differs(old self, domain)
+
+  if not @public_domains.has(domain) { @public_domains.insert(domain, marking) }
+}
+
+// Returns false if the domain isn't public.
+pub fn State.unmark_public(edit self, domain: Str) -> Bool {
+  claim result == ((old @public_domains).row(domain) is not none)
+  claim @public_domains.row(domain) is none
+  claim @only_marking_differs(old self, domain)
+
+  if not @public_domains.has(domain) { return false }
+  @public_domains.remove(domain)
+  true
+}
+
+pub spec fn State.only_marking_differs(self, was: State, domain: Str) -> Bool {
+  identical(@accounts, was.accounts)
+    and @public_domains.differs_only_at(was.public_domains, domain)
+    and identical(@cuts, was.cuts)
 }
 
 pub State is saved_state.Stored {
