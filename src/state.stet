@@ -169,7 +169,7 @@ pub fn State.cut_link(
 
   var account = @accounts.get(id) else return false
   label = account.label(kind) else return false
-  @cuts.put((id, kind.name), Cut { label, reason, by, at })
+  @cuts.insert((id, kind.name), Cut { label, reason, by, at })
   account.set_label(kind, none)
   @accounts.put(id, account)
   true
@@ -191,6 +191,7 @@ pub fn State.restore_link(edit self, id: Str, kind: LabelKind) -> Bool {
 
   cut = @cuts.get((id, kind.name)) else return false
   var account = @accounts.get(id) else panic("an account is never removed")
+  if account.label(kind) is not none { panic("a label that was cut isn't on its account") }
   account.set_label(kind, cut.label)
   @accounts.put(id, account)
   @cuts.remove((id, kind.name))
@@ -228,6 +229,15 @@ pub spec fn State.only_marking_differs(self, was: State, domain: Str) -> Bool {
     and identical(@cuts, was.cuts)
 }
 
+fn State.cut_label(self, id: Str, kind: LabelKind) -> Label? { @cuts.get((id, kind.name))?.label }
+
+// Whether one extension has gone, and the account is otherwise as it was.
+fn is_withdrawal(was: Account, now: Account) -> Bool {
+  now == Account { ..was, extensions: now.extensions } and any at in 0..was.extensions.size {
+    now.extensions == was.extensions[..at] + was.extensions[at + 1..]
+  }
+}
+
 pub State is saved_state.Stored {
   fn rules(before: State, after: State, edit tx: Tx) {
     State { accounts, public_domains, cuts } = after
@@ -250,9 +260,49 @@ pub State is saved_state.Stored {
     kept_days = tx.keeps_rule("a day of use is never forgotten", days_are_kept)
     proved require kept_days
 
+    // By these two rules, a label only moves between an account and the record of its cut.
+    labels_are_kept = accounts.all_changes(before.accounts, (id, old_row, new_row) => {
+      (some(was), some(now)) = (old_row, new_row) else return true
+      LabelKind.all.all(kind => match (was.label(kind), now.label(kind)) {
+        (some(label), none) => after.cut_label(id, kind) == label
+        (none, some(label)) => {
+          before.cut_label(id, kind) == label and after.cut_label(id, kind) is none
+        }
+        (old_label, new_label) => old_label == new_label
+      })
+    })
+
+    kept_labels = tx.keeps_rule("a label only changes by being cut or restored", labels_are_kept)
+    proved require kept_labels
+
+    cuts_are_kept = cuts.all_changes(before.cuts, ((id, link), old_row, new_row) => {
+      (some(was), some(now)) = (before.accounts.get(id), accounts.get(id)) else return false
+      LabelKind.all.any(
+        kind => kind.name == link and match (old_row, new_row) {
+          (none, some(cut)) => was.label(kind) == cut.label and now.label(kind) is none
+          (some(cut), none) => now.label(kind) == cut.label
+          else => false
+        }
+      )
+    })
+
+    kept_cuts = tx.keeps_rule("a cut is on record until it's restored", cuts_are_kept)
+    proved require kept_cuts
+
+    // A rule can't see the request, so which one goes is left to `withdraw_extension`'s claims.
+    extensions_are_kept = accounts.all_changes(before.accounts, (_, old_row, new_row) => {
+      (some(was), some(now)) = (old_row, new_row) else return true
+      now.extensions.first_items(was.extensions.size) == was.extensions or is_withdrawal(was, now)
+    })
+
+    kept_extensions = tx.keeps_rule("an extension stands until it's withdrawn", extensions_are_kept)
+    proved require kept_extensions
+
     is_sales = tx.role >= sales_role
     marked_by_sales = public_domains.all_changes(before.public_domains, (_, _, _) => is_sales)
-    tx.guard_rule("only sales can say which domains are public", marked_by_sales)
+    kept_marked_by_sales =
+      tx.keeps_rule("only sales can say which domains are public", marked_by_sales)
+    proved require kept_marked_by_sales
 
     extended_by_sales = accounts.all_changes(before.accounts, (_, old_row, new_row) => {
       now = new_row else return true
@@ -264,7 +314,9 @@ pub State is saved_state.Stored {
         }
     })
 
-    tx.guard_rule("only sales can grant or withdraw an extension", extended_by_sales)
+    kept_extended_by_sales =
+      tx.keeps_rule("only sales can grant or withdraw an extension", extended_by_sales)
+    proved require kept_extended_by_sales
 
     cut_by_sales = cuts.all_changes(before.cuts, (_, _, _) => is_sales)
       and accounts.all_changes(before.accounts, (_, old_row, new_row) => {
@@ -272,6 +324,7 @@ pub State is saved_state.Stored {
         is_sales or (now.domain == was.domain and now.payment == was.payment)
       })
 
-    tx.guard_rule("only sales can cut or restore a link", cut_by_sales)
+    kept_cut_by_sales = tx.keeps_rule("only sales can cut or restore a link", cut_by_sales)
+    proved require kept_cut_by_sales
   }
 }

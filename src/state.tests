@@ -1,17 +1,24 @@
 // These tests break each rule in `State.rules` on purpose. The routes never do, so nothing else
 // would notice if a rule were weakened.
 import ./access { product_role }
-import ./account { Extension }
 
 const today = Date { year: 2027, month: 3, day: 1 }
 const tomorrow = Date { year: 2027, month: 3, day: 2 }
 const terms = Terms { active_days: 3, calendar_days: 10 }
+const cut = Cut { label: "card", reason: "", by: "sam", at: Moment.epoch() }
 
-// Returns whether the rules allow this edit to a State in which Ann has signed up and used a day.
+fn extension(id: Str) -> Extension {
+  Extension { id, active_days: 5, deadline: none, reason: "", by: "sam", at: Moment.epoch() }
+}
+
+// Returns whether the rules allow this edit to a State in which Ann has signed up and used a day,
+// and Cy has had three extensions and both links cut.
 fn is_allowed(role: Int, make_edit: fn(edit State)) -> Bool {
   var before = State {}
-  _ = before.sign_up("ann", "acme", "card", terms, today)
-  _ = before.accounts.update("ann", ann => ann.record_use(today, today))
+  for id in ["ann", "cy"] { expect before.sign_up(id, "acme", "card", terms, today) }
+  expect before.record_use("ann", today, today)
+  for id in ["1", "2", "3"] { expect before.grant_extension("cy", extension(id)) }
+  for kind in LabelKind.all { expect before.cut_link("cy", kind, "", cut.by, cut.at) }
   var after = copy before, tx = saved_state.fake_tx("", Moment.epoch(), role: role)
   make_edit(edit after)
   saved_state.run_rules(before, after, edit tx)
@@ -20,6 +27,10 @@ fn is_allowed(role: Int, make_edit: fn(edit State)) -> Bool {
 
 fn may_edit_ann(role: Int, make_edit: fn(edit Account)) -> Bool {
   is_allowed(role, state => { _ = state.accounts.update("ann", make_edit) })
+}
+
+fn may_edit_cy(role: Int, make_edit: fn(edit Account)) -> Bool {
+  is_allowed(role, state => { _ = state.accounts.update("cy", make_edit) })
 }
 
 test "a sign-up is never removed or started again" {
@@ -35,38 +46,62 @@ test "a day of use is never forgotten" {
   expect not may_edit_ann(sales_role, ann => { ann.active_days = [tomorrow] })
 }
 
+test "a label only changes by being cut or restored" {
+  kind = each(LabelKind.all)
+  expect not may_edit_ann(sales_role, ann => ann.set_label(kind, none))
+  expect not may_edit_ann(sales_role, ann => ann.set_label(kind, "other"))
+  expect not may_edit_cy(
+    sales_role,
+    cy => cy.set_label(kind, if kind is :domain { "acme" } else { "card" }),
+  )
+}
+
+test "a cut is on record until it's restored" {
+  expect not is_allowed(sales_role, state => state.cuts.put(("ann", "payment"), cut))
+  expect not is_allowed(sales_role, state => state.cuts.put(("nobody", "payment"), cut))
+  expect not is_allowed(sales_role, state => state.cuts.put(("cy", "domain"), cut))
+  expect not is_allowed(sales_role, state => {
+    expect state.restore_link("cy", :domain)
+    state.cuts.remove(("cy", "payment"))
+  })
+}
+
+test "an extension stands until it's withdrawn" {
+  expect not may_edit_cy(sales_role, cy => cy.extensions.truncate(1))
+  expect not may_edit_cy(sales_role, cy => { cy.extensions[1].active_days = 4 })
+  expect not is_allowed(sales_role, state => {
+    expect state.restore_link("cy", :domain)
+    expect state.withdraw_extension("cy", "1")
+  })
+}
+
 test "only sales can say which domains are public" {
   marking = Marking { by: "sam", at: Moment.epoch() }
   expect is_allowed(sales_role, state => state.public_domains.put("mail", marking))
   expect not is_allowed(product_role, state => state.public_domains.put("mail", marking))
 }
 
-test "only sales can grant an extension" {
-  extension = Extension {
-    id: "1",
-    active_days: 5,
-    deadline: none,
-    reason: "",
-    by: "sam",
-    at: Moment.epoch(),
-  }
-
-  expect may_edit_ann(sales_role, ann => ann.extensions.push(extension))
-  expect not may_edit_ann(product_role, ann => ann.extensions.push(extension))
-  bo = Account { number: 2, signed_up: today, terms, domain: none, payment: none }
+test "only sales can grant or withdraw an extension" {
+  expect may_edit_ann(sales_role, ann => ann.extensions.push(extension("1")))
+  expect not may_edit_ann(product_role, ann => ann.extensions.push(extension("1")))
+  bo = Account { number: 3, signed_up: today, terms, domain: none, payment: none }
   expect is_allowed(product_role, state => state.accounts.insert("bo", bo))
   expect not is_allowed(product_role, state => state.accounts.insert("bo", Account {
     ..bo,
-    extensions: [extension],
+    extensions: [extension("1")],
   }))
+
+  at = each(0..3)
+  expect may_edit_cy(sales_role, cy => { _ = cy.extensions.remove(at) })
+  expect not may_edit_cy(product_role, cy => { _ = cy.extensions.remove(at) })
 }
 
-test "only sales can cut a link" {
-  cut = Cut { label: "card", reason: "", by: "sam", at: Moment.epoch() }
-  expect is_allowed(sales_role, state => {
-    _ = state.cut_link("ann", :payment, "", cut.by, cut.at)
-  })
-
-  expect not may_edit_ann(product_role, ann => ann.set_label(each(LabelKind.all), none))
+test "only sales can cut or restore a link" {
+  role = each(product_role, sales_role)
+  kind = each(LabelKind.all)
+  expect is_allowed(role, state => { _ = state.cut_link("ann", kind, "", cut.by, cut.at) })
+    == (role == sales_role)
+  expect is_allowed(role, state => { _ = state.restore_link("cy", kind) }) == (role == sales_role)
+  expect not may_edit_ann(product_role, ann => ann.set_label(kind, none))
   expect not is_allowed(product_role, state => state.cuts.put(("ann", "payment"), cut))
 }
