@@ -1,5 +1,7 @@
 // Which accounts belong to one customer. Groups are found when they're read, and never stored, so
 // there's nothing to bring up to date when a link comes or goes.
+part proofs/groups
+
 import time { Date }
 import ./account { Account, LabelKind }
 import ./state { State }
@@ -14,26 +16,60 @@ pub data Group { members: List<Member>, trial: Trial }
 pub fn group_of(state: State, id: Str) -> Group? {
   claim (result is none) == (state.accounts.row(id) is none)
   claim if result is some(group) {
-    every other: Text {
-      group.members.any(member => member.id == other) == linked_ids(state, id).has(other)
-    }
-  }
-
-  // The group is charged for just the days on which one of its accounts was active.
-  claim if result is some(group) {
-    every day: Date {
-      group.trial.active_days.has(day)
-        == any each in linked_ids(state, id) { was_active(state, each, day) }
-    }
+    are_members(state, linked_ids(state, id), group.members)
+      and is_trial_for(state, linked_ids(state, id), group.trial)
   }
 
   if not state.accounts.has(id) { return none }
   ids = linked_ids(state, id)
   accounts = ids.map(each => state.accounts.get(each) else panic("a linked account exists"))
   trial = trial.trial_of(accounts)
+  proof is_trial_for_ids(state, ids, accounts, trial)
   var members = List.filled_by(ids.size, at => Member { id: ids[at], account: accounts[at] })
   members.sort_by_int(member => member.account.number)
   Group { members, trial }
+}
+
+// The members are the accounts `ids` as they're stored, each once, in order of arrival.
+spec fn are_members(state: State, ids: [Text], members: [Member]) -> Bool {
+  members.size == ids.size
+    and every other: Text { members.any(member => member.id == other) == ids.has(other) }
+    and every member in members { state.accounts.row(member.id) == member.account }
+    and every i in 1..members.size { members[i - 1].account.number <= members[i].account.number }
+}
+
+// The trial that the accounts `ids` have between them. It has the terms of the first to arrive and
+// everyone's extensions, and is charged for just the days on which one of them was active.
+spec fn is_trial_for(state: State, ids: [Text], trial: Trial) -> Bool {
+  any first in ids { has_terms_of(state, ids, first, trial) }
+    and every day: Date {
+      if ids.any(id => was_granted(state, id, day)) { day <= trial.deadline }
+    }
+    and every day: Date {
+      trial.active_days.has(day) == ids.any(id => was_active(state, id, day))
+    }
+}
+
+spec fn has_terms_of(state: State, ids: [Text], first: Str, trial: Trial) -> Bool {
+  account = state.accounts.row(first) else return false
+  days_to_deadline = time.days_between(account.signed_up, trial.deadline) + 1
+  every id in ids {
+    state.accounts.row(id) is some(other) and account.number <= other.number
+  }
+    and trial.started == account.signed_up
+    and trial.days_allowed == account.terms.active_days + ids.sum(id => days_granted_to(state, id))
+    and days_to_deadline >= account.terms.calendar_days
+    and (days_to_deadline == account.terms.calendar_days
+      or ids.any(id => was_granted(state, id, trial.deadline)))
+}
+
+spec fn days_granted_to(state: State, id: Str) -> Int {
+  if state.accounts.row(id) is some(account) { trial.days_granted(account) } else { 0 }
+}
+
+spec fn was_granted(state: State, id: Str, deadline: Date) -> Bool {
+  state.accounts.row(id) is some(account)
+    and any extension in account.extensions { extension.deadline == deadline }
 }
 
 spec fn was_active(state: State, id: Str, day: Date) -> Bool {

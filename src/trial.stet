@@ -14,23 +14,7 @@ pub type Status = open | used_up | expired
 pub fn trial_of(accounts: [Account]) -> Trial {
   require not accounts.is_empty()
 
-  // The terms are those of the first to arrive. The others add their extensions, and nothing else.
-  claim any first in accounts {
-    accounts.all(other => first.number <= other.number)
-      and result.started == first.signed_up
-      and result.days_allowed
-        == first.terms.active_days + accounts.sum(account => days_granted(account))
-      and result.deadline >= first.own_deadline()
-      and (result.deadline == first.own_deadline() or grants_deadline(accounts, result.deadline))
-  }
-
-  claim every day: Date {
-    if grants_deadline(accounts, day) { day <= result.deadline }
-  }
-
-  claim every day: Date {
-    result.active_days.has(day) == accounts.any(account => account.active_days.has(day))
-  }
+  claim is_trial_of(accounts, result)
 
   first = accounts.min_by(account => account.number) else panic("a group has an account")
   Trial {
@@ -41,11 +25,32 @@ pub fn trial_of(accounts: [Account]) -> Trial {
   }
 }
 
-spec fn days_granted(account: Account) -> Int {
+pub spec fn is_trial_of(accounts: [Account], trial: Trial) -> Bool {
+  any first in accounts { has_terms_of(accounts, first, trial) }
+    and every day: Date {
+      if grants_deadline(accounts, day) { day <= trial.deadline }
+    }
+    and every day: Date {
+      trial.active_days.has(day) == accounts.any(account => account.active_days.has(day))
+    }
+}
+
+// The terms are those of the first to arrive. The others add their extensions, and nothing else.
+pub spec fn has_terms_of(accounts: [Account], first: Account, trial: Trial) -> Bool {
+  calendar_days = time.days_between(first.signed_up, trial.deadline) + 1
+  accounts.all(other => first.number <= other.number)
+    and trial.started == first.signed_up
+    and trial.days_allowed
+      == first.terms.active_days + accounts.sum(account => days_granted(account))
+    and calendar_days >= first.terms.calendar_days
+    and (calendar_days == first.terms.calendar_days or grants_deadline(accounts, trial.deadline))
+}
+
+pub spec fn days_granted(account: Account) -> Int {
   account.extensions.sum(extension => if extension.active_days is some(days) { days } else { 0 })
 }
 
-spec fn grants_deadline(accounts: [Account], day: Date) -> Bool {
+pub spec fn grants_deadline(accounts: [Account], day: Date) -> Bool {
   any account in accounts {
     any extension in account.extensions { extension.deadline == day }
   }
