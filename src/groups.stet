@@ -15,9 +15,11 @@ pub data Group { members: List<Member>, trial: Trial }
 // Returns none if there's no such account.
 pub fn group_of(state: State, id: Str) -> Group? {
   claim (result is none) == (state.accounts.row(id) is none)
-  claim if result is some(group) {
-    are_members(state, linked_ids(state, id), group.members)
-      and is_trial_for(state, linked_ids(state, id), group.trial)
+  claim if result is some(group) { is_group_of(state, id, group) }
+
+  // Someone who gave only a public domain is alone, whoever else has signed up.
+  claim if result is some(group) and gave_only_a_public_domain(state, id) {
+    group.members.size == 1
   }
 
   if not state.accounts.has(id) { return none }
@@ -27,7 +29,41 @@ pub fn group_of(state: State, id: Str) -> Group? {
   proof is_trial_for_ids(state, ids, accounts, trial)
   var members = List.filled_by(ids.size, at => Member { id: ids[at], account: accounts[at] })
   members.sort_by_int(member => member.account.number)
-  Group { members, trial }
+  group = Group { members, trial }
+  proof ids_are_the_group(state, id, ids, group)
+  group
+}
+
+spec fn gave_only_a_public_domain(state: State, id: Str) -> Bool {
+  state.accounts.row(id) is some(account)
+    and account.payment is none
+    and account.domain is some(domain)
+    and state.public_domains.row(domain) is not none
+}
+
+pub spec fn is_group_of(state: State, id: Str, group: Group) -> Bool {
+  any ids: List<Text> {
+    are_all_linked_to(state, id, ids)
+      and are_members(state, ids, group.members)
+      and is_trial_for(state, ids, group.trial)
+  }
+}
+
+// No stranger is let in, no colleague is left out, and nobody is there twice.
+spec fn are_all_linked_to(state: State, start: Str, ids: [Text]) -> Bool {
+  ids.size > 0
+    and ids[0] == start
+    and every i in 1..ids.size {
+      any j in 0..i { are_linked(state, ids[j], ids[i]) }
+    }
+    and every id in ids {
+      every other: Text {
+        if are_linked(state, id, other) { ids.has(other) }
+      }
+    }
+    and every i in 0..ids.size {
+      every j in 0..i { ids[i] != ids[j] }
+    }
 }
 
 // The members are the accounts `ids` as they're stored, each once, in order of arrival.
@@ -80,16 +116,59 @@ spec fn was_active(state: State, id: Str, day: Date) -> Bool {
 // label's other holders. There's just one if they're still joined another way, or the label links
 // nobody.
 pub fn sides_of_cut(state: State, id: Str, kind: LabelKind) -> List<Group> {
+  claim 1 <= result.size <= 2 and is_group_of(state, id, result[0])
+
+  // Everyone at the other end is shown, and a second group is shown only if it's theirs.
+  claim every other: Text {
+    if is_across_cut(state, id, kind, other) { has_member(result[result.size - 1], other) }
+  }
+
+  claim if result.size == 2 {
+    any other: Text {
+      is_across_cut(state, id, kind, other) and is_group_of(state, other, result[1])
+    }
+  }
+
+  // Nobody is on both sides.
+  claim if result.size == 2 {
+    every other: Text {
+      not (has_member(result[0], other) and has_member(result[1], other))
+    }
+  }
+
   var sides: List<Group> = [group_of(state, id) else panic("an account is never removed")]
   cut = state.cuts.get((id, kind.name)) else return sides
   if not is_linking(state, kind, cut.label) { return sides }
-  if state.holders(kind, cut.label).first() is some(other)
-      and not sides[0].members.any(member => member.id == other) {
+  other = state.holders(kind, cut.label).first() else return sides
+  if not sides[0].members.any(member => member.id == other) {
     sides.push(group_of(state, other) else panic("a label's holder exists"))
+    proof groups_are_apart(state, id, sides[0], other, sides[1])
   }
 
+  prove every each: Text {
+    if is_across_cut(state, id, kind, each) { are_linked(state, other, each) }
+  }
+
+  proof has_every_neighbor(
+    state,
+    if sides.size == 1 { id } else { other },
+    sides[sides.size - 1],
+    other,
+  )
   sides
 }
+
+// Whether the account `id` would be linked to `other` by the label that was cut from it.
+spec fn is_across_cut(state: State, id: Str, kind: LabelKind, other: Str) -> Bool {
+  cut = state.cuts.row((id, kind.name)) else return false
+  account = state.accounts.row(other) else return false
+  match kind {
+    :domain => account.domain == cut.label and state.public_domains.row(cut.label) is none
+    :payment => account.payment == cut.label
+  }
+}
+
+spec fn has_member(group: Group, id: Str) -> Bool { group.members.any(member => member.id == id) }
 
 // Two accounts are linked if they share a payment method, or a domain that isn't public.
 spec fn are_linked(state: State, a: Str, b: Str) -> Bool {
@@ -111,30 +190,8 @@ spec fn holds(state: State, id: Str, link: Link) -> Bool {
 // The account `start`, and all those that a chain of links leads to. Each label is followed once,
 // so a label that thousands share doesn't take thousands of passes over them.
 fn linked_ids(state: State, start: Str) -> List<Text> {
-  claim result.size > 0 and result[0] == start
-
-  // Someone who gave only a public domain is alone, whoever else has signed up.
-  claim if state.accounts.row(start) is some(account)
-      and account.payment is none
-      and account.domain is some(domain)
-      and state.public_domains.row(domain) is not none {
-    result.size == 1
-  }
-
-  // No stranger is let in, no colleague is left out, and nobody is there twice.
-  claim every i in 1..result.size {
-    any j in 0..i { are_linked(state, result[j], result[i]) }
-  }
-
-  claim every id in result {
-    every other: Text {
-      if are_linked(state, id, other) { result.has(other) }
-    }
-  }
-
-  claim every i in 0..result.size {
-    every j in 0..i { result[i] != result[j] }
-  }
+  claim are_all_linked_to(state, start, result)
+  claim if gave_only_a_public_domain(state, start) { result.size == 1 }
 
   var ids: List<Text> = [start], found = Set.of(ids), followed = Set<Link>(), at = 0
   while at < ids.size {
