@@ -21,7 +21,11 @@ pub type State {
 
 pub State is store.Tables
 
-pub fn State.new() -> State { State {} }
+pub fn State.new() -> State {
+  claim result.is_numbered_in_order()
+
+  State {}
+}
 
 pub const database = saved_state.Database<State>.new()
 
@@ -32,6 +36,20 @@ ByLabel is store.Indexes<Text, Account> {
     if account.domain is some(label) { @domain.add(label) }
     if account.payment is some(label) { @payment.add(label) }
   }
+}
+
+// No two accounts tie for first, and the next number is above all of theirs.
+pub spec fn State.is_numbered_in_order(self) -> Bool {
+  every id: Text {
+    if @accounts.row(id) is some(account) { account.number <= @accounts.size() }
+  }
+    and every a: Text {
+      every b: Text {
+        if @accounts.row(a) is some(one) and @accounts.row(b) is some(other) and a != b {
+          one.number != other.number
+        }
+      }
+    }
 }
 
 // The ids of the accounts that have this label.
@@ -250,6 +268,17 @@ pub State is saved_state.Stored {
 
     kept_start = tx.keeps_rule("a sign-up is never removed or started again", start_is_fixed)
     proved require kept_start
+
+    newcomers_come_last = accounts.all_changes(before.accounts, (_, old_row, new_row) => {
+      (none, some(now)) = (old_row, new_row) else return true
+      now.number > before.accounts.size()
+    })
+
+    kept_order = tx.keeps_rule("a new sign-up comes after all the others", newcomers_come_last)
+    proved require kept_order
+    if not tx.skips_proof {
+      proved require if before.is_numbered_in_order() { after.is_numbered_in_order() }
+    }
 
     days_are_kept = accounts.all_changes(before.accounts, (_, old_row, new_row) => {
       was = old_row else return true

@@ -41,6 +41,12 @@ test "a sign-up is never removed or started again" {
   expect not may_edit_ann(sales_role, ann => { ann.terms = Terms { ..terms, active_days: 4 } })
 }
 
+test "a new sign-up comes after all the others" {
+  number = each(1..=3)
+  bo = Account { number, signed_up: today, terms, domain: none, payment: none }
+  expect is_allowed(product_role, state => state.accounts.insert("bo", bo)) == (number == 3)
+}
+
 test "a day of use is never forgotten" {
   expect may_edit_ann(sales_role, ann => ann.active_days.push(tomorrow))
   expect not may_edit_ann(sales_role, ann => { ann.active_days = [tomorrow] })
