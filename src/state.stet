@@ -52,6 +52,13 @@ pub spec fn State.is_numbered_in_order(self) -> Bool {
     }
 }
 
+// These are all that a group or a trial may depend on.
+pub spec fn State.has_same_facts(self, other: State) -> Bool {
+  every id: Text { @accounts.row(id) == other.accounts.row(id) } and every domain: Text {
+    @public_domains.row(domain) == other.public_domains.row(domain)
+  }
+}
+
 // The ids of the accounts that have this label.
 pub fn State.holders(self, kind: LabelKind, label: Str) -> List<Text> {
   claim every id: Text {

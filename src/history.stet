@@ -1,0 +1,108 @@
+// The proof of rule 5: a cut leaves everyone the trial that they'd have had without the link. The
+// server never runs this. It makes the same calls as the routes do, in any order.
+import time { Date }
+import ./account { Account, AccountId, Extension, Label, LabelKind, Reason, Terms }
+import ./groups
+import ./state { Marking, State }
+
+// There's a case for each method that edits a State, so a new method needs one here.
+pub type Write =
+  | sign_up(AccountId, domain: Label?, payment: Label?, terms: Terms, today: Date)
+  | record_use(Text, day: Date, today: Date)
+  | grant_extension(Text, Extension)
+  | withdraw_extension(Text, extension_id: Text)
+  | cut_link(Text, LabelKind, reason: Reason, by: Text, at: Moment)
+  | restore_link(Text, LabelKind)
+  | mark_public(Text, Marking)
+  | unmark_public(Text)
+
+// Runs any history twice, the second time with `id` signing up without its label of that kind.
+// If the link stands cut at the end of the first run, each account has the same trial in both.
+pub fn cut_leaves_no_trace(history: [Write], id: Str, kind: LabelKind, asked: Str) -> Bool
+    fails nothing {
+  claim result
+
+  var real = State(), unlinked = State()
+  for write in history {
+    invariant real.is_numbered_in_order()
+    invariant differ_by_link(real, unlinked, id, kind)
+
+    apply_to_both(edit real, edit unlinked, write, id, kind)
+  }
+
+  if not real.cuts.has((id, kind.name)) { return true }
+  prove real.has_same_facts(unlinked)
+  match (groups.group_of(real, asked), groups.group_of(unlinked, asked)) {
+    (some(one), some(other)) => {
+      proof groups.same_facts_give_same_trial(real, unlinked, asked, one, other)
+      one.trial == other.trial
+    }
+    (none, none) => true
+    else => false
+  }
+}
+
+fn apply_to_both(edit real: State, edit unlinked: State, write: Write, id: Str, kind: LabelKind) {
+  proved require real.is_numbered_in_order()
+  proved require differ_by_link(real, unlinked, id, kind)
+  claim real.is_numbered_in_order()
+  claim differ_by_link(real, unlinked, id, kind)
+
+  apply(edit real, write)
+  apply(edit unlinked, without_label(write, id, kind))
+}
+
+// A write that's refused is part of the history too, and the run goes on.
+fn apply(edit state: State, write: Write) {
+  match write {
+    :sign_up(id, domain, payment, terms, today) =>
+      _ = state.sign_up(id, domain, payment, terms, today)
+    :record_use(id, day, today) => _ = state.record_use(id, day, today) catch _ { false }
+    :grant_extension(id, extension) => _ = state.grant_extension(id, extension)
+    :withdraw_extension(id, extension_id) => _ = state.withdraw_extension(id, extension_id)
+    :cut_link(id, kind, reason, by, at) => _ = state.cut_link(id, kind, reason, by, at)
+    :restore_link(id, kind) => _ = state.restore_link(id, kind)
+    :mark_public(domain, marking) => state.mark_public(domain, marking)
+    :unmark_public(domain) => _ = state.unmark_public(domain)
+  }
+}
+
+fn without_label(write: Write, id: Str, kind: LabelKind) -> Write {
+  :sign_up(who, domain, payment, terms, today) = write else return write
+  if who != id { return write }
+  match kind {
+    :domain => :sign_up(who, none, payment, terms, today)
+    :payment => :sign_up(who, domain, none, terms, today)
+  }
+}
+
+// The two states are alike, except that `unlinked` has neither the label nor a cut of it.
+spec fn differ_by_link(real: State, unlinked: State, id: Str, kind: LabelKind) -> Bool {
+  real.accounts.size() == unlinked.accounts.size()
+    and every other: Text {
+      if other != id { unlinked.accounts.row(other) == real.accounts.row(other) }
+    }
+    and unlinked.accounts.row(id) == lacking(real.accounts.row(id), kind)
+    and every domain: Text {
+      unlinked.public_domains.row(domain) == real.public_domains.row(domain)
+    }
+    and every other: Text {
+      every link: LabelKind {
+        if other != id or link != kind {
+          unlinked.cuts.row((other, link.name)) == real.cuts.row((other, link.name))
+        }
+      }
+    }
+    and unlinked.cuts.row((id, kind.name)) is none
+    and if real.cuts.row((id, kind.name)) is not none {
+      real.accounts.row(id) is some(account) and account.label(kind) is none
+    }
+}
+
+spec fn lacking(row: Account?, kind: LabelKind) -> Account? {
+  account = row else return none
+  match kind {
+    :domain => Account { ..account, domain: none }
+    :payment => Account { ..account, payment: none }
+  }
+}

@@ -1,0 +1,31 @@
+// The proof covers only runs that return. This shows that one with every kind of write does, and
+// ends with a cut that stands, so that the trials are compared.
+const first = Date { year: 2027, month: 3, day: 1 }
+const second = Date { year: 2027, month: 3, day: 2 }
+const terms = Terms { active_days: 3, calendar_days: 10 }
+
+test "a history with every kind of write runs to its end" {
+  at = Moment.epoch()
+  extension = Extension { id: "1", active_days: 5, deadline: none, reason: "", by: "sam", at }
+  history: List<Write> = [
+    :sign_up("ann", "acme", "visa", terms, first),
+    :sign_up("bo", "acme", "amex", terms, second),
+    :grant_extension("ann", extension),
+    :grant_extension("bo", Extension { ..extension, id: "2" }),
+    :cut_link("bo", :domain, "", "sam", at),
+    :record_use("ann", first, second),
+    :record_use("bo", first, second),
+    :restore_link("bo", :domain),
+    :mark_public("acme", Marking { by: "sam", at }),
+    :cut_link("bo", :domain, "", "sam", at),
+    :unmark_public("acme"),
+    :withdraw_extension("bo", "2"),
+  ]
+
+  var state = State()
+  for write in history { apply(edit state, write) }
+  expect state.cuts.has(("bo", "domain"))
+  expect groups.group_of(state, "ann")?.trial.days_allowed == 8
+  expect groups.group_of(state, "bo")?.trial.days_allowed == 3
+  expect cut_leaves_no_trace(history, "bo", :domain, each("ann", "bo", "nobody"))
+}
