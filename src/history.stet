@@ -1,11 +1,12 @@
-// The proof of rule 5: a cut leaves everyone the trial that they'd have had without the link. The
-// server never runs this. It makes the same calls as the routes do, in any order.
+// The proof of rule 5: a cut leaves everyone the trial that they'd have had without the link.
+// The server never runs this code. Each route that writes claims that its change has the `outcome`
+// of one Write, so what's proved here of any list of those holds of any series of requests.
 import time { Date }
 import ./account { Account, AccountId, Extension, Label, LabelKind, Reason, Terms }
 import ./groups
 import ./state { Marking, State }
 
-// There's a case for each method that edits a State, so a new method needs one here.
+// There's a case for each method that edits a State.
 pub type Write =
   | sign_up(AccountId, domain: Label?, payment: Label?, terms: Terms, today: Date)
   | record_use(Text, day: Date, today: Date)
@@ -48,23 +49,37 @@ fn apply_to_both(edit real: State, edit unlinked: State, write: Write, id: Str, 
   claim real.is_numbered_in_order()
   claim differ_by_link(real, unlinked, id, kind)
 
-  apply(edit real, write)
-  apply(edit unlinked, without_label(write, id, kind))
+  _ = apply(edit real, write)
+  _ = apply(edit unlinked, without_label(write, id, kind))
 }
 
-// A write that's refused is part of the history too, and the run goes on.
-fn apply(edit state: State, write: Write) {
+// Returns whether the write was accepted.
+fn apply(edit state: State, write: Write) -> Bool {
   match write {
-    :sign_up(id, domain, payment, terms, today) =>
-      _ = state.sign_up(id, domain, payment, terms, today)
-    :record_use(id, day, today) => _ = state.record_use(id, day, today) catch _ { false }
-    :grant_extension(id, extension) => _ = state.grant_extension(id, extension)
-    :withdraw_extension(id, extension_id) => _ = state.withdraw_extension(id, extension_id)
-    :cut_link(id, kind, reason, by, at) => _ = state.cut_link(id, kind, reason, by, at)
-    :restore_link(id, kind) => _ = state.restore_link(id, kind)
-    :mark_public(domain, marking) => state.mark_public(domain, marking)
-    :unmark_public(domain) => _ = state.unmark_public(domain)
+    :sign_up(id, domain, payment, terms, today) => state.sign_up(id, domain, payment, terms, today)
+    :record_use(id, day, today) => state.record_use(id, day, today) catch _ { false }
+    :grant_extension(id, extension) => state.grant_extension(id, extension)
+    :withdraw_extension(id, extension_id) => state.withdraw_extension(id, extension_id)
+    :cut_link(id, kind, reason, by, at) => state.cut_link(id, kind, reason, by, at)
+    :restore_link(id, kind) => state.restore_link(id, kind)
+    :mark_public(domain, marking) => {
+      state.mark_public(domain, marking)
+      true
+    }
+    :unmark_public(domain) => state.unmark_public(domain)
   }
+}
+
+pub data Outcome { state: State, is_accepted: Bool }
+
+pub fn outcome(state: State, write: Write) -> Outcome {
+  var next = copy state
+  is_accepted = apply(edit next, write)
+  Outcome { state: next, is_accepted }
+}
+
+pub spec fn Outcome.matches(self, state: State, is_accepted: Bool) -> Bool {
+  identical(@state, state) and @is_accepted == is_accepted
 }
 
 fn without_label(write: Write, id: Str, kind: LabelKind) -> Write {

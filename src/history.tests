@@ -23,7 +23,7 @@ test "a history with every kind of write runs to its end" {
   ]
 
   var state = State()
-  for write in history { apply(edit state, write) }
+  for write in history { _ = apply(edit state, write) }
   expect state.cuts.has(("bo", "domain"))
   expect groups.group_of(state, "ann")?.trial.days_allowed == 8
   expect groups.group_of(state, "bo")?.trial.days_allowed == 3

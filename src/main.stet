@@ -9,7 +9,6 @@ import server/http
 import server/saved_state
 import ./access
 import ./account { Days, Terms, max_days }
-import ./history  // so that its proof is checked
 import ./product
 import ./sales
 import ./state { database }

@@ -4,9 +4,11 @@ import json { Json }
 import settings
 import time { Date }
 import server/http { Created, Reply, Request, Response, SignedIn }
+import server/saved_state { Database }
 import server/verbs { Verbs }
 import ./account { AccountId, BadDay, Label, Terms }
 import ./groups
+import ./history { outcome }
 import ./state { database }
 import ./views { TrialView }
 
@@ -20,8 +22,13 @@ data SignUp is Json { id: AccountId, domain: Label?, payment: Label? }
 data SignedUp is Json { id: Text, signed_up: Date }
 
 fn sign_up(caller: SignedIn<Text>, request: Request, new: SignUp) -> Response {
+  claim if succeeds { Database.write returned _ } else { Database.write called }
+
   terms: Terms = settings.Given<Terms>.get()
   database.write(request, caller, (state, tx) => {
+    claim outcome(old state, :sign_up(new.id, new.domain, new.payment, terms, time.date(tx.now)))
+      .matches(state, succeeds)
+
     today = time.date(tx.now)
     if not state.sign_up(new.id, new.domain, new.payment, terms, today) {
       fail error.conflict("that account has already signed up", code: "account_exists")
@@ -34,7 +41,14 @@ fn sign_up(caller: SignedIn<Text>, request: Request, new: SignUp) -> Response {
 data Activity is Json { day: Date? }  // A report that's late says which day it's for.
 
 fn report_use(caller: SignedIn<Text>, request: Request, id: Str, activity: Activity) -> Response {
+  claim if succeeds { Database.write returned _ } else { Database.write called }
+
   database.write(request, caller, (state, tx) => {
+    claim outcome(
+      old state,
+      :record_use(id, activity.day else time.date(tx.now), time.date(tx.now)),
+    ).matches(state, succeeds)
+
     today = time.date(tx.now)
     day = activity.day else today
     is_known = state.record_use(id, day, today) catch bad_day { fail refusal_of(bad_day) }

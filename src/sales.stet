@@ -3,9 +3,11 @@ import error
 import json { Json }
 import time { Date }
 import server/http { Created, Reply, Request, Response, Staff }
+import server/saved_state { Database }
 import server/verbs { Verbs }
 import ./account { Days, Extension, Label, LabelKind, Reason, max_days }
 import ./groups
+import ./history { outcome }
 import ./state { database, Marking }
 import ./views { GroupView, PageSize, TrialView, usual_page_size }
 
@@ -59,7 +61,18 @@ data NewCut is Json { link: LabelKind, reason: Reason = "" }
 data Sides is Json { groups: List<GroupView> }
 
 fn cut_link(caller: Staff<Text>, request: Request, id: Str, new: NewCut) -> Sides {
+  claim if succeeds { Database.write returned _ } else { Database.write called }
+
   _ = database.write(request, caller, (state, tx) => {
+    // A link that's cut already stays as it is.
+    claim if (old state).accounts.row(id) is not none
+        and (old state).cuts.row((id, new.link.name)) is not none {
+      succeeds and identical(state, old state)
+    } else {
+      outcome(old state, :cut_link(id, new.link, new.reason, tx.user_id, tx.now))
+        .matches(state, succeeds)
+    }
+
     if not state.accounts.has(id) { fail error.not_found() }
     was_cut = state.cuts.has((id, new.link.name))
     if not was_cut and not state.cut_link(id, new.link, new.reason, tx.user_id, tx.now) {
@@ -79,7 +92,11 @@ fn cut_link(caller: Staff<Text>, request: Request, id: Str, new: NewCut) -> Side
 }
 
 fn restore_link(caller: Staff<Text>, request: Request, id: Str, link: LabelKind) -> Response {
+  claim if succeeds { Database.write returned _ } else { Database.write called }
+
   database.write(request, caller, (state, _) => {
+    claim outcome(old state, :restore_link(id, link)).matches(state, succeeds)
+
     if not state.restore_link(id, link) { fail error.not_found() }
     http.empty(204)
   })
@@ -88,11 +105,32 @@ fn restore_link(caller: Staff<Text>, request: Request, id: Str, link: LabelKind)
 data NewExtension is Json { active_days: Days?, deadline: Date?, reason: Reason = "" }
 
 fn grant_extension(caller: Staff<Text>, request: Request, id: Str, new: NewExtension) -> Response {
+  claim if succeeds {
+    Database.write returned _
+  } else {
+    Database.write called or (new.active_days is none and new.deadline is none)
+  }
+
   if new.active_days is none and new.deadline is none {
     fail error.bad_request("give active_days, a deadline or both", code: "empty_extension")
   }
 
   database.write(request, caller, (state, tx) => {
+    claim succeeds
+      == ((old state).accounts.row(id) is some(account)
+        and account.extensions.size < 100
+        and if new.deadline is some(day) {
+          0 <= time.days_between(time.date(tx.now), day) <= 3_650
+        })
+
+    claim if succeeds {
+      any extension: Extension {
+        extension.active_days == new.active_days
+          and extension.deadline == new.deadline
+          and outcome(old state, :grant_extension(id, extension)).matches(state, true)
+      }
+    }
+
     if not state.accounts.has(id) { fail error.not_found() }
     if new.deadline is some(day)
         and not (0 <= time.days_between(time.date(tx.now), day) <= max_days) {
@@ -122,7 +160,11 @@ fn withdraw_extension(
   id: Str,
   extension_id: Str,
 ) -> Response {
+  claim if succeeds { Database.write returned _ } else { Database.write called }
+
   database.write(request, caller, (state, _) => {
+    claim outcome(old state, :withdraw_extension(id, extension_id)).matches(state, succeeds)
+
     if not state.withdraw_extension(id, extension_id) { fail error.not_found() }
     http.empty(204)
   })
@@ -146,14 +188,23 @@ fn list_public_domains(_: Staff<Text>, request: Request, wanted: Wanted) -> Publ
 data Domain is Json { domain: Label }
 
 fn mark_public(caller: Staff<Text>, request: Request, given: Domain) -> Response {
+  claim if succeeds { Database.write returned _ } else { Database.write called }
+
   database.write(request, caller, (state, tx) => {
+    claim outcome(old state, :mark_public(given.domain, Marking { by: tx.user_id, at: tx.now }))
+      .matches(state, succeeds)
+
     state.mark_public(given.domain, Marking { by: tx.user_id, at: tx.now })
     http.empty(204)
   })
 }
 
 fn unmark_public(caller: Staff<Text>, request: Request, given: Domain) -> Response {
+  claim if succeeds { Database.write returned _ } else { Database.write called }
+
   database.write(request, caller, (state, _) => {
+    claim outcome(old state, :unmark_public(given.domain)).matches(state, succeeds)
+
     if not state.unmark_public(given.domain) { fail error.not_found() }
     http.empty(204)
   })
