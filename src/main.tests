@@ -518,6 +518,9 @@ test "the server agrees with a plain model" (first_labels: [Labels; 3], rest: Ac
       expect json.decode<model.Shown>(sam().get("/accounts/{person.name}/group").body)
         == expected.shown(person)
     }
+
+    expect json.decode<List<model.Listed>>(sam().get("/groups").json_at("groups"))
+      == expected.listed()
   })
 }
 
@@ -578,6 +581,32 @@ test "callers who act at the same time lose nothing, and their day counts once" 
     expect statuses[..5] == [204, 204, 201, 201, 200] and statuses[5..].sorted() == [201, 409]
     expect trial("bo") == "open 1/7 until 2027-03-10"
     expect trial("cy") == "open 0/3 until 2027-03-10"
+  })
+}
+
+test "callers who undo things on one account at the same time undo nothing else" {
+  with_server(() => {
+    sign_up("ann", "acme", "visa")
+    granted = [`{"active_days":1}`, `{"active_days":2}`, `{"active_days":4}`].map(
+      body => extend("ann", body).text_at("id")
+    )
+    expect cut("ann", "domain").status() == 200
+    statuses = simulate(only: [], () => tasks.map_index(7, caller => match caller {
+      0 => report_day("ann", "2027-03-01").status()
+      1 => cut("ann", "payment").status()
+      2 => sam().delete("/accounts/ann/cuts/domain").status()
+      3 => extend("ann", `{"active_days":8}`).status()
+      4 => sam().delete("/accounts/ann/extensions/{granted[2]}").status()
+      else => sam().delete("/accounts/ann/extensions/{granted[1]}").status()
+    }))
+
+    expect statuses[..5] == [204, 200, 204, 201, 204] and statuses[5..].sorted() == [204, 404]
+    expect trial("ann") == "open 1/12 until 2027-03-10"
+    ann = sam().get("/accounts/ann/group")
+    expect ann.text_at("accounts.0.domain") == "acme"
+      and ann.json_at("accounts.0.payment") == "null"
+    expect ann.int_at("accounts.0.cuts.size") == 1
+      and ann.text_at("accounts.0.cuts.0.label") == "visa"
   })
 }
 

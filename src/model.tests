@@ -132,6 +132,22 @@ pub fn Model.trial(self, person: Person) -> Text {
   "{status} {used}/{allowed} until {date_of(deadline)}"
 }
 
+// What sales see in the list of groups.
+pub data Listed { first_account: Text, size: Int, trial: ListedTrial }
+pub data ListedTrial { started: Text, days_left: Int }
+pub Listed is Json
+
+pub fn Model.listed(self) -> List<Listed> {
+  firsts = @arrivals.filter(arrival => @group(arrival.person)[0] == arrival)
+  firsts.sorted_by(first => first.person.name).map(first => {
+    people = @group(first.person).map(each => each.person)
+    granted = @grants.filter(each => people.has(each.person)).sum(grant => grant.active_days)
+    used = Set.of(@uses.filter(use => people.has(use.0)).map(use => use.1)).size
+    trial = ListedTrial { started: date_of(first.day), days_left: max(3 + granted - used, 0) }
+    Listed { first_account: first.person.name, size: people.size, trial }
+  })
+}
+
 // What sales see of each account in a group.
 pub data Shown { accounts: List<ShownAccount> }
 pub Shown is Json
