@@ -145,6 +145,7 @@ pub fn sides_of_cut(state: State, id: Str, kind: LabelKind) -> List<Group> {
     proof groups_are_apart(state, id, sides[0], other, sides[1])
   }
 
+  // The label links its holders to each other, so the group that has one of them has them all.
   prove every each: Text {
     if is_across_cut(state, id, kind, each) { are_linked(state, other, each) }
   }

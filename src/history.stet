@@ -25,6 +25,7 @@ pub fn cut_leaves_no_trace(history: [Write], id: Str, kind: LabelKind, asked: St
 
   var real = State(), unlinked = State()
   for write in history {
+    // With no tie for first, the facts leave only one trial that a group can have.
     invariant real.is_numbered_in_order()
     invariant differ_by_link(real, unlinked, id, kind)
 
@@ -32,6 +33,8 @@ pub fn cut_leaves_no_trace(history: [Write], id: Str, kind: LabelKind, asked: St
   }
 
   if not real.cuts.has((id, kind.name)) { return true }
+
+  // The label was all that the accounts differed by, and the cut has taken it away.
   prove real.has_same_facts(unlinked)
   match (groups.group_of(real, asked), groups.group_of(unlinked, asked)) {
     (some(one), some(other)) => {

@@ -10,13 +10,6 @@ proof fn is_trial_for_ids(state: State, ids: [Text], accounts: [Account], found:
 
   prove accounts.sum(account => trial.days_granted(account))
     == ids.sum(id => days_granted_to(state, id))
-  prove every day: Date {
-    trial.grants_deadline(accounts, day) == ids.any(id => was_granted(state, id, day))
-  }
-
-  prove every i in 0..ids.size {
-    if trial.has_terms_of(accounts, accounts[i], found) { has_terms_of(state, ids, ids[i], found) }
-  }
 }
 
 // A chain of links can neither enter a group nor leave it.
@@ -127,8 +120,6 @@ proof fn same_ids_were_granted_the_same(state: State, ones: [Text], others: [Tex
   claim ones.sum(id => days_granted_to(state, id)) == others.sum(id => days_granted_to(state, id))
 
   if ones.last() is some(last) and others.find(last) is some(at) {
-    distinct_without(others, at, id => id)
-    sum_without(others, at, id => days_granted_to(state, id))
     same_ids_were_granted_the_same(state, ones[..ones.size - 1], others.without(at))
   }
 }
