@@ -127,6 +127,8 @@ fn grant_extension(caller: Staff<Text>, request: Request, id: Str, new: NewExten
       any extension: Extension {
         extension.active_days == new.active_days
           and extension.deadline == new.deadline
+          and extension.reason == new.reason
+          and extension.by == (old tx).user_id
           and outcome(old state, :grant_extension(id, extension)).matches(state, true)
       }
     }
