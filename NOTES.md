@@ -6,7 +6,7 @@ SPEC.md is a short brief. These are the places where another reading would chang
 1. **What is a link?** Here it's one account's hold on one of its two labels. Cutting it parts that account from everyone who shares the label, now or later. They stay in one group if another link still joins them. The other reading, a pair of accounts, would let the next sign-up with that label undo the cut.
 2. **Does the service refuse use once a trial is over?** It says that the trial is over, and the product turns the user away. Use that the product reports is always recorded. If a link could get a report refused, cutting that link couldn't give back the trial that would have been. A day on which a mistaken link kept someone out isn't use, and isn't added to their deadline either. Sales can grant an extension for that.
 3. **Who keeps an extension after a cut?** The account that it was granted to, and so that account's side.
-4. **What if a sign-up joins two groups?** They become one, with the terms of the earliest sign-up, the active days of both, and the extensions of both. That may end a trial at once. If they've used more days than they're allowed, an extension pays for those first.
+4. **What if a sign-up joins two groups?** They become one, with the terms of the earliest sign-up, the active days of both, and the extensions of both. That may end a trial at once. It may also lengthen or reopen one without sales, if the other group has an extension or began earlier on better terms, which is an exception to rule 6. If they've used more days than they're allowed, an extension pays for those first.
 5. **Whose day is it?** A day is a date in UTC, since colleagues may be in different time zones.
 
 ## What must always hold
@@ -16,7 +16,7 @@ SPEC.md is a short brief. These are the places where another reading would chang
 4. A colleague who joins late gets what remains of our trial: no more, and no less.
 5. After a link is cut, each side has exactly the trial that it would have had if the link had never existed.
 6. A trial is open until its active days are spent or its deadline has passed, and only sales staff can give it more.
-7. A sign-up, a day of use, an extension or a cut that was acknowledged is never lost.
+7. A sign-up, a day of use, an extension or a cut that was acknowledged is never lost. An extension or a cut goes only when sales undo that very one.
 
 ## Other rules
 - Labels are compared byte for byte. A domain never matches a payment method, even if they're spelled alike.

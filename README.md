@@ -61,18 +61,29 @@ Only sales staff may call the rest.
 
 ## What's proved, and what isn't
 
-**Proved,** taking the store's word for its tables and indexes:
+**Proved, about groups and trials:**
 - A group is exactly the accounts that a chain of shared payment methods and non-public domains leads to. Someone who gave only a public domain is alone.
 - A group's active days are exactly those on which one of its accounts was active, each counted once.
-- Given a group's accounts, its trial has the first sign-up's start and terms, plus every extension. A later colleague's own terms add nothing.
+- A group's trial has the first sign-up's start and terms, plus every extension's days, and the latest deadline that was granted if that's later. A later colleague's own terms add nothing, and a new sign-up never counts as earlier than an old one.
 - A trial is open just when using it today would keep the group within its days and its deadline.
-- A cut leaves the account as it would be without that label, and changes no other account and no public domain.
-- No route removes a sign-up, changes its start or its terms, or forgets a day of use.
+- While a link stands cut, every account has exactly the trial that it would have had if that label had never been given. That holds after any history of sign-ups, use, late reports, grants, withdrawals, cuts, restored links and public domains (src/history.stet).
+- The groups that are found for a cut are those at its two ends, and nobody is in both.
 
-**Checked on every change:** only sales staff can extend a trial, cut or restore a link, or say which domains are public.
+**Proved, about writes:**
+- Each of today's routes makes just the change that was asked for. Use is recorded whatever the state of the trial, a withdrawal takes only the extension that's named, and restoring a link touches only that label and its cut. Unless the store refuses a change, whether it's made depends only on the request, the date, and the one account or domain that it names.
+- No route, including any that's added later, removes a sign-up, changes its start or its terms, forgets a day of use, or loses a label or the record of a cut that stands. Extensions leave an account only one at a time, in a change that does nothing else to it.
+- Only a caller with the role of sales can grant or withdraw an extension, cut or restore a link, or say which domains are public.
+
+The rules in the last two lines are also checked on every change.
+
+**Where the proofs stop:**
+- They take the store's word for its tables, its indexes and its saving, and say nothing of a call that panics or never ends.
+- They begin once the request has been read and its caller is known, and end at the stored change or the trial that's worked out. They don't cover the reply.
+- The proof about cuts is for one link at a time, for data that began empty, and for the kinds of write that exist today. It gives both histories the same days of use, so it doesn't make up for a day on which a mistaken link kept someone out.
 
 **Only tested:**
-- That after a history of sign-ups, use, extensions and cuts, each side has the trial it would have had without the cut links. Generated histories are run both ways, and against a plain model.
-- That the routes pass the right values to the proved code, and send what it returns. Also tokens, settings, paging, restoring a link and withdrawing an extension.
+- That requests are read correctly, and that replies have the right status and show what the proved code found, for the right account and day. Generated histories are run on the server against a plain model, and against a world in which none of the cut links existed.
+- That a token gets the right role, and that only sales can see groups. Also settings, paging and the list of groups.
 - That acknowledged writes survive crashes, power cuts and callers who act at the same time.
+- That no series of requests causes a panic.
 - Size. Reading a trial takes time in proportion to its group, and a script tries a group of 20,000.
