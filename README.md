@@ -56,7 +56,7 @@ Only sales staff may call the rest.
 
 - Lists come in pages. Pass `?limit=` (50 by default, up to 200), and a reply's `next` as `?from=`.
 - An error is `{"error": CODE, "message": TEXT}`. `GET /healthz` needs no token.
-- To retry a write safely, send the same `Idempotency-Key` header each time. Without one, a repeated extension is granted twice.
+- To retry a write safely, send the same `Idempotency-Key` header each time, within a day. Without one, a repeated extension is granted twice. Only memory limits the number of keys: each takes a few hundred bytes for that day, and once they fill it, writes with a new key get 507.
 - An id is up to 128 letters, digits and `- _ . @ +`, and can't begin with a dot. A label is up to 512 bytes, and a reason up to 500. An account may have 100 extensions, each of up to 3,650 days.
 
 ## What's proved, and what isn't
@@ -86,4 +86,4 @@ The rules in the last two lines are also checked on every change.
 - That a token gets the right role, and that only sales can see groups. Also settings, paging and the list of groups.
 - That acknowledged writes survive crashes, power cuts and callers who act at the same time.
 - That no series of requests causes a panic.
-- Size. Reading a trial takes time in proportion to its group, and a script tries a group of 20,000.
+- Size. Reading a trial takes time in proportion to its group, and a script tries a group of 20,000. Another checks that 110,000 reports from one customer don't get the next one refused.

@@ -37,9 +37,12 @@ fn main() {
   callers = access.callers_from_settings()
   http_config = http.Config { max_body: 65_536, staff_role: access.sales_role }
 
+  // The product is one caller for every customer, so a limit would let one shut out the rest.
+  store_options = saved_state.Options { max_idempotency_keys_per_caller: system.no_limit }
+
   // Check the settings first, since opening the data may upgrade it, and that can't be undone.
   http_config.validate(host)
-  with saved_state.Store = database.open(), settings.Given = settings.give(terms) {
+  with saved_state.Store = database.open(store_options), settings.Given = settings.give(terms) {
     cores.each(config.core_count(port), _ => {
       http.serve(
         host,
