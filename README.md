@@ -57,6 +57,7 @@ Only sales staff may call the rest.
 - Lists come in pages. Pass `?limit=` (50 by default, up to 200), and a reply's `next` as `?from=`.
 - An error is `{"error": CODE, "message": TEXT}`. `GET /healthz` needs no token.
 - To retry a write safely, send the same `Idempotency-Key` header each time, within a day. Without one, a repeated extension is granted twice. Only memory limits the number of keys: each takes a few hundred bytes for that day, and once they fill it, writes with a new key get 507.
+- A report of use that may be retried should name its `day`, and then needs no key. Otherwise it counts for the day on which it arrives, which may be the next one.
 - An id is up to 128 letters, digits and `- _ . @ +`, and can't begin with a dot. A label is up to 512 bytes, and a reason up to 500. An account may have 100 extensions, each of up to 3,650 days.
 
 ## What's proved, and what isn't

@@ -142,6 +142,25 @@ test "a late report counts for its own day, if the account could have been activ
   })
 }
 
+test "a report that's retried after midnight needs its day, unless the first try arrived" {
+  with_server(() => {
+    for id in ["arrived", "lost", "dated"] { sign_up(id) }
+    keyed = app().with_header("idempotency-key", "1")
+    expect keyed.post("/accounts/arrived/activity", `{}`).status() == 204
+    wait(hour * 15)
+    expect keyed.post("/accounts/arrived/activity", `{}`).status() == 204
+
+    // The server never saw the first tries of these two.
+    expect app().with_header("idempotency-key", "2").post("/accounts/lost/activity", `{}`).status()
+      == 204
+    for _ in 0..2 { expect report_day("dated", "2027-03-01").status() == 204 }
+
+    for (id, date) in [("arrived", "2027-03-01"), ("lost", "2027-03-02"), ("dated", "2027-03-01")] {
+      expect sam().get("/accounts/{id}/group").json_at("active_days") == json.encode([date])
+    }
+  })
+}
+
 test "use that's reported after the deadline is kept, whichever day it was on" {
   with_server(() => {
     sign_up("ann")
