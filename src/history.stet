@@ -2,6 +2,7 @@
 // The server never runs this code. Each route that writes claims that its change has the `outcome`
 // of one Write, so what's proved here of any list of those holds of any series of requests.
 import time { Date }
+import server/http { Response }
 import ./account { Account, AccountId, Extension, Label, LabelKind, Reason, Terms }
 import ./groups
 import ./state { Marking, State }
@@ -84,6 +85,9 @@ pub fn outcome(state: State, write: Write) -> Outcome {
 pub spec fn Outcome.matches(self, state: State, is_accepted: Bool) -> Bool {
   identical(@state, state) and @is_accepted == is_accepted
 }
+
+// The store discards a change that returns a 4xx or a 5xx, whatever it did to the State.
+pub spec fn is_saved_with(reply: Response) -> Bool { reply.status < 400 }
 
 fn without_label(write: Write, id: Str, kind: LabelKind) -> Write {
   :sign_up(who, domain, payment, terms, today) = write else return write

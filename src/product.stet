@@ -8,7 +8,7 @@ import server/saved_state { Database }
 import server/verbs { Verbs }
 import ./account { AccountId, BadDay, Label, Terms }
 import ./groups
-import ./history { outcome }
+import ./history { is_saved_with, outcome }
 import ./state { database }
 import ./views { TrialView }
 
@@ -26,6 +26,7 @@ fn sign_up(caller: SignedIn<Text>, request: Request, new: SignUp) -> Response {
 
   terms: Terms = settings.Given<Terms>.get()
   database.write(request, caller, (state, tx) => {
+    claim if succeeds { is_saved_with(result) }
     claim outcome(old state, :sign_up(new.id, new.domain, new.payment, terms, time.date(tx.now)))
       .matches(state, succeeds)
 
@@ -44,6 +45,7 @@ fn report_use(caller: SignedIn<Text>, request: Request, id: Str, activity: Activ
   claim if succeeds { Database.write returned _ } else { Database.write called }
 
   database.write(request, caller, (state, tx) => {
+    claim if succeeds { is_saved_with(result) }
     claim outcome(
       old state,
       :record_use(id, activity.day else time.date(tx.now), time.date(tx.now)),

@@ -7,7 +7,7 @@ import server/saved_state { Database }
 import server/verbs { Verbs }
 import ./account { Days, Extension, Label, LabelKind, Reason, max_days }
 import ./groups
-import ./history { outcome }
+import ./history { is_saved_with, outcome }
 import ./state { database, Marking }
 import ./views { GroupView, PageSize, TrialView, usual_page_size }
 
@@ -64,6 +64,8 @@ fn cut_link(caller: Staff<Text>, request: Request, id: Str, new: NewCut) -> Side
   claim if succeeds { Database.write returned _ } else { Database.write called }
 
   _ = database.write(request, caller, (state, tx) => {
+    claim if succeeds { is_saved_with(result) }
+
     // A link that's cut already stays as it is.
     claim if (old state).accounts.row(id) is not none
         and (old state).cuts.row((id, new.link.name)) is not none {
@@ -95,6 +97,7 @@ fn restore_link(caller: Staff<Text>, request: Request, id: Str, link: LabelKind)
   claim if succeeds { Database.write returned _ } else { Database.write called }
 
   database.write(request, caller, (state, _) => {
+    claim if succeeds { is_saved_with(result) }
     claim outcome(old state, :restore_link(id, link)).matches(state, succeeds)
 
     if not state.restore_link(id, link) { fail error.not_found() }
@@ -116,6 +119,7 @@ fn grant_extension(caller: Staff<Text>, request: Request, id: Str, new: NewExten
   }
 
   database.write(request, caller, (state, tx) => {
+    claim if succeeds { is_saved_with(result) }
     claim succeeds
       == ((old state).accounts.row(id) is some(account)
         and account.extensions.size < 100
@@ -165,6 +169,7 @@ fn withdraw_extension(
   claim if succeeds { Database.write returned _ } else { Database.write called }
 
   database.write(request, caller, (state, _) => {
+    claim if succeeds { is_saved_with(result) }
     claim outcome(old state, :withdraw_extension(id, extension_id)).matches(state, succeeds)
 
     if not state.withdraw_extension(id, extension_id) { fail error.not_found() }
@@ -193,6 +198,7 @@ fn mark_public(caller: Staff<Text>, request: Request, given: Domain) -> Response
   claim if succeeds { Database.write returned _ } else { Database.write called }
 
   database.write(request, caller, (state, tx) => {
+    claim if succeeds { is_saved_with(result) }
     claim outcome(old state, :mark_public(given.domain, Marking { by: tx.user_id, at: tx.now }))
       .matches(state, succeeds)
 
@@ -205,6 +211,7 @@ fn unmark_public(caller: Staff<Text>, request: Request, given: Domain) -> Respon
   claim if succeeds { Database.write returned _ } else { Database.write called }
 
   database.write(request, caller, (state, _) => {
+    claim if succeeds { is_saved_with(result) }
     claim outcome(old state, :unmark_public(given.domain)).matches(state, succeeds)
 
     if not state.unmark_public(given.domain) { fail error.not_found() }
