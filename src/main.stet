@@ -6,12 +6,16 @@ import settings
 import system
 import server/config
 import server/http
-import server/saved_state
+import server/saved_state { Database }
 import ./access
 import ./account { Days, Terms, max_days }
 import ./product
 import ./sales
 import ./state { database }
+
+// A route's only change is the one that its claims describe.
+claim before Database.write(_, _, _, _) inside http.run_route { Database.write never called }
+claim never uses Database.change except [Database.write]
 
 fn add_routes(edit router: http.Router<Text>) {
   product.add_routes(edit router)
