@@ -3,7 +3,7 @@ import error
 import json { Json }
 import time { Date }
 import server/http { Created, Reply, Request, Response, Staff }
-import server/saved_state { Database }
+import server/saved_state { Database, Tx }
 import server/verbs { Verbs }
 import ./account { Days, Extension, Label, LabelKind, Reason, max_days }
 import ./groups
@@ -129,10 +129,12 @@ fn grant_extension(caller: Staff<Text>, request: Request, id: Str, new: NewExten
 
     claim if succeeds {
       any extension: Extension {
-        extension.active_days == new.active_days
+        any Tx.new_id(_) returned fresh { extension.id == fresh }
+          and extension.active_days == new.active_days
           and extension.deadline == new.deadline
           and extension.reason == new.reason
           and extension.by == (old tx).user_id
+          and extension.at == (old tx).now
           and outcome(old state, :grant_extension(id, extension)).matches(state, true)
       }
     }
