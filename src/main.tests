@@ -361,6 +361,34 @@ test "a cut gives each side its own start, days and extensions, and can be undon
   })
 }
 
+// These two show what questions 1 and 4 in NOTES.md ask the owner about.
+test "a later sign-up with both sides' labels joins them again, though the cut stands" {
+  with_server(() => {
+    sign_up("ann", "acme", "visa")
+    use_product("ann")
+    wait(day * 20)
+    sign_up("bo", "bolt", "visa")
+    expect cut("bo", "payment").int_at("groups.size") == 2
+    expect trial("bo") == "open 0/3 until 2027-03-30"
+    sign_up("cy", "bolt", "visa")
+    expect trial("bo") == "expired 1/3 until 2027-03-10"
+    expect cut("cy", "payment").int_at("groups.size") == 2
+    expect trial("bo") == "open 0/3 until 2027-03-30"
+  })
+}
+
+test "a sign-up that joins two groups can reopen one's trial with the other's extension" {
+  with_server(() => {
+    sign_up("ann", "acme", "visa")
+    wait(day * 20)
+    sign_up("bo", "bolt", "amex")
+    expect extend("bo", `{"active_days":30,"deadline":"2027-12-31"}`).status() == 201
+    expect trial("ann") == "expired 0/3 until 2027-03-10"
+    sign_up("cy", "bolt", "visa")
+    expect trial("ann") == "open 0/33 until 2027-12-31"
+  })
+}
+
 test "restoring a link keeps the account's days, its extensions and its other cut" {
   (first, second) = each(("domain", "payment"), ("payment", "domain"))
   with_server(() => {
