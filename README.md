@@ -71,15 +71,16 @@ Only sales staff may call the rest.
 - The groups that are found for a cut are those at its two ends, and nobody is in both.
 
 **Proved, about writes:**
-- Each of today's routes makes just the change that was asked for. Use is recorded whatever the state of the trial, a withdrawal takes only the extension that's named, and restoring a link touches only that label and its cut. Unless the store refuses a change, whether it's made depends only on the request, the date, and the one account or domain that it names.
+- Each of today's routes makes just the change that was asked for, and doesn't then discard it. Use is recorded whatever the state of the trial, a grant gets a new id, a withdrawal takes only the extension that's named, and restoring a link touches only that label and its cut. Unless the store refuses a change, whether it's made depends only on the request, the date, and the one account or domain that it names.
+- No route, including any that's added later, makes more than one change.
 - No route, including any that's added later, removes a sign-up, changes its start or its terms, forgets a day of use, or loses a label or the record of a cut that stands. Extensions leave an account only one at a time, in a change that does nothing else to it.
 - Only a caller with the role of sales can grant or withdraw an extension, cut or restore a link, or say which domains are public.
 
 The rules in the last two lines are also checked on every change.
 
 **Where the proofs stop:**
-- They take the store's word for its tables, its indexes and its saving, and say nothing of a call that panics or never ends.
-- They begin once the request has been read and its caller is known, and end at the stored change or the trial that's worked out. They don't cover the reply.
+- They take the store's word for its tables, its indexes, its new ids and its saving, and say nothing of a call that panics or never ends.
+- They begin once the request has been read and its caller is known, and end at the stored change or the trial that's worked out. They don't cover the reply, except that a change never returns an error status that would undo it.
 - The proof about cuts is for one link at a time, for data that began empty, and for the kinds of write that exist today. It gives both histories the same days of use, so it doesn't make up for a day on which a mistaken link kept someone out.
 
 **Only tested:**
@@ -87,4 +88,4 @@ The rules in the last two lines are also checked on every change.
 - That a token gets the right role, and that only sales can see groups. Also settings, paging and the list of groups.
 - That acknowledged writes survive crashes, power cuts and callers who act at the same time.
 - That no series of requests causes a panic.
-- Size. Reading a trial takes time in proportion to its group, and a script tries a group of 20,000. Another checks that 110,000 reports from one customer don't get the next one refused.
+- Size. Reading a trial takes time and memory in proportion to its group (question 6 in NOTES.md), and a script tries a group of 20,000. Another checks that 110,000 reports from one customer don't get the next one refused.
