@@ -6,7 +6,7 @@ SPEC.md is a short brief. These are the places where another reading would chang
 1. **What is a link?** Here it's one account's hold on one of its two labels. Cutting it parts that account from everyone who shares the label, now or later. They stay in one group if another link still joins them. The other reading, a pair of accounts, would let any new sign-up with that label undo the cut. Even so, a cut doesn't keep two customers apart for good. If an agency pays for Acme and Bolt, each new Bolt colleague on its card joins them again, which may end Bolt's trial, until sales cut that account too. The alternative is to let sales mark a payment method as linking nobody, as they can a domain.
 2. **Does the service refuse use once a trial is over?** It says that the trial is over, and the product turns the user away. Use that the product reports is always recorded. If a link could get a report refused, cutting that link couldn't give back the trial that would have been. A day on which a mistaken link kept someone out isn't use, and isn't added to their deadline either. Sales can grant an extension for that.
 3. **Who keeps an extension after a cut?** The account that it was granted to, and so that account's side.
-4. **What if a sign-up joins two groups?** They become one, with the terms of the earliest sign-up, the active days of both, and the extensions of both. That may end a trial at once. It may also lengthen or reopen one without sales, if the other group has an extension or began earlier on better terms, which is an exception to rule 6. The alternative is to hold such a sign-up for sales to approve. The service takes the product's word for both labels, so unless the product checks that a person belongs to their domain, a stranger with an old card can end a company's trial or share its extension. If they've used more days than they're allowed, an extension pays for those first.
+4. **What if a sign-up joins two groups?** They become one, with the terms of the earliest sign-up, the active days of both, and the extensions of both. That may end a trial at once. If they've used more days than they're allowed, an extension pays for those first. Joining may also lengthen or reopen one without sales, if the other group has an extension or began earlier on better terms, which is an exception to rule 6. The alternative is to hold such a sign-up for sales to approve. The service takes the product's word for both labels, so unless the product checks that a person belongs to their domain, a stranger with an old card can end a company's trial or share its extension.
 5. **Whose day is it?** A day is a date in UTC, since colleagues may be in different time zones.
 6. **How large may a group get?** There's no limit, and each read of a trial goes through the whole group. The likely cause of a huge one is a mail domain that isn't marked as public, and none is at first. On four cores, a group of 20,000 takes 50 ms a read, and 100 such reads at once held up other customers' for over a second. With the longest labels, a group of 120,000 can't be read at all (507), and nor can a page of `GET /groups` that reaches it. Marking the domain ends both at once. The alternatives are a cache of groups, or a limit on their size.
 
