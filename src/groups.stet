@@ -17,10 +17,8 @@ pub fn group_of(state: State, id: Str) -> Group? {
   claim (result is none) == (state.accounts.row(id) is none)
   claim if result is some(group) { is_group_of(state, id, group) }
 
-  // Someone who gave only a public domain is alone, whoever else has signed up.
-  claim if result is some(group) and gave_only_a_public_domain(state, id) {
-    group.members.size == 1
-  }
+  // Someone who holds only public labels is alone, whoever else has signed up.
+  claim if result is some(group) and holds_only_public_labels(state, id) { group.members.size == 1 }
 
   if not state.accounts.has(id) { return none }
   ids = linked_ids(state, id)
@@ -34,11 +32,10 @@ pub fn group_of(state: State, id: Str) -> Group? {
   group
 }
 
-spec fn gave_only_a_public_domain(state: State, id: Str) -> Bool {
+spec fn holds_only_public_labels(state: State, id: Str) -> Bool {
   state.accounts.row(id) is some(account)
-    and account.payment is none
-    and account.domain is some(domain)
-    and state.public_domains.row(domain) is not none
+    and if account.domain is some(domain) { state.public_domains.row(domain) is not none }
+    and if account.payment is some(payment) { state.public_payments.row(payment) is not none }
 }
 
 pub spec fn is_group_of(state: State, id: Str, group: Group) -> Bool {
@@ -138,7 +135,7 @@ pub fn sides_of_cut(state: State, id: Str, kind: LabelKind) -> List<Group> {
 
   var sides: List<Group> = [group_of(state, id) else panic("an account is never removed")]
   cut = state.cuts.get((id, kind.name)) else return sides
-  if not is_linking(state, kind, cut.label) { return sides }
+  if state.is_public(kind, cut.label) { return sides }
   other = state.holders(kind, cut.label).first() else return sides
   if not sides[0].members.any(member => member.id == other) {
     sides.push(group_of(state, other) else panic("a label's holder exists"))
@@ -165,17 +162,19 @@ spec fn is_across_cut(state: State, id: Str, kind: LabelKind, other: Str) -> Boo
   account = state.accounts.row(other) else return false
   match kind {
     :domain => account.domain == cut.label and state.public_domains.row(cut.label) is none
-    :payment => account.payment == cut.label
+    :payment => account.payment == cut.label and state.public_payments.row(cut.label) is none
   }
 }
 
 spec fn has_member(group: Group, id: Str) -> Bool { group.members.any(member => member.id == id) }
 
-// Two accounts are linked if they share a payment method, or a domain that isn't public.
+// Two accounts are linked if they share a payment method or a domain, and it isn't public.
 spec fn are_linked(state: State, a: Str, b: Str) -> Bool {
   one = state.accounts.row(a) else return false
   other = state.accounts.row(b) else return false
-  (one.payment is some(payment) and other.payment == payment)
+  (one.payment is some(payment)
+      and other.payment == payment
+      and state.public_payments.row(payment) is none)
     or (one.domain is some(domain)
       and other.domain == domain
       and state.public_domains.row(domain) is none)
@@ -192,7 +191,7 @@ spec fn holds(state: State, id: Str, link: Link) -> Bool {
 // so a label that thousands share doesn't take thousands of passes over them.
 fn linked_ids(state: State, start: Str) -> List<Text> {
   claim are_all_linked_to(state, start, result)
-  claim if gave_only_a_public_domain(state, start) { result.size == 1 }
+  claim if holds_only_public_labels(state, start) { result.size == 1 }
 
   var ids: List<Text> = [start], found = Set.of(ids), followed = Set<Link>(), at = 0
   while at < ids.size {
@@ -263,13 +262,9 @@ fn follow_links(state: State, id: Str, edit followed: Set<Link>) -> List<Text> {
 
 fn follow(state: State, kind: LabelKind, given: Text?, edit followed: Set<Link>) -> List<Text> {
   label = given else return []
-  if is_linking(state, kind, label) and followed.add(Link { kind, label }) {
+  if not state.is_public(kind, label) and followed.add(Link { kind, label }) {
     state.holders(kind, label)
   } else {
     []
   }
-}
-
-fn is_linking(state: State, kind: LabelKind, label: Str) -> Bool {
-  kind is :payment or not state.public_domains.has(label)
 }

@@ -37,10 +37,24 @@ test "missing labels, other spellings and labels of the other kind link nobody" 
 
 test "a public domain links nobody, and leaves payment methods alone" {
   var state = State()
-  state.mark_public("mail", Marking { by: "sam", at: Moment.epoch() })
+  state.mark_public(:domain, "mail", Marking { by: "sam", at: Moment.epoch() })
   sign_up(edit state, "al", "mail", "visa")
   sign_up(edit state, "bo", "mail", "mail")
   sign_up(edit state, "cy", "mail", "visa")
   sign_up(edit state, "di", none, "mail")
   expect members(state, "al") == "al cy" and members(state, "bo") == "bo di"
+}
+
+test "a public payment method links nobody, whenever they signed up, and leaves domains alone" {
+  var state = State()
+  sign_up(edit state, "al", "acme", "agency")
+  sign_up(edit state, "bo", "agency", "agency")
+  state.mark_public(:payment, "agency", Marking { by: "sam", at: Moment.epoch() })
+  sign_up(edit state, "cy", "acme", "agency")
+  sign_up(edit state, "di", "agency", none)
+  sign_up(edit state, "ed", none, "agency")
+  expect members(state, "al") == "al cy" and members(state, "bo") == "bo di"
+  expect members(state, "ed") == "ed"
+  expect state.unmark_public(:payment, "agency")
+  expect members(state, "ed") == "al bo cy di ed"
 }

@@ -15,8 +15,8 @@ pub type Write =
   | withdraw_extension(Text, extension_id: Text)
   | cut_link(Text, LabelKind, reason: Reason, by: Text, at: Moment)
   | restore_link(Text, LabelKind)
-  | mark_public(Text, Marking)
-  | unmark_public(Text)
+  | mark_public(LabelKind, label: Text, marking: Marking)
+  | unmark_public(LabelKind, label: Text)
 
 // Runs any history twice, the second time with `id` signing up without its label of that kind.
 // If the link stands cut at the end of the first run, each account has the same trial in both.
@@ -66,11 +66,11 @@ fn apply(edit state: State, write: Write) -> Bool {
     :withdraw_extension(id, extension_id) => state.withdraw_extension(id, extension_id)
     :cut_link(id, kind, reason, by, at) => state.cut_link(id, kind, reason, by, at)
     :restore_link(id, kind) => state.restore_link(id, kind)
-    :mark_public(domain, marking) => {
-      state.mark_public(domain, marking)
+    :mark_public(kind, label, marking) => {
+      state.mark_public(kind, label, marking)
       true
     }
-    :unmark_public(domain) => state.unmark_public(domain)
+    :unmark_public(kind, label) => state.unmark_public(kind, label)
   }
 }
 
@@ -107,6 +107,9 @@ spec fn differ_by_link(real: State, unlinked: State, id: Str, kind: LabelKind) -
     and unlinked.accounts.row(id) == lacking(real.accounts.row(id), kind)
     and every domain: Text {
       unlinked.public_domains.row(domain) == real.public_domains.row(domain)
+    }
+    and every payment: Text {
+      unlinked.public_payments.row(payment) == real.public_payments.row(payment)
     }
     and every other: Text {
       every link: LabelKind {

@@ -16,9 +16,14 @@ test "a history with every kind of write runs to its end" {
     :record_use("ann", first, second),
     :record_use("bo", first, second),
     :restore_link("bo", :domain),
-    :mark_public("acme", Marking { by: "sam", at }),
+    :mark_public(:domain, "acme", Marking { by: "sam", at }),
+    :mark_public(:payment, "visa", Marking { by: "sam", at }),
+    :mark_public(:payment, "amex", Marking { by: "sam", at }),
     :cut_link("bo", :domain, "", "sam", at),
-    :unmark_public("acme"),
+    :unmark_public(:domain, "acme"),
+    :unmark_public(:payment, "visa"),
+    // Only the mark keeps Cy from joining the sides.
+    :sign_up("cy", "acme", "amex", terms, second),
     :withdraw_extension("bo", "2"),
   ]
 

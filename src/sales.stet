@@ -201,10 +201,12 @@ fn mark_public(caller: Staff<Text>, request: Request, given: Domain) -> Response
 
   database.write(request, caller, (state, tx) => {
     claim if succeeds { is_saved_with(result) }
-    claim outcome(old state, :mark_public(given.domain, Marking { by: tx.user_id, at: tx.now }))
-      .matches(state, succeeds)
+    claim outcome(old state, :mark_public(:domain, given.domain, Marking {
+      by: tx.user_id,
+      at: tx.now,
+    })).matches(state, succeeds)
 
-    state.mark_public(given.domain, Marking { by: tx.user_id, at: tx.now })
+    state.mark_public(:domain, given.domain, Marking { by: tx.user_id, at: tx.now })
     http.empty(204)
   })
 }
@@ -214,9 +216,9 @@ fn unmark_public(caller: Staff<Text>, request: Request, given: Domain) -> Respon
 
   database.write(request, caller, (state, _) => {
     claim if succeeds { is_saved_with(result) }
-    claim outcome(old state, :unmark_public(given.domain)).matches(state, succeeds)
+    claim outcome(old state, :unmark_public(:domain, given.domain)).matches(state, succeeds)
 
-    if not state.unmark_public(given.domain) { fail error.not_found() }
+    if not state.unmark_public(:domain, given.domain) { fail error.not_found() }
     http.empty(204)
   })
 }

@@ -14,6 +14,7 @@ pub data Cut { label: Label, reason: Reason, by: Text, at: Moment }
 pub type State {
   pub readonly accounts: store.Table<Text, Account, store.InMemory, ByLabel> = store.Table(),
   pub readonly public_domains: store.Table<Text, Marking> = store.Table(),
+  pub readonly public_payments: store.Table<Text, Marking> = store.Table(),
 
   // By account and kind of label. These are only shown and undone: no group or trial reads them.
   pub readonly cuts: store.Table<(Text, Text), Cut> = store.Table(),
@@ -54,8 +55,27 @@ pub spec fn State.is_numbered_in_order(self) -> Bool {
 
 // These are all that a group or a trial may depend on.
 pub spec fn State.has_same_facts(self, other: State) -> Bool {
-  every id: Text { @accounts.row(id) == other.accounts.row(id) } and every domain: Text {
-    @public_domains.row(domain) == other.public_domains.row(domain)
+  every id: Text { @accounts.row(id) == other.accounts.row(id) }
+    and every domain: Text {
+      @public_domains.row(domain) == other.public_domains.row(domain)
+    }
+    and every payment: Text {
+      @public_payments.row(payment) == other.public_payments.row(payment)
+    }
+}
+
+// Who marked this label as public and when, or none if it isn't public.
+pub spec fn State.marking(self, kind: LabelKind, label: Str) -> Marking? {
+  match kind {
+    :domain => @public_domains.row(label)
+    :payment => @public_payments.row(label)
+  }
+}
+
+pub fn State.is_public(self, kind: LabelKind, label: Str) -> Bool {
+  match kind {
+    :domain => @public_domains.has(label)
+    :payment => @public_payments.has(label)
   }
 }
 
@@ -74,6 +94,7 @@ pub fn State.holders(self, kind: LabelKind, label: Str) -> List<Text> {
 pub spec fn State.only_account_differs(self, was: State, id: Str) -> Bool {
   @accounts.differs_only_at(was.accounts, id)
     and identical(@public_domains, was.public_domains)
+    and identical(@public_payments, was.public_payments)
     and identical(@cuts, was.cuts)
 }
 
@@ -226,32 +247,48 @@ pub fn State.restore_link(edit self, id: Str, kind: LabelKind) -> Bool {
 pub spec fn State.only_link_differs(self, was: State, id: Str, kind: LabelKind) -> Bool {
   @accounts.differs_only_at(was.accounts, id)
     and identical(@public_domains, was.public_domains)
+    and identical(@public_payments, was.public_payments)
     and @cuts.differs_only_at(was.cuts, (id, kind.name))
 }
 
-// A domain that's public already keeps its first marking.
-pub fn State.mark_public(edit self, domain: Str, marking: Marking) {
-  claim @public_domains.row(domain) == ((old @public_domains).row(domain) else marking)
-  claim @only_marking_differs(old self, domain)
+// A label that's public already keeps its first marking.
+pub fn State.mark_public(edit self, kind: LabelKind, label: Str, marking: Marking) {
+  claim @marking(kind, label) == ((old self).marking(kind, label) else marking)
+  claim @only_marking_differs(old self, kind, label)
 
-  if not @public_domains.has(domain) { @public_domains.insert(domain, marking) }
+  if @is_public(kind, label) { return }
+  match kind {
+    :domain => @public_domains.insert(label, marking)
+    :payment => @public_payments.insert(label, marking)
+  }
 }
 
-// Returns false if the domain isn't public.
-pub fn State.unmark_public(edit self, domain: Str) -> Bool {
-  claim result == ((old @public_domains).row(domain) is not none)
-  claim @public_domains.row(domain) is none
-  claim @only_marking_differs(old self, domain)
+// Returns false if the label isn't public.
+pub fn State.unmark_public(edit self, kind: LabelKind, label: Str) -> Bool {
+  claim result == ((old self).marking(kind, label) is not none)
+  claim @marking(kind, label) is none
+  claim @only_marking_differs(old self, kind, label)
 
-  if not @public_domains.has(domain) { return false }
-  @public_domains.remove(domain)
+  if not @is_public(kind, label) { return false }
+  match kind {
+    :domain => @public_domains.remove(label)
+    :payment => @public_payments.remove(label)
+  }
+
   true
 }
 
-pub spec fn State.only_marking_differs(self, was: State, domain: Str) -> Bool {
-  identical(@accounts, was.accounts)
-    and @public_domains.differs_only_at(was.public_domains, domain)
-    and identical(@cuts, was.cuts)
+pub spec fn State.only_marking_differs(self, was: State, kind: LabelKind, label: Str) -> Bool {
+  identical(@accounts, was.accounts) and identical(@cuts, was.cuts) and match kind {
+    :domain => {
+      @public_domains.differs_only_at(was.public_domains, label)
+        and identical(@public_payments, was.public_payments)
+    }
+    :payment => {
+      @public_payments.differs_only_at(was.public_payments, label)
+        and identical(@public_domains, was.public_domains)
+    }
+  }
 }
 
 fn State.cut_label(self, id: Str, kind: LabelKind) -> Label? { @cuts.get((id, kind.name))?.label }
@@ -265,7 +302,7 @@ fn is_withdrawal(was: Account, now: Account) -> Bool {
 
 pub State is saved_state.Stored {
   fn rules(before: State, after: State, edit tx: Tx) {
-    State { accounts, public_domains, cuts } = after
+    State { accounts, public_domains, public_payments, cuts } = after
 
     start_is_fixed = accounts.all_changes(before.accounts, (_, old_row, new_row) => {
       was = old_row else return true
@@ -339,6 +376,12 @@ pub State is saved_state.Stored {
     kept_marked_by_sales =
       tx.keeps_rule("only sales can say which domains are public", marked_by_sales)
     proved require kept_marked_by_sales
+
+    payments_marked_by_sales =
+      public_payments.all_changes(before.public_payments, (_, _, _) => is_sales)
+    kept_payments_marked_by_sales =
+      tx.keeps_rule("only sales can say which payment methods are public", payments_marked_by_sales)
+    proved require kept_payments_marked_by_sales
 
     extended_by_sales = accounts.all_changes(before.accounts, (_, old_row, new_row) => {
       now = new_row else return true

@@ -6,19 +6,21 @@ const today = Date { year: 2027, month: 3, day: 1 }
 const tomorrow = Date { year: 2027, month: 3, day: 2 }
 const terms = Terms { active_days: 3, calendar_days: 10 }
 const cut = Cut { label: "card", reason: "", by: "sam", at: Moment.epoch() }
+const marking = Marking { by: "sam", at: Moment.epoch() }
 
 fn extension(id: Str) -> Extension {
   Extension { id, active_days: 5, deadline: none, reason: "", by: "sam", at: Moment.epoch() }
 }
 
 // Returns whether the rules allow this edit to a State in which Ann has signed up and used a day,
-// and Cy has had three extensions and both links cut.
+// Cy has had three extensions and both links cut, and an agency's card is public.
 fn is_allowed(role: Int, make_edit: fn(edit State)) -> Bool {
   var before = State {}
   for id in ["ann", "cy"] { expect before.sign_up(id, "acme", "card", terms, today) }
   expect before.record_use("ann", today, today)
   for id in ["1", "2", "3"] { expect before.grant_extension("cy", extension(id)) }
   for kind in LabelKind.all { expect before.cut_link("cy", kind, "", cut.by, cut.at) }
+  before.mark_public(:payment, "agency", marking)
   var after = copy before, tx = saved_state.fake_tx("", Moment.epoch(), role: role)
   make_edit(edit after)
   saved_state.run_rules(before, after, edit tx)
@@ -82,9 +84,16 @@ test "an extension stands until it's withdrawn" {
 }
 
 test "only sales can say which domains are public" {
-  marking = Marking { by: "sam", at: Moment.epoch() }
   expect is_allowed(sales_role, state => state.public_domains.put("mail", marking))
   expect not is_allowed(product_role, state => state.public_domains.put("mail", marking))
+}
+
+test "only sales can say which payment methods are public" {
+  role = each(product_role, sales_role)
+  expect is_allowed(role, state => state.mark_public(:payment, "card", marking))
+    == (role == sales_role)
+  expect is_allowed(role, state => { expect state.unmark_public(:payment, "agency") })
+    == (role == sales_role)
 }
 
 test "only sales can grant or withdraw an extension" {

@@ -49,7 +49,7 @@ proof fn has_every_neighbor(state: State, start: Str, group: Group, id: Str) {
   }
 }
 
-// A trial depends on the accounts and the public domains alone: not on the record of cuts, nor on
+// A trial depends on the accounts and the public labels alone: not on the record of cuts, nor on
 // the order in which a search happens to find the group.
 pub proof fn same_facts_give_same_trial(a: State, b: State, id: Str, one: Group, other: Group) {
   require a.has_same_facts(b), a.is_numbered_in_order()
