@@ -2,7 +2,7 @@
 
 An HTTP service that links sign-ups belonging to the same customer, gives them one trial between them, and counts only the days on which they use the product.
 
-Accounts that share a payment method, or a company domain that isn't marked as public, form a group, even through a chain of others. A group has the terms of its first sign-up, plus its accounts' extensions. Only facts about single accounts are stored, and groups are worked out on each read, so a cut takes effect at once and leaves no trace in either trial. NOTES.md has the finer rules.
+Accounts that share a company domain or a payment method form a group, even through a chain of others. A label that sales have marked as public, such as a mail provider's domain or an agency's card, links nobody. A group has the terms of its first sign-up, plus its accounts' extensions. Only facts about single accounts are stored, and groups are worked out on each read, so a cut takes effect at once and leaves no trace in either trial. NOTES.md has the finer rules.
 
 ## Running it
 
@@ -48,11 +48,14 @@ Only sales staff may call the rest.
 | `GET /accounts/:id/group` | | Gives the group's trial and active days, and its accounts with their labels, days, extensions and cuts |
 | `POST /accounts/:id/extensions` | `active_days?`, `deadline?`, `reason?` | Grants more active days, a later deadline or both |
 | `DELETE /accounts/:id/extensions/:extension_id` | | Withdraws an extension |
-| `POST /accounts/:id/cuts` | `link` (`domain` or `payment`), `reason?` | Parts the account from that label, and gives the `groups` on each side. There's just one if another link still joins them |
+| `POST /accounts/:id/cuts` | `link` (`domain` or `payment`), `reason?` | Parts the account from that label, and gives the `groups` on each side. There's just one if another link still joins them, or the label is public |
 | `DELETE /accounts/:id/cuts/:link` | | Restores a link |
 | `GET /public-domains` | | Lists the public domains |
 | `POST /public-domains` | `domain` | Marks a domain as public |
-| `POST /public-domains/remove` | `domain` | Removes the mark |
+| `POST /public-domains/remove` | `domain` | Removes the mark, or gives 404 if there's none |
+| `GET /public-payments` | | Lists the public payment methods as `payments`, each with `payment`, `by` and `at` |
+| `POST /public-payments` | `payment` | Marks a payment method as public |
+| `POST /public-payments/remove` | `payment` | Removes the mark, or gives 404 if there's none |
 
 - Lists come in pages. Pass `?limit=` (50 by default, up to 200), and a reply's `next` as `?from=`.
 - An error is `{"error": CODE, "message": TEXT}`. `GET /healthz` needs no token.

@@ -13,6 +13,7 @@ with scenarios
 
 const product_token = "the-token-of-the-product"
 const sales_token = "the-token-of-sam-in-sales"
+const sue_token = "the-token-of-sue-in-sales"
 
 fn with_server(scenario: fn()) {
   scenarios.run(
@@ -27,12 +28,28 @@ fn with_server(scenario: fn()) {
   )
 }
 
+// Here trials have the default 14 active days within 45, and Sue is in sales too.
+fn with_default_terms(scenario: fn()) {
+  scenarios.run(
+    main,
+    settings: [
+      "PRODUCT_TOKENS=app:{product_token}",
+      "SALES_TOKENS=sam:{sales_token},sue:{sue_token}",
+    ],
+    scenario,
+  )
+}
+
 fn app() -> TestClient {
   as_user("app").with_header("authorization", "Bearer {product_token}")
 }
 
 fn sam() -> TestClient {
   as_user("sam").with_header("authorization", "Bearer {sales_token}")
+}
+
+fn sue() -> TestClient {
+  as_user("sue").with_header("authorization", "Bearer {sue_token}")
 }
 
 data SignUp is json.Json { id: Text, domain: Text?, payment: Text? }
@@ -361,7 +378,6 @@ test "a cut gives each side its own start, days and extensions, and can be undon
   })
 }
 
-// These two show what questions 1 and 4 in NOTES.md ask the owner about.
 test "a later sign-up with both sides' labels joins them again, though the cut stands" {
   with_server(() => {
     sign_up("ann", "acme", "visa")
@@ -466,6 +482,173 @@ test "each group is listed once, under its first sign-up" {
     expect rest.int_at("groups.size") == 1 and rest.json_at("next") == "null"
     expect rest.text_at("groups.0.first_account") == "cy" and rest.int_at("groups.0.size") == 3
     expect rest.json_at("groups.0.trial") == app().get("/accounts/ed/trial").body
+  })
+}
+
+fn payment_body(label: Str) -> Text { json.object().put("payment", label).finish() }
+fn mark_payment(label: Str) -> Reply { sam().post("/public-payments", payment_body(label)) }
+
+fn unmark_payment(label: Str) -> Reply {
+  sam().post("/public-payments/remove", payment_body(label))
+}
+
+fn started(id: Str) -> Text { app().get("/accounts/{id}/trial").text_at("started") }
+fn days_left(id: Str) -> Int { app().get("/accounts/{id}/trial").int_at("days_left") }
+
+// Each group's first account and size, as in "ann 1, bo 2".
+fn group_sizes() -> Text {
+  listed = json.decode<List<model.Listed>>(sam().get("/groups").json_at("groups"))
+  listed.map(group => "{group.first_account} {group.size}").join(", ")
+}
+
+test "an agency's card links nobody while it's public, and its mark and its cuts are independent" {
+  with_default_terms(() => {
+    sign_up("ann", "acme", "agency")
+    use_product("ann")
+    for _ in 0..2 {
+      wait(day)
+      use_product("ann")
+    }
+
+    sign_up("bo", "bolt", "agency")
+    use_product("bo")
+    expect trial("bo") == "open 3/14 until 2027-04-14"
+    expect started("bo") == "2027-03-01" and days_left("bo") == 11
+    expect mark_payment("agency").status() == 204
+    expect trial("bo") == "open 1/14 until 2027-04-16"
+    expect started("bo") == "2027-03-03" and days_left("bo") == 13
+    expect trial("ann") == "open 3/14 until 2027-04-14" and days_left("ann") == 11
+
+    // The next colleague on that card doesn't join the two firms again.
+    sign_up("cy", "bolt", "agency")
+    expect app().get("/accounts/cy/trial").body == app().get("/accounts/bo/trial").body
+    expect group_sizes() == "ann 1, bo 2"
+    bolt = sam().get("/accounts/cy/group")
+    for at in 0..2 {
+      expect bolt.text_at("accounts.{at}.payment") == "agency"
+      expect bolt.json_at("accounts.{at}.cuts") == "[]"
+    }
+
+    expect extend("cy", `{"active_days":5}`).status() == 201
+    expect trial("bo") == "open 1/19 until 2027-04-16" and days_left("bo") == 18
+    expect trial("ann") == "open 3/14 until 2027-04-14"
+    expect unmark_payment("agency").status() == 204
+    expect group_sizes() == "ann 3"
+    for id in ["ann", "bo", "cy"] {
+      expect trial(id) == "open 3/19 until 2027-04-14"
+      expect started(id) == "2027-03-01" and days_left(id) == 16
+    }
+
+    expect unmark_payment("agency").status() == 404
+
+    // A cut that's made while the card is public outlasts the mark.
+    expect mark_payment("agency").status() == 204
+    sides = cut("ann", "payment")
+    expect sides.status() == 200 and sides.int_at("groups.size") == 1
+    expect sides.int_at("groups.0.size") == 1 and sides.text_at("groups.0.accounts.0.id") == "ann"
+    expect unmark_payment("agency").status() == 204
+    expect group_sizes() == "ann 1, bo 2"
+    expect ["ann", "bo", "cy"].map(id => days_left(id)) == [11, 18, 18]
+    expect sam().delete("/accounts/ann/cuts/payment").status() == 204
+    for id in ["ann", "bo", "cy"] { expect days_left(id) == 16 }
+  })
+}
+
+test "a link that's restored while its payment method is public links nobody until the mark goes" {
+  with_server(() => {
+    for id in ["ann", "bo"] { sign_up(id, payment: "agency") }
+    expect cut("bo", "payment").int_at("groups.size") == 2
+    expect mark_payment("agency").status() == 204
+    expect cut("bo", "payment").int_at("groups.size") == 1
+    expect sam().delete("/accounts/bo/cuts/payment").status() == 204
+    expect sam().get("/accounts/bo/group").text_at("accounts.0.payment") == "agency"
+    expect group_sizes() == "ann 1, bo 1"
+    expect unmark_payment("agency").status() == 204
+    expect group_sizes() == "ann 2"
+  })
+}
+
+test "a payment method's mark does nothing to a domain that's spelled alike, nor the reverse" {
+  with_default_terms(() => {
+    for id in ["d1", "d2"] { sign_up(id, domain: "x") }
+    for id in ["p1", "p2"] { sign_up(id, payment: "x") }
+    expect mark_payment("x").status() == 204
+    expect group_sizes() == "d1 2, p1 1, p2 1"
+    expect sam().get("/public-domains").json_at("domains") == "[]"
+    expect sam().post("/public-domains/remove", `{"domain":"x"}`).status() == 404
+    expect sam().get("/public-payments").text_at("payments.0.payment") == "x"
+
+    expect sam().post("/public-domains", `{"domain":"x"}`).status() == 204
+    expect unmark_payment("x").status() == 204
+    expect unmark_payment("x").status() == 404
+    expect sam().get("/public-payments").body == `{"payments":[],"next":null}`
+    expect group_sizes() == "d1 1, d2 1, p1 2"
+  })
+}
+
+test "accounts that share both labels are parted only when both are public" {
+  is_domain_public = each(false, true)
+  is_payment_public = each(false, true)
+  with_default_terms(() => {
+    for id in ["eve", "fay"] { sign_up(id, "mail", "agency") }
+    if is_domain_public {
+      expect sam().post("/public-domains", `{"domain":"mail"}`).status() == 204
+    }
+
+    if is_payment_public { expect mark_payment("agency").status() == 204 }
+    expect group_sizes()
+      == if is_domain_public and is_payment_public { "eve 1, fay 1" } else { "eve 2" }
+  })
+}
+
+test "public payment methods keep their first mark through a crash, and are listed in pages" {
+  with_default_terms(() => {
+    for label in ["b", "a"] { expect mark_payment(label).status() == 204 }
+    marked_at = sam().get("/public-payments").text_at("payments.1.at")
+    expect marked_at.starts_with("2027-03-01T09:00:")
+    wait(hour)
+    expect sue().post("/public-payments", payment_body("b")).status() == 204
+    kill()
+    start([])
+
+    first = sam().get("/public-payments?limit=1")
+    expect first.int_at("payments.size") == 1 and first.text_at("payments.0.payment") == "a"
+    second = sam().get("/public-payments?limit=1&from={first.text_at("next")}")
+    expect second.text_at("payments.0.payment") == "b" and second.json_at("next") == "null"
+    expect second.text_at("payments.0.by") == "sam" and second.text_at("payments.0.at") == marked_at
+  })
+}
+
+test "a missing or bad payment method is refused, and nothing is marked" {
+  with_default_terms(() => {
+    for path in ["/public-payments", "/public-payments/remove"] {
+      for body in [`{}`, `{"payment":null}`, `{"domain":"x"}`] {
+        expect sam().post(path, body).status() == 400
+      }
+
+      for label in ["", " ", "p".repeat(513)] {
+        expect sam().post(path, payment_body(label)).status() == 400
+      }
+    }
+
+    expect sam().get("/public-payments").json_at("payments") == "[]"
+    expect mark_payment("p".repeat(512)).status() == 204
+  })
+}
+
+test "a keyed retry of a mark or its removal doesn't undo what sales have done since" {
+  with_server(() => {
+    for id in ["ann", "bo"] { sign_up(id, payment: "agency") }
+    body = payment_body("agency")
+    marker = sam().with_header("idempotency-key", "1")
+    remover = sam().with_header("idempotency-key", "2")
+    expect marker.post("/public-payments", body).status() == 204
+    expect remover.post("/public-payments/remove", body).status() == 204
+    expect marker.post("/public-payments", body).status() == 204
+    expect group_sizes() == "ann 2"
+    expect mark_payment("agency").status() == 204
+    expect remover.post("/public-payments/remove", body).status() == 204
+    expect group_sizes() == "ann 1, bo 1"
   })
 }
 
@@ -699,6 +882,9 @@ test "the product can't use any of sales' routes" {
       ("GET", "/public-domains"),
       ("POST", "/public-domains"),
       ("POST", "/public-domains/remove"),
+      ("GET", "/public-payments"),
+      ("POST", "/public-payments"),
+      ("POST", "/public-payments/remove"),
     ] {
       expect app().call(method, path, "").status() == 403
       expect anonymous().call(method, path, "").status() == 401
@@ -729,8 +915,7 @@ test "no sequence of requests breaks a rule or causes a panic" (seed: request_se
 }
 
 test "trials are 14 days within 45 by default, and new terms apply only to new customers" {
-  tokens = ["PRODUCT_TOKENS=app:{product_token}", "SALES_TOKENS=sam:{sales_token}"]
-  scenarios.run(main, settings: [tokens[0], tokens[1]], () => {
+  with_default_terms(() => {
     sign_up("ann", "acme")
     start(["TRIAL_ACTIVE_DAYS=3", "TRIAL_CALENDAR_DAYS=10"])
     sign_up("bo", "acme")

@@ -19,8 +19,11 @@ pub fn add_routes(edit router: http.Router<Text>) {
   router.write("POST /accounts/:id/extensions", grant_extension)
   router.write("DELETE /accounts/:id/extensions/:extension_id", withdraw_extension)
   router.read("GET /public-domains", list_public_domains)
-  router.write("POST /public-domains", mark_public)
-  router.write("POST /public-domains/remove", unmark_public)
+  router.write("POST /public-domains", mark_public_domain)
+  router.write("POST /public-domains/remove", unmark_public_domain)
+  router.read("GET /public-payments", list_public_payments)
+  router.write("POST /public-payments", mark_public_payment)
+  router.write("POST /public-payments/remove", unmark_public_payment)
 }
 
 data Wanted is http.Query { from: Text = "", limit: PageSize = usual_page_size }
@@ -196,7 +199,7 @@ fn list_public_domains(_: Staff<Text>, request: Request, wanted: Wanted) -> Publ
 // A label goes in the body, since it may have characters that a URL would change.
 data Domain is Json { domain: Label }
 
-fn mark_public(caller: Staff<Text>, request: Request, given: Domain) -> Response {
+fn mark_public_domain(caller: Staff<Text>, request: Request, given: Domain) -> Response {
   claim if succeeds { Database.write returned _ } else { Database.write called }
 
   database.write(request, caller, (state, tx) => {
@@ -211,7 +214,7 @@ fn mark_public(caller: Staff<Text>, request: Request, given: Domain) -> Response
   })
 }
 
-fn unmark_public(caller: Staff<Text>, request: Request, given: Domain) -> Response {
+fn unmark_public_domain(caller: Staff<Text>, request: Request, given: Domain) -> Response {
   claim if succeeds { Database.write returned _ } else { Database.write called }
 
   database.write(request, caller, (state, _) => {
@@ -219,6 +222,49 @@ fn unmark_public(caller: Staff<Text>, request: Request, given: Domain) -> Respon
     claim outcome(old state, :unmark_public(:domain, given.domain)).matches(state, succeeds)
 
     if not state.unmark_public(:domain, given.domain) { fail error.not_found() }
+    http.empty(204)
+  })
+}
+
+data PublicPayment { payment: Text, by: Text, at: Moment }
+data PublicPayments { payments: List<PublicPayment>, next: Text? }
+PublicPayments is Json { writes_null = true }
+
+fn list_public_payments(_: Staff<Text>, request: Request, wanted: Wanted) -> PublicPayments {
+  database.read(request, state => {
+    page = state.public_payments.all().page(wanted.from, wanted.limit, (payment, marking) => {
+      some(PublicPayment { payment, by: marking.by, at: marking.at })
+    })
+
+    PublicPayments { payments: page.items, next: page.next }
+  })
+}
+
+data Payment is Json { payment: Label }
+
+fn mark_public_payment(caller: Staff<Text>, request: Request, given: Payment) -> Response {
+  claim if succeeds { Database.write returned _ } else { Database.write called }
+
+  database.write(request, caller, (state, tx) => {
+    claim if succeeds { is_saved_with(result) }
+    claim outcome(old state, :mark_public(:payment, given.payment, Marking {
+      by: tx.user_id,
+      at: tx.now,
+    })).matches(state, succeeds)
+
+    state.mark_public(:payment, given.payment, Marking { by: tx.user_id, at: tx.now })
+    http.empty(204)
+  })
+}
+
+fn unmark_public_payment(caller: Staff<Text>, request: Request, given: Payment) -> Response {
+  claim if succeeds { Database.write returned _ } else { Database.write called }
+
+  database.write(request, caller, (state, _) => {
+    claim if succeeds { is_saved_with(result) }
+    claim outcome(old state, :unmark_public(:payment, given.payment)).matches(state, succeeds)
+
+    if not state.unmark_public(:payment, given.payment) { fail error.not_found() }
     http.empty(204)
   })
 }
