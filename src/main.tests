@@ -703,9 +703,9 @@ fn World.act(edit self, action: Action, today: Int) -> Bool {
       if @cuts.is_empty() { return false }
       sam().delete(@cuts.remove(pick % @cuts.size))
     }
-    :set_public(name, is_public) => {
-      path = if is_public { "/public-domains" } else { "/public-domains/remove" }
-      sam().post(path, json.object().put("domain", "{@prefix}{name.name}").finish())
+    :set_public(kind, name, is_public) => {
+      path = if is_public { "/public-{kind.name}s" } else { "/public-{kind.name}s/remove" }
+      sam().post(path, json.object().put(kind.name, "{@prefix}{name.name}").finish())
     }
     :wait_days(days) => {
       wait(day * days)
@@ -751,6 +751,11 @@ test "the server agrees with a plain model" (first_labels: [Labels; 3], rest: Ac
 
     expect json.decode<List<model.Listed>>(sam().get("/groups").json_at("groups"))
       == expected.listed()
+    for kind in Kind.all {
+      marks = json.parse(sam().get("/public-{kind.name}s").body)
+      expect marks.at("{kind.name}s").items().map(mark => mark.at(kind.name).text())
+        == expected.public_labels(kind)
+    }
   })
 }
 
@@ -780,7 +785,7 @@ test "after cuts, everyone has the trial they'd have had if those links had neve
             | :report_late(_, _)
             | :extend(_, _, _)
             | :withdraw(_)
-            | :set_public(_, _) => {
+            | :set_public(_, _, _) => {
           _ = never_linked.act(action, today)
         }
         :cut(_, _) | :restore(_) => {}
@@ -840,6 +845,27 @@ test "callers who undo things on one account at the same time undo nothing else"
   })
 }
 
+test "marks that are made and removed during other writes lose nothing, and restore no cut" {
+  with_server(() => {
+    for id in ["ann", "bo"] { sign_up(id, payment: "agency") }
+    for id in ["di", "ed", "fay"] { sign_up(id, payment: "visa") }
+    expect mark_payment("visa").status() == 204
+    statuses = simulate(only: [], () => tasks.map_index(8, caller => match caller {
+      0 | 1 => mark_payment("agency").status()
+      2 => try_sign_up("cy", payment: "agency").status()
+      3 => report_day("ann", "2027-03-01").status()
+      4 => extend("bo", `{"active_days":2}`).status()
+      5 => cut("di", "payment").status()
+      else => unmark_payment("visa").status()
+    }))
+
+    expect statuses[..6] == [204, 204, 201, 204, 201, 200] and statuses[6..].sorted() == [204, 404]
+    expect group_sizes() == "ann 1, bo 1, cy 1, di 1, ed 2"
+    expect trial("ann") == "open 1/3 until 2027-03-10"
+    expect trial("bo") == "open 0/5 until 2027-03-10"
+  })
+}
+
 fn one_of_each_write() -> List<Reply> {
   [
     app().with_header("idempotency-key", "1").post("/accounts", `{"id":"cy","domain":"bolt"}`),
@@ -866,6 +892,29 @@ test "whatever fails, what was acknowledged is kept, and a retry does nothing tw
     expect one_of_each_write().map(reply => reply.status()) == [201, 204, 201, 200]
     expect trial("cy") == "open 1/5 until 2027-03-10"
     expect trial("ann") == "open 0/3 until 2027-03-10"
+  })
+}
+
+fn mark_one_card_and_unmark_another() -> List<Reply> {
+  [
+    mark_payment("agency"),
+    sam().with_header("idempotency-key", "1").post("/public-payments/remove", payment_body("visa")),
+  ]
+}
+
+test "whatever fails, a payment method's mark or its removal is kept once it's acknowledged" {
+  set_time_limit(120s)
+  with_server(() => {
+    for id in ["ann", "bo"] { sign_up(id, payment: "agency") }
+    for id in ["cy", "di"] { sign_up(id, payment: "visa") }
+    expect mark_payment("visa").status() == 204
+    replies = simulate(mark_one_card_and_unmark_another)
+
+    if replies[0].end is :status(204) { expect sam().get("/accounts/bo/group").int_at("size") == 1 }
+    if replies[1].end is :status(204) { expect sam().get("/accounts/di/group").int_at("size") == 2 }
+
+    expect mark_one_card_and_unmark_another().map(reply => reply.status()) == [204, 204]
+    expect group_sizes() == "ann 1, bo 1, cy 2"
   })
 }
 
@@ -907,6 +956,8 @@ fn set_up_customer(name: Str) -> Customer {
     _ = sam().post(path, `{"domain":"acme"}`)
   }
 
+  _ = mark_payment("visa")
+  _ = unmark_payment("visa")
   Customer { people: [sam(), app()] }
 }
 

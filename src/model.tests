@@ -21,7 +21,7 @@ pub type Action =
   | withdraw(pick: Few)
   | cut(Person, Kind)
   | restore(pick: Few)
-  | set_public(Name, Bool)
+  | set_public(Kind, Name, Bool)
   | wait_days(Span)
 
 data Arrival { person: Person, day: Int, labels: Labels }
@@ -33,7 +33,7 @@ pub type Model {
   uses: List<(Person, Int)> = [],
   grants: List<Grant> = [],
   pub readonly cuts: List<(Person, Kind)> = [],
-  public: Set<Name> = Set(),
+  public: Set<(Kind, Name)> = Set(),
 }
 
 pub fn Model.new() -> Model { Model {} }
@@ -73,8 +73,8 @@ pub fn Model.apply(edit self, action: Action) -> Bool {
       if @cuts.is_empty() { return false }
       _ = @cuts.remove(pick % @cuts.size)
     }
-    :set_public(name, true) => @public.add(name)
-    :set_public(name, false) => return @public.swap_remove(name)
+    :set_public(kind, name, true) => @public.add((kind, name))
+    :set_public(kind, name, false) => return @public.swap_remove((kind, name))
     :wait_days(days) => @today += days
   }
 
@@ -88,7 +88,7 @@ fn Labels.of(self, kind: Kind) -> Name? {
 fn Model.are_linked(self, a: Arrival, b: Arrival) -> Bool {
   Kind.all.any(kind => {
     name = a.labels.of(kind) else return false
-    if kind is :domain and @public.has(name) { return false }
+    if @public.has((kind, name)) { return false }
     b.labels.of(kind) == name
       and not @cuts.has((a.person, kind))
       and not @cuts.has((b.person, kind))
@@ -130,6 +130,11 @@ pub fn Model.trial(self, person: Person) -> Text {
   }
 
   "{status} {used}/{allowed} until {date_of(deadline)}"
+}
+
+// What sales see in the list of public domains, or of public payment methods.
+pub fn Model.public_labels(self, kind: Kind) -> List<Text> {
+  Name.all.filter(name => @public.has((kind, name))).map(name => "{name.name}").sorted()
 }
 
 // What sales see in the list of groups.
