@@ -1,5 +1,6 @@
-// Runs the built server with real sockets and files, on the largest group that's likely: thousands
-// of strangers whose mail domain nobody has marked as public. Their labels are the longest allowed.
+// Runs the built server with real sockets and files, on the largest groups that are likely:
+// thousands of strangers whose mail domain, or whose reseller's card, nobody has marked as public.
+// Their labels are the longest allowed.
 import exec
 import json { Json }
 import tasks
@@ -11,6 +12,30 @@ data SignUp is Json { id: Text, domain: Text, payment: Text }
 data Trial is Json { status: Text, days_allowed: Int }
 data Group is Json { size: Int }
 data Groups is Json { groups: List<Group> }
+
+fn check_shared_card() {
+  app = built_server.app()
+  sam = built_server.sam()
+  payment = "p".repeat(512)
+  _ = tasks.map_index(strangers, 32, n => {
+    new = SignUp { id: "client-{n}", domain: n.zero_pad(512), payment }
+    _ = app.post("/accounts", :json(json.encode(new)))
+  })
+
+  body = json.object().put("payment", payment).finish()
+  _ = sam.post("/public-payments", :json(body))
+  if sam.get_json<Group>("/accounts/client-1/group").size != 1 {
+    panic("a public payment method links accounts")
+  }
+
+  sides = sam.post_json<Groups>("/accounts/client-0/cuts", `{"link":"payment"}`)
+  if sides.groups != [Group { size: 1 }] { panic("a public payment method's cut has two sides") }
+
+  _ = sam.post("/public-payments/remove", :json(body))
+  if sam.get_json<Group>("/accounts/client-1/group").size != strangers - 1 {
+    panic("removing the mark didn't join just those whose links weren't cut")
+  }
+}
 
 fn main() {
   app = built_server.app()
@@ -46,5 +71,6 @@ fn main() {
     panic("a public domain links accounts")
   }
 
+  check_shared_card()
   if exec.stop(server, :term, 10s) is not :exited(0) { panic("the server didn't stop cleanly") }
 }
