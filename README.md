@@ -16,6 +16,14 @@ Accounts that share a company domain or a payment method form a group, even thro
 | `TRIAL_CALENDAR_DAYS` | 45 | The days until it expires: more than the above, and at most 3,650 |
 | `HOST`, `PORT`, `DATA` | 127.0.0.1, 8080, data | Where it listens, and the folder for its data |
 
+**Before launch, mark the common mail domains as public,** by the labels that the product will send for them. None is marked at first, so everyone at one mail provider would be one group, with one trial.
+
+Groups have no size limit and no cache, and each read of a trial goes through the whole group. On four cores, with the longest labels:
+- **At 20,000 accounts, reads are slow.** Each takes 50 to 140 ms, and 100 at once hold up other customers' reads for 1 to 4 seconds.
+- **At 120,000, they fail** with 507, and so does a page of `GET /groups` that reaches the group. A cut in it is saved, but answers 500.
+
+Marking the shared label as public ends both at once.
+
 Ann and Bo sign up with the same card, and Bo inherits the day that Ann has used. Then sales cut the link, and give Bo five more days:
 
     app() { curl -s -H 'Authorization: Bearer [REDACTED]' 127.0.0.1:8080"$@"; echo; }
@@ -39,6 +47,8 @@ The product asks for the trial, lets the user in if its `status` is `open`, and 
 | `POST /accounts` | `id`, `domain?`, `payment?` | Records a sign-up, or gives 409 if the id is taken |
 | `GET /accounts/:id/trial` | | Gives `status` (`open`, `used_up` or `expired`), `today`, `started`, `deadline`, `days_allowed`, `days_used` and `days_left` |
 | `POST /accounts/:id/activity` | `day?` | Records use today, or on an earlier day since the sign-up |
+
+**If you're connecting the product, have it check that a person belongs to their domain** before it sends their sign-up. The service takes its word for both labels, and a sign-up that joins two groups takes effect at once. Without that check, a stranger with an old card can end a company's trial or share its extension.
 
 Only sales staff may call the rest.
 
@@ -91,4 +101,4 @@ The rules in the last two lines are also checked on every change.
 - That a token gets the right role, and that only sales can see groups. Also settings, paging and the list of groups.
 - That acknowledged writes survive crashes, power cuts and callers who act at the same time.
 - That no series of requests causes a panic.
-- Size. Reading a trial takes time and memory in proportion to its group (question 6 in NOTES.md), and a script tries a group of 20,000. Another checks that 110,000 reports from one customer don't get the next one refused.
+- Size. Reading a trial takes time and memory in proportion to its group (see "Running it"), and a script tries 20,000 accounts on one domain, and as many on one card. Another checks that 110,000 reports from one customer don't get the next one refused.
