@@ -2,7 +2,7 @@
 
 An HTTP service that links sign-ups belonging to the same customer, gives them one trial between them, and counts only the days on which they use the product.
 
-Accounts that share a company domain or a payment method form a group, even through a chain of others. A label that sales have marked as public, such as a mail provider's domain or an agency's card, links nobody. A group has the terms of its first sign-up, plus its accounts' extensions. Only facts about single accounts are stored, and groups are worked out on each read, so a cut takes effect at once and leaves no trace in either trial. NOTES.md has the finer rules.
+Accounts that share a company domain or a payment method form a group, even through a chain of others. A label that sales have marked as public, such as a mail provider's domain or an agency's card, links nobody. A group has the terms of its first sign-up, plus its accounts' extensions. Only facts about single accounts and labels are stored, and groups are worked out on each read, so a cut takes effect at once and leaves no trace in either trial. NOTES.md has the finer rules.
 
 ## Running it
 
@@ -76,18 +76,19 @@ Only sales staff may call the rest.
 ## What's proved, and what isn't
 
 **Proved, about groups and trials:**
-- A group is exactly the accounts that a chain of shared payment methods and non-public domains leads to. Someone who gave only a public domain is alone.
+- A group is exactly the accounts that a chain of shared domains and payment methods leads to, leaving out those that are public. Someone who holds only public labels is alone.
 - A group's active days are exactly those on which one of its accounts was active, each counted once.
 - A group's trial has the first sign-up's start and terms, plus every extension's days, and the latest deadline that was granted if that's later. A later colleague's own terms add nothing, and a new sign-up never counts as earlier than an old one.
 - A trial is open just when using it today would keep the group within its days and its deadline.
-- While a link stands cut, every account has exactly the trial that it would have had if that label had never been given. That holds after any history of sign-ups, use, late reports, grants, withdrawals, cuts, restored links and public domains (src/history.stet).
+- While a link stands cut, every account has exactly the trial that it would have had if that label had never been given. That holds after any history of sign-ups, use, late reports, grants, withdrawals, cuts, restored links, and marks made or removed on domains and payment methods (src/history.stet).
 - The groups that are found for a cut are those at its two ends, and nobody is in both.
 
 **Proved, about writes:**
-- Each of today's routes makes just the change that was asked for, and doesn't then discard it. Use is recorded whatever the state of the trial, a grant gets a new id, a withdrawal takes only the extension that's named, and restoring a link touches only that label and its cut. Unless the store refuses a change, whether it's made depends only on the request, the date, and the one account or domain that it names.
+- Each of today's routes makes just the change that was asked for, and doesn't then discard it. Use is recorded whatever the state of the trial, a grant gets a new id, a withdrawal takes only the extension that's named, and restoring a link touches only that label and its cut. Unless the store refuses a change, whether it's made depends only on the request, the date, and the one account or label that it names.
+- Marking a label as public, or removing its mark, changes that one mark and nothing else: no account, no cut, and no mark of the other kind. Marking it again keeps the first mark.
 - No route, including any that's added later, makes more than one change.
 - No route, including any that's added later, removes a sign-up, changes its start or its terms, forgets a day of use, or loses a label or the record of a cut that stands. Extensions leave an account only one at a time, in a change that does nothing else to it.
-- Only a caller with the role of sales can grant or withdraw an extension, cut or restore a link, or say which domains are public.
+- Only a caller with the role of sales can grant or withdraw an extension, cut or restore a link, or say which domains and payment methods are public.
 
 The rules in the last two lines are also checked on every change.
 
