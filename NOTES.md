@@ -8,21 +8,27 @@ None.
 2. We're only charged for days on which one of us used the product, and for each such day once.
 3. Sharing a public domain or a public payment method never links me to anyone, whenever either of us signed up.
 4. A colleague who joins late gets what remains of our trial: no more, and no less.
-5. After a link is cut, each side has exactly the trial that it would have had if the link had never existed, whatever was marked as public before or since.
+5. After any link is cut, each side has exactly the trial that it would have had if that account had never been given that label, however often it was sent, and whatever was marked as public before or since.
 6. A trial is open until its active days are spent or its deadline has passed. Only sales staff grant extensions, though joining two groups may shorten, lengthen or reopen a trial.
 7. A sign-up, a day of use, an extension or a cut that was acknowledged is never lost. An extension or a cut goes only when sales undo that very one.
 8. Only sales staff can mark a domain or a payment method as public, or remove its mark, and neither loses anyone's label, day of use, extension or cut.
+9. Once I've given a card or a domain, however late, I have exactly the group and the trial that I'd have had by giving it at sign-up.
+10. A label that was acknowledged is never lost, and nothing that the product sends removes one or undoes a cut.
 
 ## Other rules
 - Labels are compared byte for byte. A domain never matches a payment method, even if they're spelled alike, and a mark on one does nothing to the other.
-- A link is one account's hold on one of its two labels. Cutting it parts that account from everyone who shares the label, now or later. They stay in one group if another link still joins them, and a later sign-up with both sides' labels joins them again, unless one of those labels is public.
+- An account may gain any number of labels of each kind, whatever the state of its trial. It keeps the earlier ones, so a card that's been replaced still links.
+- Sending a label that the account was already given, at sign-up or since, changes nothing: it keeps its date and its place, and stays cut if it was cut. A new label that comes with it is still added.
+- An account's labels and cuts are shown in the order in which the labels arrived, even if the clock was set back, with the domain first if two came together. Its `domain` and `payment` are only ever the sign-up's.
+- A link is one account's hold on any one of its labels. Cutting it parts that account from everyone who shares the label, now or later. They stay in one group if another link still joins them, and any account that comes to hold both sides' labels joins them again, unless one of those labels is public.
+- A cut that names no label means the sign-up's label of that kind, even if there was none and just one has been added since. A label can't be cut before the account has been given it.
 - After a cut, an extension stays with the account that it was granted to, and so with that account's side.
-- A sign-up that joins two groups takes effect at once, and never waits for sales. They become one, with the terms of the earliest sign-up, the active days of both, and the extensions of both. If they've used more days than they're allowed, an extension pays for those first.
+- A sign-up or an added label that joins two groups takes effect at once, and never waits for sales. They become one, with the terms of the earliest sign-up, and the active days and extensions of both, including those from before they were joined. If they've used more days than they're allowed, an extension pays for those first.
 - A day is a date in UTC, since colleagues may be in different time zones.
-- The day of the sign-up is the first calendar day, and the deadline is the last day on which the trial is open. Signing up isn't use.
+- The day of the sign-up is the first calendar day, and the deadline is the last day on which the trial is open. Neither signing up nor adding a label is use.
 - The last active day lasts until midnight, for everyone in the group.
 - An account keeps the terms that were in force when it signed up. New settings apply only to later sign-ups.
-- Marking a domain or a payment method as public, or removing the mark, regroups earlier sign-ups at once, and applies to later ones. An account keeps a public label, sales still see it, and its other label links it as before.
+- Marking a domain or a payment method as public, or removing the mark, regroups earlier sign-ups at once, and applies to later ones. An account keeps a public label, sales still see it, and its other labels link it as before.
 - A label can be marked before anyone holds it. Marking it again keeps the first mark's author and time.
 - Marks and cuts are independent. A link to a public label can be cut or restored, and the cut's reply shows only the account's own group. Removing a mark restores no cut link.
 - Extensions' active days add up, and the latest deadline wins. Active days alone don't move the deadline, so they don't reopen a trial that has expired.
