@@ -21,6 +21,9 @@ pub type Label = Text
 pub type LabelKind = domain | payment
 pub LabelKind is Json
 
+// A label of one kind. Unless it's public, it joins all of the accounts that hold it.
+pub data Link { kind: LabelKind, label: Text }
+
 pub const max_days = 3_650
 pub type Days = Int where 1 <= it <= max_days
 
@@ -45,7 +48,8 @@ pub data Account {
   number: Int,
   signed_up: Date,
   terms: Terms,
-  domain: Label?,  // Each label is none if it wasn't given, or has been cut.
+  // The labels that came with the sign-up. Each is none if it wasn't given, or has been cut.
+  domain: Label?,
   payment: Label?,
   active_days: List<Date> = [],
   extensions: List<Extension> = [],

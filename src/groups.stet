@@ -3,7 +3,7 @@
 part proofs/groups
 
 import time { Date }
-import ./account { Account, LabelKind }
+import ./account { Account, LabelKind, Link }
 import ./state { State }
 import ./trial { Trial }
 
@@ -33,9 +33,9 @@ pub fn group_of(state: State, id: Str) -> Group? {
 }
 
 spec fn holds_only_public_labels(state: State, id: Str) -> Bool {
-  state.accounts.row(id) is some(account)
-    and if account.domain is some(domain) { state.public_domains.row(domain) is not none }
-    and if account.payment is some(payment) { state.public_payments.row(payment) is not none }
+  every link: Link {
+    if state.holds(id, link) { state.marking(link.kind, link.label) is not none }
+  }
 }
 
 pub spec fn is_group_of(state: State, id: Str, group: Group) -> Bool {
@@ -136,7 +136,7 @@ pub fn sides_of_cut(state: State, id: Str, kind: LabelKind) -> List<Group> {
   var sides: List<Group> = [group_of(state, id) else panic("an account is never removed")]
   cut = state.cuts.get((id, kind.name)) else return sides
   if state.is_public(kind, cut.label) { return sides }
-  other = state.holders(kind, cut.label).first() else return sides
+  other = state.holders(Link { kind, label: cut.label }).first() else return sides
   if not sides[0].members.any(member => member.id == other) {
     sides.push(group_of(state, other) else panic("a label's holder exists"))
     proof groups_are_apart(state, id, sides[0], other, sides[1])
@@ -159,32 +159,17 @@ pub fn sides_of_cut(state: State, id: Str, kind: LabelKind) -> List<Group> {
 // Whether the account `id` would be linked to `other` by the label that was cut from it.
 spec fn is_across_cut(state: State, id: Str, kind: LabelKind, other: Str) -> Bool {
   cut = state.cuts.row((id, kind.name)) else return false
-  account = state.accounts.row(other) else return false
-  match kind {
-    :domain => account.domain == cut.label and state.public_domains.row(cut.label) is none
-    :payment => account.payment == cut.label and state.public_payments.row(cut.label) is none
-  }
+  state.holds(other, Link { kind, label: cut.label }) and state.marking(kind, cut.label) is none
 }
 
 spec fn has_member(group: Group, id: Str) -> Bool { group.members.any(member => member.id == id) }
 
-// Two accounts are linked if they share a payment method or a domain, and it isn't public.
+// Two accounts are linked if they share a payment method or a domain, and it isn't public. It makes
+// no difference when either of them gave it.
 spec fn are_linked(state: State, a: Str, b: Str) -> Bool {
-  one = state.accounts.row(a) else return false
-  other = state.accounts.row(b) else return false
-  (one.payment is some(payment)
-      and other.payment == payment
-      and state.public_payments.row(payment) is none)
-    or (one.domain is some(domain)
-      and other.domain == domain
-      and state.public_domains.row(domain) is none)
-}
-
-// A label that joins all of the accounts that hold it.
-data Link { kind: LabelKind, label: Text }
-
-spec fn holds(state: State, id: Str, link: Link) -> Bool {
-  state.accounts.row(id) is some(account) and account.label(link.kind) == link.label
+  any link: Link {
+    state.holds(a, link) and state.holds(b, link) and state.marking(link.kind, link.label) is none
+  }
 }
 
 // The account `start`, and all those that a chain of links leads to. Each label is followed once,
@@ -205,7 +190,7 @@ fn linked_ids(state: State, start: Str) -> List<Text> {
     // So has every holder of a label that was followed, which is why it needn't be followed again.
     invariant every link: Link {
       every id: Text {
-        if followed.has(link) and holds(state, id, link) { found.has(id) }
+        if followed.has(link) and state.holds(id, link) { found.has(id) }
       }
     }
 
@@ -243,28 +228,24 @@ fn follow_links(state: State, id: Str, edit followed: Set<Link>) -> List<Text> {
   claim every other in result { are_linked(state, id, other) }
   claim every other: Text {
     if are_linked(state, id, other) {
-      any link: Link { followed.has(link) and holds(state, other, link) }
+      any link: Link { followed.has(link) and state.holds(other, link) }
     }
   }
 
   claim every link: Link {
     every other: Text {
-      if followed.has(link) and not (old followed).has(link) and holds(state, other, link) {
+      if followed.has(link) and not (old followed).has(link) and state.holds(other, link) {
         result.has(other)
       }
     }
   }
 
-  account = state.accounts.get(id) else panic("a linked account exists")
-  follow(state, :domain, account.domain, edit followed)
-    + follow(state, :payment, account.payment, edit followed)
-}
-
-fn follow(state: State, kind: LabelKind, given: Text?, edit followed: Set<Link>) -> List<Text> {
-  label = given else return []
-  if not state.is_public(kind, label) and followed.add(Link { kind, label }) {
-    state.holders(kind, label)
-  } else {
-    []
+  var neighbors = List<Text>()
+  for link in state.links_of(id) {
+    if not state.is_public(link.kind, link.label) and followed.add(link) {
+      neighbors.append(state.holders(link))
+    }
   }
+
+  neighbors
 }

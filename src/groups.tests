@@ -58,3 +58,39 @@ test "a public payment method links nobody, whenever they signed up, and leaves 
   expect state.unmark_public(:payment, "agency")
   expect members(state, "ed") == "al bo cy di ed"
 }
+
+fn add(edit state: State, id: Str, domain: Label?, payment: Label?) {
+  expect state.add_labels(id, domain, payment, Date { year: 2027, month: 3, day: 2 })
+}
+
+test "added labels link to each other and to sign-ups' labels, and the earlier ones still link" {
+  var state = State()
+  sign_up(edit state, "di", "acme", "visa")
+  sign_up(edit state, "bo", none, "amex")
+  for id in ["cy", "al", "a"] { sign_up(edit state, id, none, none) }
+  add(edit state, "bo", none, "visa")
+  add(edit state, "bo", "bolt", "cash")
+  add(edit state, "cy", "bolt", none)
+  add(edit state, "al", none, "amex")
+  for id in ["al", "bo", "cy", "di"] { expect members(state, id) == "di bo cy al" }
+  expect members(state, "a") == "a"  // Its id begins another's, whose labels aren't its own.
+}
+
+test "an added label links nobody if it's public, or of the other kind" {
+  var state = State()
+  state.mark_public(:domain, "mail", Marking { by: "sam", at: Moment.epoch() })
+  sign_up(edit state, "al", "mail", "x")
+  for id in ["bo", "cy"] { sign_up(edit state, id, none, none) }
+  add(edit state, "bo", "mail", "y")
+  add(edit state, "cy", "mail", none)
+  for label in ["x", "y"] { add(edit state, "cy", label, none) }
+  for id in ["al", "bo", "cy"] { expect members(state, id) == id }
+}
+
+test "a sign-up's label that was cut stays cut when it's sent again" {
+  var state = State()
+  for id in ["al", "bo"] { sign_up(edit state, id, none, "visa") }
+  expect state.cut_link("bo", :payment, "", "sam", Moment.epoch())
+  add(edit state, "bo", none, "visa")
+  expect members(state, "bo") == "bo"
+}

@@ -3,11 +3,14 @@ import time { Date }
 import server/saved_state { Tx }
 import server/store
 import ./access { sales_role }
-import ./account { Account, AccountId, Extension, Label, LabelKind, Reason, Terms }
+import ./account { Account, AccountId, Extension, Label, LabelKind, Link, Reason, Terms }
 
 pub data Marking { by: Text, at: Moment }
 
 pub data Cut { label: Label, reason: Reason, by: Text, at: Moment }
+
+// A label that an account was given after its sign-up. `number` is its place among that account's.
+pub data AddedLabel { number: Int, added: Date }
 
 // Only this module can edit the tables, so every write is one of the methods below. Their claims
 // say just what each one changes.
@@ -18,6 +21,11 @@ pub type State {
 
   // By account and kind of label. These are only shown and undone: no group or trial reads them.
   pub readonly cuts: store.Table<(Text, Text), Cut> = store.Table(),
+
+  // By account, kind and label. Each has a row of its own, so that no write grows with their
+  // number.
+  pub readonly added_labels: store.Table<(Text, Text, Text), AddedLabel, store.InMemory, ByLink> =
+    store.Table(),
 }
 
 pub State is store.Tables
@@ -39,6 +47,12 @@ ByLabel is store.Indexes<Text, Account> {
   }
 }
 
+pub data ByLink { link: store.Index<(Text, Text)> }
+
+ByLink is store.Indexes<(Text, Text, Text), AddedLabel> {
+  fn add_keys(edit self, key: (Text, Text, Text), _row: AddedLabel) { @link.add((key.1, key.2)) }
+}
+
 // No two accounts tie for first, and the next number is above all of theirs.
 pub spec fn State.is_numbered_in_order(self) -> Bool {
   every id: Text {
@@ -55,13 +69,35 @@ pub spec fn State.is_numbered_in_order(self) -> Bool {
 
 // These are all that a group or a trial may depend on.
 pub spec fn State.has_same_facts(self, other: State) -> Bool {
-  every id: Text { @accounts.row(id) == other.accounts.row(id) }
+  every id: Text {
+    unlabeled(@accounts.row(id)) == unlabeled(other.accounts.row(id))
+  }
+    and every id: Text {
+      every link: Link { @holds(id, link) == other.holds(id, link) }
+    }
     and every domain: Text {
       @public_domains.row(domain) == other.public_domains.row(domain)
     }
     and every payment: Text {
       @public_payments.row(payment) == other.public_payments.row(payment)
     }
+}
+
+pub spec fn unlabeled(row: Account?) -> Account? {
+  account = row else return none
+  Account { ..account, domain: none, payment: none }
+}
+
+// Whether the account was given this label, at its sign-up or since, and it isn't cut.
+pub spec fn State.holds(self, id: Str, link: Link) -> Bool {
+  (@accounts.row(id) is some(account) and account.label(link.kind) == link.label)
+    or @added_labels.row((id, link.kind.name, link.label)) is not none
+}
+
+// The label of this kind that came with the account's sign-up, whether or not it's cut.
+pub fn State.sign_up_label(self, id: Str, kind: LabelKind) -> Label? {
+  account = try @accounts.get(id)
+  account.label(kind) else @cut_label(id, kind)
 }
 
 // Who marked this label as public and when, or none if it isn't public.
@@ -79,16 +115,36 @@ pub fn State.is_public(self, kind: LabelKind, label: Str) -> Bool {
   }
 }
 
-// The ids of the accounts that have this label.
-pub fn State.holders(self, kind: LabelKind, label: Str) -> List<Text> {
-  claim every id: Text {
-    result.has(id) == (@accounts.row(id) is some(account) and account.label(kind) == label)
+// The ids of the accounts that hold this label.
+pub fn State.holders(self, link: Link) -> List<Text> {
+  claim every id: Text { result.has(id) == @holds(id, link) }
+
+  from_sign_up = match link.kind {
+    :domain => @accounts.all_with_key(it => it.domain, link.label).keys()
+    :payment => @accounts.all_with_key(it => it.payment, link.label).keys()
   }
 
-  match kind {
-    :domain => @accounts.all_with_key(it => it.domain, label).keys()
-    :payment => @accounts.all_with_key(it => it.payment, label).keys()
+  added = @added_labels.all_with_key(it => it.link, (link.kind.name, link.label)).keys()
+  from_sign_up + added.map(key => key.0)
+}
+
+// The labels that this account holds.
+pub fn State.links_of(self, id: Str) -> List<Link> {
+  claim every link: Link { result.has(link) == @holds(id, link) }
+
+  account = @accounts.get(id) else panic("a linked account exists")
+  var links = List<Link>()
+  if account.domain is some(label) { links.push(Link { kind: :domain, label }) }
+  if account.payment is some(label) { links.push(Link { kind: :payment, label }) }
+  for (_, link, label) in @added_labels.all().under(id).keys() {
+    links.push(Link { kind: kind_named(link), label })
   }
+
+  links
+}
+
+fn kind_named(name: Str) -> LabelKind {
+  LabelKind.from_name(name) else panic("a label is stored under its kind's name")
 }
 
 pub spec fn State.only_account_differs(self, was: State, id: Str) -> Bool {
@@ -96,6 +152,7 @@ pub spec fn State.only_account_differs(self, was: State, id: Str) -> Bool {
     and identical(@public_domains, was.public_domains)
     and identical(@public_payments, was.public_payments)
     and identical(@cuts, was.cuts)
+    and identical(@added_labels, was.added_labels)
 }
 
 // Returns false if the id is taken.
@@ -119,6 +176,21 @@ pub fn State.sign_up(
   number = @accounts.size() + 1
   @accounts.insert(id, Account { number, signed_up: today, terms, domain, payment })
   true
+}
+
+// Returns false if there's no such account.
+pub fn State.add_labels(edit self, id: Str, domain: Label?, payment: Label?, today: Date) -> Bool {
+  if not @accounts.has(id) { return false }
+  if domain is some(label) { @add_label(id, :domain, label, today) }
+  if payment is some(label) { @add_label(id, :payment, label, today) }
+  true
+}
+
+// A label that the account was already given stays as it is, even if it's cut.
+fn State.add_label(edit self, id: Str, kind: LabelKind, label: Label, today: Date) {
+  if @sign_up_label(id, kind) == label or @added_labels.has((id, kind.name, label)) { return }
+  number = @added_labels.count_under(id) + 1
+  @added_labels.insert((id, kind.name, label), AddedLabel { number, added: today })
 }
 
 // Returns false if there's no such account.
@@ -249,6 +321,7 @@ pub spec fn State.only_link_differs(self, was: State, id: Str, kind: LabelKind) 
     and identical(@public_domains, was.public_domains)
     and identical(@public_payments, was.public_payments)
     and @cuts.differs_only_at(was.cuts, (id, kind.name))
+    and identical(@added_labels, was.added_labels)
 }
 
 // A label that's public already keeps its first marking.
@@ -279,16 +352,19 @@ pub fn State.unmark_public(edit self, kind: LabelKind, label: Str) -> Bool {
 }
 
 pub spec fn State.only_marking_differs(self, was: State, kind: LabelKind, label: Str) -> Bool {
-  identical(@accounts, was.accounts) and identical(@cuts, was.cuts) and match kind {
-    :domain => {
-      @public_domains.differs_only_at(was.public_domains, label)
-        and identical(@public_payments, was.public_payments)
+  identical(@accounts, was.accounts)
+    and identical(@cuts, was.cuts)
+    and identical(@added_labels, was.added_labels)
+    and match kind {
+      :domain => {
+        @public_domains.differs_only_at(was.public_domains, label)
+          and identical(@public_payments, was.public_payments)
+      }
+      :payment => {
+        @public_payments.differs_only_at(was.public_payments, label)
+          and identical(@public_domains, was.public_domains)
+      }
     }
-    :payment => {
-      @public_payments.differs_only_at(was.public_payments, label)
-        and identical(@public_domains, was.public_domains)
-    }
-  }
 }
 
 fn State.cut_label(self, id: Str, kind: LabelKind) -> Label? { @cuts.get((id, kind.name))?.label }
@@ -302,7 +378,7 @@ fn is_withdrawal(was: Account, now: Account) -> Bool {
 
 pub State is saved_state.Stored {
   fn rules(before: State, after: State, edit tx: Tx) {
-    State { accounts, public_domains, public_payments, cuts } = after
+    State { accounts, public_domains, public_payments, cuts, added_labels } = after
 
     start_is_fixed = accounts.all_changes(before.accounts, (_, old_row, new_row) => {
       was = old_row else return true
@@ -361,6 +437,29 @@ pub State is saved_state.Stored {
 
     kept_cuts = tx.keeps_rule("a cut is on record until it's restored", cuts_are_kept)
     proved require kept_cuts
+
+    added_are_kept = added_labels.all_changes(before.added_labels, (_, old_row, new_row) => {
+      was = old_row else return true
+      new_row is some(now) and now.number == was.number and now.added == was.added
+    })
+
+    kept_added = tx.keeps_rule("an added label is never lost, moved or dated again", added_are_kept)
+    proved require kept_added
+
+    // A second copy of a label would still link once the first was cut.
+    added_are_new = added_labels.all_changes(
+      before.added_labels,
+      ((id, link, label), old_row, _) => {
+        old_row is not none
+          or (accounts.has(id)
+            and LabelKind.all.any(
+              kind => kind.name == link and after.sign_up_label(id, kind) != label
+            ))
+      },
+    )
+
+    kept_added_new = tx.keeps_rule("an account is given each label only once", added_are_new)
+    proved require kept_added_new
 
     // A rule can't see the request, so which one goes is left to `withdraw_extension`'s claims.
     extensions_are_kept = accounts.all_changes(before.accounts, (_, old_row, new_row) => {

@@ -12,12 +12,13 @@ fn extension(id: Str) -> Extension {
   Extension { id, active_days: 5, deadline: none, reason: "", by: "sam", at: Moment.epoch() }
 }
 
-// Returns whether the rules allow this edit to a State in which Ann has signed up and used a day,
-// Cy has had three extensions and both links cut, and an agency's card is public.
+// Returns whether the rules allow this edit to a State in which Ann has used a day and added a
+// card, Cy has had three extensions and both links cut, and an agency's card is public.
 fn is_allowed(role: Int, make_edit: fn(edit State)) -> Bool {
   var before = State {}
   for id in ["ann", "cy"] { expect before.sign_up(id, "acme", "card", terms, today) }
   expect before.record_use("ann", today, today)
+  expect before.add_labels("ann", none, "amex", today)
   for id in ["1", "2", "3"] { expect before.grant_extension("cy", extension(id)) }
   for kind in LabelKind.all { expect before.cut_link("cy", kind, "", cut.by, cut.at) }
   before.mark_public(:payment, "agency", marking)
@@ -72,6 +73,31 @@ test "a cut is on record until it's restored" {
     expect state.restore_link("cy", :domain)
     state.cuts.remove(("cy", "payment"))
   })
+}
+
+fn may_edit_added(role: Int, label: Str, make_edit: fn(edit AddedLabel)) -> Bool {
+  is_allowed(role, state => {
+    expect state.added_labels.update(("ann", "payment", label), make_edit)
+  })
+}
+
+test "an added label is never lost, moved or dated again" {
+  expect not is_allowed(sales_role, state => state.added_labels.remove(("ann", "payment", "amex")))
+  expect not may_edit_added(sales_role, "amex", row => { row.number = 9 })
+  expect not may_edit_added(sales_role, "amex", row => { row.added = tomorrow })
+}
+
+test "an account is given each label only once" {
+  row = AddedLabel { number: 9, added: today }
+  expect is_allowed(product_role, state => state.added_labels.put(("cy", "domain", "card"), row))
+  key: (Text, Text, Text) = each(
+    ("ann", "payment", "card"),
+    ("cy", "payment", "card"),  // which is cut
+    ("nobody", "payment", "card"),
+    ("ann", "phone", "card"),
+  )
+
+  expect not is_allowed(sales_role, state => state.added_labels.put(key, row))
 }
 
 test "an extension stands until it's withdrawn" {
