@@ -10,6 +10,7 @@ import ./state { Marking, State }
 // There's a case for each method that edits a State.
 pub type Write =
   | sign_up(AccountId, domain: Label?, payment: Label?, terms: Terms, today: Date)
+  | add_labels(Text, domain: Label?, payment: Label?, today: Date)
   | record_use(Text, day: Date, today: Date)
   | grant_extension(Text, Extension)
   | withdraw_extension(Text, extension_id: Text)
@@ -61,6 +62,7 @@ fn apply_to_both(edit real: State, edit unlinked: State, write: Write, id: Str, 
 fn apply(edit state: State, write: Write) -> Bool {
   match write {
     :sign_up(id, domain, payment, terms, today) => state.sign_up(id, domain, payment, terms, today)
+    :add_labels(id, domain, payment, today) => state.add_labels(id, domain, payment, today)
     :record_use(id, day, today) => state.record_use(id, day, today) catch _ { false }
     :grant_extension(id, extension) => state.grant_extension(id, extension)
     :withdraw_extension(id, extension_id) => state.withdraw_extension(id, extension_id)

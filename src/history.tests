@@ -10,6 +10,7 @@ test "a history with every kind of write runs to its end" {
   history: List<Write> = [
     :sign_up("ann", "acme", "visa", terms, first),
     :sign_up("bo", "acme", "amex", terms, second),
+    :add_labels("bo", "bolt", "cash", second),
     :grant_extension("ann", extension),
     :grant_extension("bo", Extension { ..extension, id: "2" }),
     :cut_link("bo", :domain, "", "sam", at),

@@ -652,6 +652,137 @@ test "a keyed retry of a mark or its removal doesn't undo what sales have done s
   })
 }
 
+data NewLabels is json.Json { domain: Text?, payment: Text? }
+
+fn try_add(id: Str, domain: Str? = none, payment: Str? = none) -> Reply {
+  app().post("/accounts/{id}/labels", json.encode(NewLabels { domain, payment }))
+}
+
+fn add(id: Str, domain: Str? = none, payment: Str? = none) {
+  expect try_add(id, domain, payment).status() == 204
+}
+
+data SeenLabel { link: Text, label: Text, added: Text, cut: Bool, public: Bool }
+data SeenCut { link: Text, label: Text, reason: Text, by: Text }
+data Seen { id: Text, domain: Text?, payment: Text?, labels: List<SeenLabel>, cuts: List<SeenCut> }
+Seen is json.Json
+
+// What sales see of one account in its group.
+fn seen(id: Str) -> Seen {
+  accounts = json.decode<List<Seen>>(sam().get("/accounts/{id}/group").json_at("accounts"))
+  accounts.first_where(account => account.id == id) else panic("an account is in its own group")
+}
+
+// An account's labels in brief, each as in "payment visa 2027-03-05 cut".
+fn labels_of(id: Str) -> List<Text> {
+  seen(id).labels.map(each => {
+    flags = "{if each.cut { " cut" } else { "" }}{if each.public { " public" } else { "" }}"
+    "{each.link} {each.label} {each.added}{flags}"
+  })
+}
+
+test "a card that's added after signing up links at once, and brings the days from before it" {
+  with_default_terms(() => {
+    sign_up("ann", "acme", "visa")
+    for _ in 0..2 {
+      use_product("ann")
+      wait(day)
+    }
+
+    sign_up("bo", "bolt")
+    for id in ["ann", "bo"] { use_product(id) }
+    wait(day)
+    use_product("bo")
+    wait(day)
+    expect trial("bo") == "open 2/14 until 2027-04-16"
+    expect started("bo") == "2027-03-03" and days_left("bo") == 12
+    add("bo", payment: "visa")
+    for id in ["ann", "bo"] {
+      expect trial(id) == "open 4/14 until 2027-04-14"
+      expect started(id) == "2027-03-01" and days_left(id) == 10
+    }
+
+    // The card that's been replaced still links, and sending it again changes nothing.
+    wait(day)
+    for card in ["amex", "visa"] { add("bo", payment: card) }
+    sign_up("cy", payment: "amex")
+    use_product("cy")
+    expect group_sizes() == "ann 3"
+    expect trial("cy") == "open 5/14 until 2027-04-14" and days_left("cy") == 9
+    expect labels_of("bo")
+      == ["domain bolt 2027-03-03", "payment visa 2027-03-05", "payment amex 2027-03-06"]
+    expect seen("bo").domain == "bolt" and seen("bo").payment is none
+  })
+}
+
+test "an added label that's public links nobody until its mark is removed" {
+  with_default_terms(() => {
+    expect mark_payment("agency").status() == 204
+    for id in ["eve", "fay", "gus"] { sign_up(id) }
+    for id in ["eve", "fay"] { add(id, payment: "agency") }
+    add("gus", domain: "agency")
+    expect group_sizes() == "eve 1, fay 1, gus 1"
+    expect sam().get("/accounts/eve/group").json_at("accounts.0.labels")
+      == `[{"link":"payment","label":"agency","added":"2027-03-01","cut":false,"public":true}]`
+    expect labels_of("gus") == ["domain agency 2027-03-01"]
+    expect unmark_payment("agency").status() == 204
+    expect group_sizes() == "eve 2, gus 1"
+  })
+}
+
+test "labels are shown once each, in order of arrival, even if the clock is set back" {
+  with_server(() => {
+    sign_up("ann", "z", "y")
+    wait(day)
+    add("ann", "x", "a")
+    add("ann", "z", "x")
+    move_clock(day * -2)
+    expect sam().post("/accounts/ann/labels", `{"payment":"y","domain":"a"}`).status() == 204
+    expect labels_of("ann") == [
+      "domain z 2027-03-01",
+      "payment y 2027-03-01",
+      "domain x 2027-03-02",
+      "payment a 2027-03-02",
+      "payment x 2027-03-02",
+      "domain a 2027-02-28",
+    ]
+  })
+}
+
+test "a missing or bad label is refused, and nothing is added" {
+  with_default_terms(() => {
+    sign_up("jo")
+    for body in [`{}`, `{"domain":null,"payment":null}`] {
+      reply = app().post("/accounts/jo/labels", body)
+      expect reply.status() == 400 and reply.text_at("error") == "no_labels"
+    }
+
+    for label in ["", " ", "a".repeat(513)] {
+      expect try_add("jo", "good", label).status() == 400
+      expect try_add("jo", label, "good").status() == 400
+    }
+
+    expect anonymous().post("/accounts/jo/labels", payment_body("visa")).status() == 401
+    expect labels_of("jo").is_empty()
+    expect try_add("nobody", payment: "visa").status() == 404
+    sign_up("nobody")
+    expect labels_of("nobody").is_empty()
+    add("jo", "d".repeat(512), "p".repeat(512))
+  })
+}
+
+test "an account keeps 1,000 cards in order, and each of them links" {
+  set_time_limit(120s)
+  with_default_terms(() => {
+    sign_up("jo")
+    for n in 1..=1000 { add("jo", payment: "c{n}") }
+    expect seen("jo").labels.map(each => each.label) == List.filled_by(1000, at => "c{at + 1}")
+    sign_up("kit", payment: "c1")
+    sign_up("lou", payment: "c1000")
+    expect group_sizes() == "jo 3"
+  })
+}
+
 // One history on the server. Its ids and labels begin with `prefix`, so that one server can hold
 // two that have nothing in common. It keeps the path of each extension and each cut that stands.
 type World { prefix: Text, extensions: List<Text> = [], cuts: List<Text> = [] }
@@ -947,6 +1078,7 @@ test "the product can't use any of sales' routes" {
 // Sends each kind of write once, which gives the search requests to vary.
 fn set_up_customer(name: Str) -> Customer {
   sign_up(name, "acme", "visa")
+  add(name, "bolt", "amex")
   use_product(name)
   granted = extend(name, `{"active_days":1}`)
   _ = sam().delete("/accounts/{name}/extensions/{granted.text_at("id")}")

@@ -14,6 +14,7 @@ import ./views { TrialView }
 
 pub fn add_routes(edit router: http.Router<Text>) {
   router.write("POST /accounts", sign_up)
+  router.write("POST /accounts/:id/labels", add_labels)
   router.write("POST /accounts/:id/activity", report_use)
   router.read("GET /accounts/:id/trial", show_trial)
 }
@@ -36,6 +37,32 @@ fn sign_up(caller: SignedIn<Text>, request: Request, new: SignUp) -> Response {
     }
 
     Created(SignedUp { id: new.id, signed_up: today }).respond()
+  })
+}
+
+data NewLabels is Json { domain: Label?, payment: Label? }
+
+fn add_labels(caller: SignedIn<Text>, request: Request, id: Str, new: NewLabels) -> Response {
+  claim if succeeds {
+    Database.write returned _
+  } else {
+    Database.write called or (new.domain is none and new.payment is none)
+  }
+
+  if new.domain is none and new.payment is none {
+    fail error.bad_request("give a domain, a payment method or both", code: "no_labels")
+  }
+
+  database.write(request, caller, (state, tx) => {
+    claim if succeeds { is_saved_with(result) }
+    claim outcome(old state, :add_labels(id, new.domain, new.payment, time.date(tx.now)))
+      .matches(state, succeeds)
+
+    if not state.add_labels(id, new.domain, new.payment, time.date(tx.now)) {
+      fail error.not_found()
+    }
+
+    http.empty(204)
   })
 }
 

@@ -143,6 +143,24 @@ pub fn State.links_of(self, id: Str) -> List<Link> {
   links
 }
 
+// One of an account's labels, whenever it came.
+pub data GivenLabel { kind: LabelKind, label: Text, added: Date, cut: Cut? }
+
+// Every label that the account was ever given, in order of arrival.
+pub fn State.labels_of(self, id: Str) -> List<GivenLabel> {
+  account = @accounts.get(id) else panic("a group's member exists")
+  from_sign_up = LabelKind.all.filter_map(kind => {
+    label = try @sign_up_label(id, kind)
+    GivenLabel { kind, label, added: account.signed_up, cut: @cuts.get((id, kind.name)) }
+  })
+
+  var rows = @added_labels.all().under(id).to_list()
+  rows.sort_by_int(((_, row)) => row.number)
+  from_sign_up + rows.map((((_, link, label), row)) => {
+    GivenLabel { kind: kind_named(link), label, added: row.added, cut: none }
+  })
+}
+
 fn kind_named(name: Str) -> LabelKind {
   LabelKind.from_name(name) else panic("a label is stored under its kind's name")
 }

@@ -47,6 +47,7 @@ pub data MemberView {
   signed_up: Date,
   domain: Text?,
   payment: Text?,
+  labels: List<LabelView>,
   active_days: List<Date>,
   extensions: List<ExtensionView>,
   cuts: List<CutView>,
@@ -54,6 +55,7 @@ pub data MemberView {
 
 pub MemberView is Json { writes_null = true }
 
+pub data LabelView { link: LabelKind, label: Text, added: Date, cut: Bool, public: Bool }
 pub data CutView { link: LabelKind, label: Text, reason: Text, by: Text, at: Moment }
 
 // The page starts at the account whose number is `from`, so a cut between two pages skips nobody.
@@ -76,16 +78,24 @@ pub fn group_view(
 
 fn member_view(state: State, member: Member) -> MemberView {
   account = member.account
+  labels = state.labels_of(member.id)
   MemberView {
     id: member.id,
     signed_up: account.signed_up,
     domain: account.domain,
     payment: account.payment,
+    labels: labels.map(given => LabelView {
+      link: given.kind,
+      label: given.label,
+      added: given.added,
+      cut: given.cut is not none,
+      public: state.is_public(given.kind, given.label),
+    }),
     active_days: account.active_days.sorted(),
     extensions: account.extensions.map(extension_view),
-    cuts: LabelKind.all.filter_map(link => {
-      cut = try state.cuts.get((member.id, link.name))
-      CutView { link, label: cut.label, reason: cut.reason, by: cut.by, at: cut.at }
+    cuts: labels.filter_map(given => {
+      cut = try given.cut
+      CutView { link: given.kind, label: given.label, reason: cut.reason, by: cut.by, at: cut.at }
     }),
   }
 }
