@@ -3,7 +3,7 @@
 part proofs/groups
 
 import time { Date }
-import ./account { Account, LabelKind, Link }
+import ./account { Account, Link }
 import ./state { State }
 import ./trial { Trial }
 
@@ -112,17 +112,17 @@ spec fn was_active(state: State, id: Str, day: Date) -> Bool {
 // The groups at the two ends of a link that was cut: the account's own, and then that of the
 // label's other holders. There's just one if they're still joined another way, or the label links
 // nobody.
-pub fn sides_of_cut(state: State, id: Str, kind: LabelKind) -> List<Group> {
+pub fn sides_of_cut(state: State, id: Str, link: Link) -> List<Group> {
   claim 1 <= result.size <= 2 and is_group_of(state, id, result[0])
 
   // Everyone at the other end is shown, and a second group is shown only if it's theirs.
   claim every other: Text {
-    if is_across_cut(state, id, kind, other) { has_member(result[result.size - 1], other) }
+    if is_across_cut(state, link, other) { has_member(result[result.size - 1], other) }
   }
 
   claim if result.size == 2 {
     any other: Text {
-      is_across_cut(state, id, kind, other) and is_group_of(state, other, result[1])
+      is_across_cut(state, link, other) and is_group_of(state, other, result[1])
     }
   }
 
@@ -134,9 +134,8 @@ pub fn sides_of_cut(state: State, id: Str, kind: LabelKind) -> List<Group> {
   }
 
   var sides: List<Group> = [group_of(state, id) else panic("an account is never removed")]
-  cut = state.cuts.get((id, kind.name)) else return sides
-  if state.is_public(kind, cut.label) { return sides }
-  other = state.holders(Link { kind, label: cut.label }).first() else return sides
+  if state.is_public(link.kind, link.label) { return sides }
+  other = state.holders(link).first() else return sides
   if not sides[0].members.any(member => member.id == other) {
     sides.push(group_of(state, other) else panic("a label's holder exists"))
     proof groups_are_apart(state, id, sides[0], other, sides[1])
@@ -144,7 +143,7 @@ pub fn sides_of_cut(state: State, id: Str, kind: LabelKind) -> List<Group> {
 
   // The label links its holders to each other, so the group that has one of them has them all.
   prove every each: Text {
-    if is_across_cut(state, id, kind, each) { are_linked(state, other, each) }
+    if is_across_cut(state, link, each) { are_linked(state, other, each) }
   }
 
   proof has_every_neighbor(
@@ -156,10 +155,9 @@ pub fn sides_of_cut(state: State, id: Str, kind: LabelKind) -> List<Group> {
   sides
 }
 
-// Whether the account `id` would be linked to `other` by the label that was cut from it.
-spec fn is_across_cut(state: State, id: Str, kind: LabelKind, other: Str) -> Bool {
-  cut = state.cuts.row((id, kind.name)) else return false
-  state.holds(other, Link { kind, label: cut.label }) and state.marking(kind, cut.label) is none
+// Whether an account that held this label would be linked to `other` by it.
+spec fn is_across_cut(state: State, link: Link, other: Str) -> Bool {
+  state.holds(other, link) and state.marking(link.kind, link.label) is none
 }
 
 spec fn has_member(group: Group, id: Str) -> Bool { group.members.any(member => member.id == id) }

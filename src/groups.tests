@@ -90,7 +90,7 @@ test "an added label links nobody if it's public, or of the other kind" {
 test "a sign-up's label that was cut stays cut when it's sent again" {
   var state = State()
   for id in ["al", "bo"] { sign_up(edit state, id, none, "visa") }
-  expect state.cut_link("bo", :payment, "", "sam", Moment.epoch())
+  expect state.cut_link("bo", :payment, none, "", "sam", Moment.epoch())
   add(edit state, "bo", none, "visa")
   expect members(state, "bo") == "bo"
 }

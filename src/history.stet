@@ -14,8 +14,8 @@ pub type Write =
   | record_use(Text, day: Date, today: Date)
   | grant_extension(Text, Extension)
   | withdraw_extension(Text, extension_id: Text)
-  | cut_link(Text, LabelKind, reason: Reason, by: Text, at: Moment)
-  | restore_link(Text, LabelKind)
+  | cut_link(Text, LabelKind, label: Label?, reason: Reason, by: Text, at: Moment)
+  | restore_link(Text, LabelKind, label: Label?)
   | mark_public(LabelKind, label: Text, marking: Marking)
   | unmark_public(LabelKind, label: Text)
 
@@ -66,8 +66,8 @@ fn apply(edit state: State, write: Write) -> Bool {
     :record_use(id, day, today) => state.record_use(id, day, today) catch _ { false }
     :grant_extension(id, extension) => state.grant_extension(id, extension)
     :withdraw_extension(id, extension_id) => state.withdraw_extension(id, extension_id)
-    :cut_link(id, kind, reason, by, at) => state.cut_link(id, kind, reason, by, at)
-    :restore_link(id, kind) => state.restore_link(id, kind)
+    :cut_link(id, kind, label, reason, by, at) => state.cut_link(id, kind, label, reason, by, at)
+    :restore_link(id, kind, label) => state.restore_link(id, kind, label)
     :mark_public(kind, label, marking) => {
       state.mark_public(kind, label, marking)
       true

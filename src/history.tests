@@ -13,14 +13,14 @@ test "a history with every kind of write runs to its end" {
     :add_labels("bo", "bolt", "cash", second),
     :grant_extension("ann", extension),
     :grant_extension("bo", Extension { ..extension, id: "2" }),
-    :cut_link("bo", :domain, "", "sam", at),
+    :cut_link("bo", :domain, none, "", "sam", at),
     :record_use("ann", first, second),
     :record_use("bo", first, second),
-    :restore_link("bo", :domain),
+    :restore_link("bo", :domain, none),
     :mark_public(:domain, "acme", Marking { by: "sam", at }),
     :mark_public(:payment, "visa", Marking { by: "sam", at }),
     :mark_public(:payment, "amex", Marking { by: "sam", at }),
-    :cut_link("bo", :domain, "", "sam", at),
+    :cut_link("bo", :domain, none, "", "sam", at),
     :unmark_public(:domain, "acme"),
     :unmark_public(:payment, "visa"),
     // Only the mark keeps Cy from joining the sides.

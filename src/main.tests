@@ -681,7 +681,19 @@ fn labels_of(id: Str) -> List<Text> {
   })
 }
 
-test "a card that's added after signing up links at once, and brings the days from before it" {
+fn link_body(link: Str, label: Str) -> Text {
+  json.object().put("link", link).put("label", label).finish()
+}
+
+fn cut_label(id: Str, link: Str, label: Str) -> Reply {
+  sam().post("/accounts/{id}/cuts", link_body(link, label))
+}
+
+fn remove_cut(id: Str, link: Str, label: Str) -> Reply {
+  sam().post("/accounts/{id}/cuts/remove", link_body(link, label))
+}
+
+test "a card that's added after signing up links at once, and can be cut and restored by itself" {
   with_default_terms(() => {
     sign_up("ann", "acme", "visa")
     for _ in 0..2 {
@@ -712,6 +724,146 @@ test "a card that's added after signing up links at once, and brings the days fr
     expect labels_of("bo")
       == ["domain bolt 2027-03-03", "payment visa 2027-03-05", "payment amex 2027-03-06"]
     expect seen("bo").domain == "bolt" and seen("bo").payment is none
+
+    expect extend("cy", `{"active_days":5}`).status() == 201
+    for refused in [cut("bo", "payment"), cut_label("bo", "payment", "bolt")] {
+      expect refused.status() == 409 and refused.text_at("error") == "no_such_link"
+    }
+
+    sides = cut_label("bo", "payment", "visa")
+    expect sides.status() == 200 and sides.int_at("groups.size") == 2
+    expect sides.json_at("groups.0") == sam().get("/accounts/cy/group").body
+    expect sides.json_at("groups.1") == sam().get("/accounts/ann/group").body
+    add("bo", payment: "visa")
+    for id in ["bo", "cy"] {
+      expect trial(id) == "open 3/19 until 2027-04-16"
+      expect started(id) == "2027-03-03" and days_left(id) == 16
+    }
+
+    expect trial("ann") == "open 3/14 until 2027-04-14" and days_left("ann") == 11
+    expect labels_of("bo")
+      == ["domain bolt 2027-03-03", "payment visa 2027-03-05 cut", "payment amex 2027-03-06"]
+
+    kill()
+    start([])
+    expect sam().delete("/accounts/bo/cuts/payment").status() == 404
+    expect remove_cut("bo", "payment", "visa").status() == 204
+    for id in ["ann", "bo", "cy"] {
+      expect trial(id) == "open 5/19 until 2027-04-14" and days_left(id) == 14
+    }
+
+    expect labels_of("bo")[1] == "payment visa 2027-03-05"
+    expect remove_cut("bo", "payment", "visa").status() == 404
+  })
+}
+
+test "a card that's added to an expired trial ends a newcomer's, until either link is cut" {
+  with_default_terms(() => {
+    sign_up("di")
+    use_product("di")
+    wait(day * 50)
+    expect trial("di") == "expired 1/14 until 2027-04-14"
+    add("di", payment: "visa")
+    sign_up("ed")
+    expect trial("ed") == "open 0/14 until 2027-06-03"
+    add("ed", payment: "visa")
+    expect trial("ed") == "expired 1/14 until 2027-04-14"
+    expect cut_label(each("di", "ed"), "payment", "visa").int_at("groups.size") == 2
+    expect trial("ed") == "open 0/14 until 2027-06-03"
+    expect started("ed") == "2027-04-20" and days_left("ed") == 14
+  })
+}
+
+test "a cut that names no label is of the sign-up's, and DELETE restores only that" {
+  with_default_terms(() => {
+    sign_up("hal", "a")
+    sign_up("ivy", "b")
+    add("hal", "b")
+    add("ivy", "a")
+    expect cut_label("ivy", "domain", "a").int_at("groups.size") == 1
+    expect cut("ivy", "domain").int_at("groups.size") == 2
+    expect seen("ivy").domain is none and seen("ivy").cuts.map(each => each.label) == ["b", "a"]
+    expect sam().delete("/accounts/ivy/cuts/domain").status() == 204
+    expect group_sizes() == "hal 2" and seen("ivy").domain == "b"
+    expect labels_of("ivy") == ["domain b 2027-03-01", "domain a 2027-03-01 cut"]
+  })
+}
+
+test "a named cut keeps its first reason and outlasts a resent label, whenever that was given" {
+  label = each("visa", "amex")
+  with_default_terms(() => {
+    for id in ["ann", "bo"] {
+      sign_up(id, payment: "visa")
+      add(id, payment: "amex")
+    }
+
+    uncut = sam().get("/accounts/bo/group").body
+    body = json.object().put("link", "payment").put("label", label).put("reason", "why").finish()
+    first = sue().post("/accounts/bo/cuts", body)
+    expect seen("bo").cuts == [SeenCut { link: "payment", label, reason: "why", by: "sue" }]
+    wait(hour)
+    add("bo", payment: label)
+    expect cut_label("bo", "payment", label).body == first.body
+
+    for (id, link, other) in [
+      ("ann", "payment", label),
+      ("bo", "domain", label),
+      ("bo", "payment", "cash"),
+      ("nobody", "payment", label),
+    ] {
+      expect remove_cut(id, link, other).status() == 404
+    }
+
+    expect remove_cut("bo", "payment", label).status() == 204
+    expect sam().get("/accounts/bo/group").body == uncut
+  })
+}
+
+test "a bad request to cut or restore a named label changes nothing" {
+  with_server(() => {
+    sign_up("ann", "acme", "visa")
+    expect cut("ann", "payment").status() == 200
+    for label in ["", " ", "a".repeat(513)] {
+      expect cut_label("ann", "domain", label).status() == 400
+      expect remove_cut("ann", "payment", label).status() == 400
+    }
+
+    for body in [`{"link":"payment"}`, `{"link":"payment","label":null}`, `{"label":"visa"}`] {
+      expect sam().post("/accounts/ann/cuts/remove", body).status() == 400
+    }
+
+    expect app().post("/accounts/ann/cuts/remove", link_body("payment", "visa")).status() == 403
+    expect cut_label("nobody", "payment", "visa").status() == 404
+    keyed = sam().with_header("idempotency-key", "1")
+    for _ in 0..2 {
+      expect keyed.post("/accounts/ann/cuts", link_body("domain", "bolt")).status() == 409
+    }
+
+    expect sam().delete("/accounts/ann/cuts/remove").status() == 404
+    expect labels_of("ann") == ["domain acme 2027-03-01", "payment visa 2027-03-01 cut"]
+  })
+}
+
+test "a keyed retry of a named cut or its removal doesn't undo what sales have done since" {
+  with_server(() => {
+    for id in ["ann", "bo"] { sign_up(id) }
+    adder = app().with_header("idempotency-key", "1")
+    for _ in 0..2 {
+      expect adder.post("/accounts/bo/labels", payment_body("visa")).status() == 204
+    }
+
+    expect adder.post("/accounts/bo/labels", payment_body("amex")).text_at("error") == "key_reused"
+    add("ann", payment: "visa")
+
+    body = link_body("payment", "visa")
+    cutter = sam().with_header("idempotency-key", "1")
+    remover = sam().with_header("idempotency-key", "2")
+    expect cutter.post("/accounts/bo/cuts", body).int_at("groups.size") == 2
+    expect remover.post("/accounts/bo/cuts/remove", body).status() == 204
+    expect cutter.post("/accounts/bo/cuts", body).int_at("groups.size") == 1
+    expect cut_label("bo", "payment", "visa").int_at("groups.size") == 2
+    expect remover.post("/accounts/bo/cuts/remove", body).status() == 204
+    expect labels_of("bo") == ["payment visa 2027-03-01 cut"]
   })
 }
 
@@ -1056,6 +1208,7 @@ test "the product can't use any of sales' routes" {
       ("GET", "/groups"),
       ("GET", "/accounts/ann/group"),
       ("POST", "/accounts/ann/cuts"),
+      ("POST", "/accounts/ann/cuts/remove"),
       ("DELETE", "/accounts/ann/cuts/domain"),
       ("POST", "/accounts/ann/extensions"),
       ("DELETE", "/accounts/ann/extensions/1"),
@@ -1084,6 +1237,8 @@ fn set_up_customer(name: Str) -> Customer {
   _ = sam().delete("/accounts/{name}/extensions/{granted.text_at("id")}")
   for link in ["domain", "payment"] { _ = cut(name, link) }
   _ = sam().delete("/accounts/{name}/cuts/domain")
+  _ = cut_label(name, "payment", "amex")
+  _ = remove_cut(name, "payment", "amex")
   for path in ["/public-domains", "/public-domains/remove"] {
     _ = sam().post(path, `{"domain":"acme"}`)
   }

@@ -15,6 +15,7 @@ pub fn add_routes(edit router: http.Router<Text>) {
   router.read("GET /groups", list_groups)
   router.read("GET /accounts/:id/group", show_group)
   router.write("POST /accounts/:id/cuts", cut_link)
+  router.write("POST /accounts/:id/cuts/remove", remove_cut)
   router.write("DELETE /accounts/:id/cuts/:link", restore_link)
   router.write("POST /accounts/:id/extensions", grant_extension)
   router.write("DELETE /accounts/:id/extensions/:extension_id", withdraw_extension)
@@ -60,7 +61,7 @@ fn show_group(_: Staff<Text>, request: Request, id: Str, wanted: WantedMembers) 
   })
 }
 
-data NewCut is Json { link: LabelKind, reason: Reason = "" }
+data NewCut is Json { link: LabelKind, label: Label?, reason: Reason = "" }
 data Sides is Json { groups: List<GroupView> }
 
 fn cut_link(caller: Staff<Text>, request: Request, id: Str, new: NewCut) -> Sides {
@@ -71,16 +72,18 @@ fn cut_link(caller: Staff<Text>, request: Request, id: Str, new: NewCut) -> Side
 
     // A link that's cut already stays as it is.
     claim if (old state).accounts.row(id) is not none
-        and (old state).cuts.row((id, new.link.name)) is not none {
+        and (old state).link_meant(id, new.link, new.label) is some(link)
+        and (old state).cut_of(id, link) is not none {
       succeeds and identical(state, old state)
     } else {
-      outcome(old state, :cut_link(id, new.link, new.reason, tx.user_id, tx.now))
+      outcome(old state, :cut_link(id, new.link, new.label, new.reason, tx.user_id, tx.now))
         .matches(state, succeeds)
     }
 
     if not state.accounts.has(id) { fail error.not_found() }
-    was_cut = state.cuts.has((id, new.link.name))
-    if not was_cut and not state.cut_link(id, new.link, new.reason, tx.user_id, tx.now) {
+    was_cut =
+      state.link_meant(id, new.link, new.label) is some(link) and state.cut_of(id, link) is not none
+    if not was_cut and not state.cut_link(id, new.link, new.label, new.reason, tx.user_id, tx.now) {
       fail error.conflict("that account has no such label", code: "no_such_link")
     }
 
@@ -91,19 +94,35 @@ fn cut_link(caller: Staff<Text>, request: Request, id: Str, new: NewCut) -> Side
   // this read fails, the caller can safely send the same cut again.
   today = time.date(Clock.now())
   database.read(request, state => {
-    sides = groups.sides_of_cut(state, id, new.link)
+    link = state.link_meant(id, new.link, new.label) else panic("a label is never lost")
+    sides = groups.sides_of_cut(state, id, link)
     Sides { groups: sides.map(group => views.group_view(state, group, today)) }
   })
 }
 
+data NamedCut is Json { link: LabelKind, label: Label }
+
+fn remove_cut(caller: Staff<Text>, request: Request, id: Str, named: NamedCut) -> Response {
+  claim if succeeds { Database.write returned _ } else { Database.write called }
+
+  database.write(request, caller, (state, _) => {
+    claim if succeeds { is_saved_with(result) }
+    claim outcome(old state, :restore_link(id, named.link, named.label)).matches(state, succeeds)
+
+    if not state.restore_link(id, named.link, named.label) { fail error.not_found() }
+    http.empty(204)
+  })
+}
+
+// Restores only the label that came with the sign-up.
 fn restore_link(caller: Staff<Text>, request: Request, id: Str, link: LabelKind) -> Response {
   claim if succeeds { Database.write returned _ } else { Database.write called }
 
   database.write(request, caller, (state, _) => {
     claim if succeeds { is_saved_with(result) }
-    claim outcome(old state, :restore_link(id, link)).matches(state, succeeds)
+    claim outcome(old state, :restore_link(id, link, none)).matches(state, succeeds)
 
-    if not state.restore_link(id, link) { fail error.not_found() }
+    if not state.restore_link(id, link, none) { fail error.not_found() }
     http.empty(204)
   })
 }

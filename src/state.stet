@@ -10,7 +10,7 @@ pub data Marking { by: Text, at: Moment }
 pub data Cut { label: Label, reason: Reason, by: Text, at: Moment }
 
 // A label that an account was given after its sign-up. `number` is its place among that account's.
-pub data AddedLabel { number: Int, added: Date }
+pub data AddedLabel { number: Int, added: Date, cut: Cut? = none }
 
 // Only this module can edit the tables, so every write is one of the methods below. Their claims
 // say just what each one changes.
@@ -19,11 +19,10 @@ pub type State {
   pub readonly public_domains: store.Table<Text, Marking> = store.Table(),
   pub readonly public_payments: store.Table<Text, Marking> = store.Table(),
 
-  // By account and kind of label. These are only shown and undone: no group or trial reads them.
+  // The cuts of sign-ups' labels, by account and kind. No group or trial reads them.
   pub readonly cuts: store.Table<(Text, Text), Cut> = store.Table(),
 
-  // By account, kind and label. Each has a row of its own, so that no write grows with their
-  // number.
+  // By account, kind and label. Each has its own row, so no write grows with how many there are.
   pub readonly added_labels: store.Table<(Text, Text, Text), AddedLabel, store.InMemory, ByLink> =
     store.Table(),
 }
@@ -50,7 +49,9 @@ ByLabel is store.Indexes<Text, Account> {
 pub data ByLink { link: store.Index<(Text, Text)> }
 
 ByLink is store.Indexes<(Text, Text, Text), AddedLabel> {
-  fn add_keys(edit self, key: (Text, Text, Text), _row: AddedLabel) { @link.add((key.1, key.2)) }
+  fn add_keys(edit self, key: (Text, Text, Text), row: AddedLabel) {
+    if row.cut is none { @link.add((key.1, key.2)) }
+  }
 }
 
 // No two accounts tie for first, and the next number is above all of theirs.
@@ -91,13 +92,24 @@ pub spec fn unlabeled(row: Account?) -> Account? {
 // Whether the account was given this label, at its sign-up or since, and it isn't cut.
 pub spec fn State.holds(self, id: Str, link: Link) -> Bool {
   (@accounts.row(id) is some(account) and account.label(link.kind) == link.label)
-    or @added_labels.row((id, link.kind.name, link.label)) is not none
+    or (@added_labels.row((id, link.kind.name, link.label)) is some(row) and row.cut is none)
 }
 
 // The label of this kind that came with the account's sign-up, whether or not it's cut.
 pub fn State.sign_up_label(self, id: Str, kind: LabelKind) -> Label? {
   account = try @accounts.get(id)
   account.label(kind) else @cut_label(id, kind)
+}
+
+// A request that names no label means the sign-up's.
+pub fn State.link_meant(self, id: Str, kind: LabelKind, named: Label?) -> Link? {
+  Link { kind, label: try (named else @sign_up_label(id, kind)) }
+}
+
+// Returns none unless the account was given this label, and it stands cut.
+pub fn State.cut_of(self, id: Str, link: Link) -> Cut? {
+  if @cuts.get((id, link.kind.name)) is some(cut) and cut.label == link.label { return cut }
+  @added_labels.get((id, link.kind.name, link.label))?.cut
 }
 
 // Who marked this label as public and when, or none if it isn't public.
@@ -136,8 +148,8 @@ pub fn State.links_of(self, id: Str) -> List<Link> {
   var links = List<Link>()
   if account.domain is some(label) { links.push(Link { kind: :domain, label }) }
   if account.payment is some(label) { links.push(Link { kind: :payment, label }) }
-  for (_, link, label) in @added_labels.all().under(id).keys() {
-    links.push(Link { kind: kind_named(link), label })
+  for ((_, link, label), row) in @added_labels.all().under(id).to_list() {
+    if row.cut is none { links.push(Link { kind: kind_named(link), label }) }
   }
 
   links
@@ -157,7 +169,7 @@ pub fn State.labels_of(self, id: Str) -> List<GivenLabel> {
   var rows = @added_labels.all().under(id).to_list()
   rows.sort_by_int(((_, row)) => row.number)
   from_sign_up + rows.map((((_, link, label), row)) => {
-    GivenLabel { kind: kind_named(link), label, added: row.added, cut: none }
+    GivenLabel { kind: kind_named(link), label, added: row.added, cut: row.cut }
   })
 }
 
@@ -276,9 +288,45 @@ pub fn State.withdraw_extension(edit self, id: Str, extension_id: Str) -> Bool {
   true
 }
 
+// Parts an account from the label that's meant. Returns false unless it holds that label.
+pub fn State.cut_link(
+  edit self,
+  id: Str,
+  kind: LabelKind,
+  named: Label?,
+  reason: Reason,
+  by: Str,
+  at: Moment,
+) -> Bool {
+  if named is some(label) and @sign_up_label(id, kind) != label {
+    @set_added_cut(id, Link { kind, label }, Cut { label, reason, by, at })
+  } else {
+    @cut_sign_up_link(id, kind, reason, by, at)
+  }
+}
+
+// Gives an account back the label that's meant. Returns false unless that label stands cut.
+pub fn State.restore_link(edit self, id: Str, kind: LabelKind, named: Label?) -> Bool {
+  if named is some(label) and @sign_up_label(id, kind) != label {
+    @set_added_cut(id, Link { kind, label }, none)
+  } else {
+    @restore_sign_up_link(id, kind)
+  }
+}
+
+// Cuts an added label, or restores it if `cut` is none. Returns false if there's no such label, or
+// it's cut or restored already.
+fn State.set_added_cut(edit self, id: Str, link: Link, cut: Cut?) -> Bool {
+  var row = @added_labels.get((id, link.kind.name, link.label)) else return false
+  if (row.cut is none) == (cut is none) { return false }
+  row.cut = cut
+  @added_labels.put((id, link.kind.name, link.label), row)
+  true
+}
+
 // Takes a label from an account, which is left just as if it had signed up without it. Returns
 // false if there's no such account, or it has no such label.
-pub fn State.cut_link(
+fn State.cut_sign_up_link(
   edit self,
   id: Str,
   kind: LabelKind,
@@ -312,7 +360,7 @@ pub fn State.cut_link(
 }
 
 // Gives an account back a label that was cut. Returns false if there's no such cut.
-pub fn State.restore_link(edit self, id: Str, kind: LabelKind) -> Bool {
+fn State.restore_sign_up_link(edit self, id: Str, kind: LabelKind) -> Bool {
   claim result == ((old @cuts).row((id, kind.name)) is not none)
   claim if (old @cuts).row((id, kind.name)) is some(cut) {
     (old @accounts).row(id) is some(was)
@@ -452,6 +500,10 @@ pub State is saved_state.Stored {
         }
       )
     })
+      and added_labels.all_changes(before.added_labels, (_, old_row, new_row) => {
+        (some(was), some(now)) = (old_row?.cut, new_row?.cut) else return true
+        now == was
+      })
 
     kept_cuts = tx.keeps_rule("a cut is on record until it's restored", cuts_are_kept)
     proved require kept_cuts
@@ -518,6 +570,9 @@ pub State is saved_state.Stored {
       and accounts.all_changes(before.accounts, (_, old_row, new_row) => {
         (some(was), some(now)) = (old_row, new_row) else return true
         is_sales or (now.domain == was.domain and now.payment == was.payment)
+      })
+      and added_labels.all_changes(before.added_labels, (_, old_row, new_row) => {
+        is_sales or new_row?.cut == old_row?.cut
       })
 
     kept_cut_by_sales = tx.keeps_rule("only sales can cut or restore a link", cut_by_sales)

@@ -12,15 +12,18 @@ fn extension(id: Str) -> Extension {
   Extension { id, active_days: 5, deadline: none, reason: "", by: "sam", at: Moment.epoch() }
 }
 
-// Returns whether the rules allow this edit to a State in which Ann has used a day and added a
-// card, Cy has had three extensions and both links cut, and an agency's card is public.
+// Returns whether the rules allow this edit to a State in which Ann has used a day and added two
+// cards, of which "cash" is cut, Cy has had three extensions and both links cut, and an agency's
+// card is public.
 fn is_allowed(role: Int, make_edit: fn(edit State)) -> Bool {
   var before = State {}
   for id in ["ann", "cy"] { expect before.sign_up(id, "acme", "card", terms, today) }
   expect before.record_use("ann", today, today)
   expect before.add_labels("ann", none, "amex", today)
   for id in ["1", "2", "3"] { expect before.grant_extension("cy", extension(id)) }
-  for kind in LabelKind.all { expect before.cut_link("cy", kind, "", cut.by, cut.at) }
+  for kind in LabelKind.all { expect before.cut_link("cy", kind, none, "", cut.by, cut.at) }
+  expect before.add_labels("ann", none, "cash", today)
+  expect before.cut_link("ann", :payment, "cash", "", cut.by, cut.at)
   before.mark_public(:payment, "agency", marking)
   var after = copy before, tx = saved_state.fake_tx("", Moment.epoch(), role: role)
   make_edit(edit after)
@@ -70,9 +73,11 @@ test "a cut is on record until it's restored" {
   expect not is_allowed(sales_role, state => state.cuts.put(("nobody", "payment"), cut))
   expect not is_allowed(sales_role, state => state.cuts.put(("cy", "domain"), cut))
   expect not is_allowed(sales_role, state => {
-    expect state.restore_link("cy", :domain)
+    expect state.restore_link("cy", :domain, none)
     state.cuts.remove(("cy", "payment"))
   })
+
+  expect not may_edit_added(sales_role, "cash", row => { row.cut = Cut { ..cut, by: "sue" } })
 }
 
 fn may_edit_added(role: Int, label: Str, make_edit: fn(edit AddedLabel)) -> Bool {
@@ -104,7 +109,7 @@ test "an extension stands until it's withdrawn" {
   expect not may_edit_cy(sales_role, cy => cy.extensions.truncate(1))
   expect not may_edit_cy(sales_role, cy => { cy.extensions[1].active_days = 4 })
   expect not is_allowed(sales_role, state => {
-    expect state.restore_link("cy", :domain)
+    expect state.restore_link("cy", :domain, none)
     expect state.withdraw_extension("cy", "1")
   })
 }
@@ -140,9 +145,17 @@ test "only sales can grant or withdraw an extension" {
 test "only sales can cut or restore a link" {
   role = each(product_role, sales_role)
   kind = each(LabelKind.all)
-  expect is_allowed(role, state => { _ = state.cut_link("ann", kind, "", cut.by, cut.at) })
+  expect is_allowed(role, state => { _ = state.cut_link("ann", kind, none, "", cut.by, cut.at) })
     == (role == sales_role)
-  expect is_allowed(role, state => { _ = state.restore_link("cy", kind) }) == (role == sales_role)
+  expect is_allowed(role, state => { _ = state.restore_link("cy", kind, none) })
+    == (role == sales_role)
   expect not may_edit_ann(product_role, ann => ann.set_label(kind, none))
   expect not is_allowed(product_role, state => state.cuts.put(("ann", "payment"), cut))
+  expect may_edit_added(role, "amex", row => { row.cut = cut }) == (role == sales_role)
+  expect may_edit_added(role, "cash", row => { row.cut = none }) == (role == sales_role)
+  born_cut = AddedLabel { number: 3, added: today, cut }
+  expect not is_allowed(
+    product_role,
+    state => state.added_labels.put(("ann", "domain", "x"), born_cut),
+  )
 }
