@@ -7,7 +7,7 @@ import server/request_search
 import server/scenarios {
   Reply, TestClient, anonymous, as_user, day, hour, kill, move_clock, start, wait,
 }
-import ./model { Action, Kind, Labels, Model, Person }
+import ./model { Action, Hold, Kind, Labels, Model, Name, Person }
 
 with scenarios
 
@@ -936,10 +936,20 @@ test "an account keeps 1,000 cards in order, and each of them links" {
 }
 
 // One history on the server. Its ids and labels begin with `prefix`, so that one server can hold
-// two that have nothing in common. It keeps the path of each extension and each cut that stands.
-type World { prefix: Text, extensions: List<Text> = [], cuts: List<Text> = [] }
+// two that have nothing in common. It keeps the extensions' paths and the cuts that stand.
+type World {
+  prefix: Text,
+  sign_ups: Map<Person, Labels> = Map(),
+  extensions: List<Text> = [],
+  cuts: List<Hold> = [],
+}
 
 fn World.id(self, person: Person) -> Text { "{@prefix}{person.name}" }
+fn World.label(self, name: Name) -> Text { "{@prefix}{name.name}" }
+
+fn World.sign_up_hold(self, person: Person, kind: Kind) -> Hold? {
+  Hold { person, kind, name: try (try @sign_ups.get(person)).of(kind) }
+}
 
 // Takes an action on the server, and returns whether it was accepted.
 fn World.act(edit self, action: Action, today: Int) -> Bool {
@@ -947,11 +957,22 @@ fn World.act(edit self, action: Action, today: Int) -> Bool {
     :sign_up(person, Labels { domain, payment }) => {
       new = SignUp {
         id: @id(person),
-        domain: domain.map(name => "{@prefix}{name.name}"),
-        payment: payment.map(name => "{@prefix}{name.name}"),
+        domain: domain.map(name => @label(name)),
+        payment: payment.map(name => @label(name)),
       }
 
+      _ = @sign_ups.get_or_insert(person, Labels { domain, payment })
       app().post("/accounts", json.encode(new))
+    }
+    :add(person, Labels { domain, payment }) => {
+      new = NewLabels {
+        domain: domain.map(name => @label(name)),
+        payment: payment.map(name => @label(name)),
+      }
+
+      added = app().post("/accounts/{@id(person)}/labels", json.encode(new))
+      if added.status() == 400 and added.text_at("error") == "no_labels" { return false }
+      added
     }
     :use_product(person) => app().post("/accounts/{@id(person)}/activity", `{}`)
     :report_late(person, days_ago) => {
@@ -974,21 +995,34 @@ fn World.act(edit self, action: Action, today: Int) -> Bool {
       if @extensions.is_empty() { return false }
       sam().delete(@extensions.remove(pick % @extensions.size))
     }
-    :cut(person, kind) => {
+    :cut(person, kind, none) => {
       sides = cut(@id(person), kind.name)
       if sides.status() == 200 {
-        @cuts.push_unique("/accounts/{@id(person)}/cuts/{kind.name}")
+        @cuts.push_unique(@sign_up_hold(person, kind) else panic("there was no label to cut"))
       }
 
       sides
     }
-    :restore(pick) => {
+    :cut(person, kind, some(name)) => {
+      sides = cut_label(@id(person), kind.name, @label(name))
+      if sides.status() == 200 { @cuts.push_unique(Hold { person, kind, name }) }
+      sides
+    }
+    :restore(pick, is_named) => {
       if @cuts.is_empty() { return false }
-      sam().delete(@cuts.remove(pick % @cuts.size))
+      if is_named {
+        Hold { person, kind, name } = @cuts.remove(pick % @cuts.size)
+        remove_cut(@id(person), kind.name, @label(name))
+      } else {
+        Hold { person, kind, .. } = @cuts[pick % @cuts.size]
+        restored = @sign_up_hold(person, kind)
+        @cuts.retain(hold => hold != restored)
+        sam().delete("/accounts/{@id(person)}/cuts/{kind.name}")
+      }
     }
     :set_public(kind, name, is_public) => {
       path = if is_public { "/public-{kind.name}s" } else { "/public-{kind.name}s/remove" }
-      sam().post(path, json.object().put(kind.name, "{@prefix}{name.name}").finish())
+      sam().post(path, json.object().put(kind.name, @label(name)).finish())
     }
     :wait_days(days) => {
       wait(day * days)
@@ -1042,15 +1076,24 @@ test "the server agrees with a plain model" (first_labels: [Labels; 3], rest: Ac
   })
 }
 
+fn without(cuts: [Hold], person: Person, labels: Labels) -> Labels {
+  is_cut =
+    Kind.all.filter(kind => labels.of(kind) is some(name) and cuts.has(Hold { person, kind, name }))
+  Labels {
+    domain: if is_cut.has(:domain) { none } else { labels.domain },
+    payment: if is_cut.has(:payment) { none } else { labels.payment },
+  }
+}
+
 // In one world, links are cut and restored. In the other, nothing is ever cut, and the labels whose
 // cuts stand at the end are never sent. The model only says which those will be.
 test "after cuts, everyone has the trial they'd have had if those links had never existed" (
   first_labels: [Labels; 3],
   rest: Actions,
-  last_cut: (Person, Kind),
+  last_cut: (Person, Kind, Name?),
 ) {
   set_time_limit(120s)
-  actions = history(first_labels, rest) + [:cut(last_cut.0, last_cut.1)]
+  actions = history(first_labels, rest) + [:cut(last_cut.0, last_cut.1, last_cut.2)]
   var outcome = Model()
   for action in actions { _ = outcome.apply(action) }
 
@@ -1060,9 +1103,10 @@ test "after cuts, everyone has the trial they'd have had if those links had neve
       _ = with_cuts.act(action, today)
       match action {
         :sign_up(person, labels) => {
-          domain = if outcome.cuts.has((person, :domain)) { none } else { labels.domain }
-          payment = if outcome.cuts.has((person, :payment)) { none } else { labels.payment }
-          _ = never_linked.act(:sign_up(person, Labels { domain, payment }), today)
+          _ = never_linked.act(:sign_up(person, without(outcome.cuts, person, labels)), today)
+        }
+        :add(person, labels) => {
+          _ = never_linked.act(:add(person, without(outcome.cuts, person, labels)), today)
         }
         :use_product(_)
             | :report_late(_, _)
@@ -1071,7 +1115,7 @@ test "after cuts, everyone has the trial they'd have had if those links had neve
             | :set_public(_, _, _) => {
           _ = never_linked.act(action, today)
         }
-        :cut(_, _) | :restore(_) => {}
+        :cut(_, _, _) | :restore(_, _) => {}
         :wait_days(days) => today += days
       }
     }
@@ -1081,6 +1125,61 @@ test "after cuts, everyone has the trial they'd have had if those links had neve
         == app().get("/accounts/{never_linked.id(person)}/trial").body
     }
   })
+}
+
+// In one world, labels come when they come. In the other, each person signs up with the last domain
+// and card that they'll ever give, and adds the rest at once. The same links are cut in the end.
+test "everyone has the group and the trial they'd have had by giving their labels at sign-up" (
+  first_labels: [Labels; 3],
+  rest: Actions,
+  last_labels: (Person, Labels),
+) {
+  set_time_limit(120s)
+  actions = history(first_labels, rest) + [:add(last_labels.0, last_labels.1)]
+  var outcome = Model()
+  for action in actions { _ = outcome.apply(action) }
+
+  with_server(() => {
+    var late = World { prefix: "a." }, early = World { prefix: "b." }, today = 0
+    for action in actions {
+      _ = late.act(action, today)
+      match action {
+        :sign_up(person, _) => {
+          holds = outcome.holds_of(person)
+          domain = holds.last_where(hold => hold.kind is :domain)?.name
+          payment = holds.last_where(hold => hold.kind is :payment)?.name
+          _ = early.act(:sign_up(person, Labels { domain, payment }), today)
+          for hold in holds {
+            expect early.act(
+              :add(person, match hold.kind {
+                :domain => Labels { domain: hold.name, payment: none }
+                :payment => Labels { domain: none, payment: hold.name }
+              }),
+              today,
+            )
+          }
+        }
+        :add(_, _) | :cut(_, _, _) | :restore(_, _) => {}
+        :wait_days(days) => today += days
+        else => { _ = early.act(action, today) }
+      }
+    }
+
+    for hold in outcome.cuts {
+      expect early.act(:cut(hold.person, hold.kind, hold.name), today)
+    }
+
+    for person in Person.all.filter(each => outcome.has(each)) {
+      expect late.group(person) == early.group(person)
+    }
+  })
+}
+
+// The people in this person's group, and its trial.
+fn World.group(self, person: Person) -> (List<Text>, Text) {
+  group = sam().get("/accounts/{@id(person)}/group")
+  accounts = json.decode<List<Seen>>(group.json_at("accounts"))
+  (accounts.map(account => "{account.id.trim_prefix(@prefix)}"), group.json_at("trial"))
 }
 
 // With `only: []` there are no faults, and just the order of the server's tasks changes.
@@ -1149,6 +1248,29 @@ test "marks that are made and removed during other writes lose nothing, and rest
   })
 }
 
+test "labels that are sent at the same time are each kept once, and undo no cut" {
+  with_server(() => {
+    sign_up("ann", payment: "visa")
+    add("ann", payment: "amex")
+    sign_up("bo", payment: "visa")
+    sign_up("cy", payment: "amex")
+    statuses = simulate(only: [], () => tasks.map_index(8, caller => match caller {
+      0 => cut("ann", "payment").status()
+      1 => cut_label("ann", "payment", "amex").status()
+      2 => try_add("ann", payment: "visa").status()
+      3 => try_add("ann", "bolt", "amex").status()
+      4 => report_day("ann", "2027-03-01").status()
+      else => try_add("ann", payment: "cash").status()
+    }))
+
+    expect statuses == [200, 200, 204, 204, 204, 204, 204, 204]
+    labels = labels_of("ann")
+    expect labels[..2] == ["payment visa 2027-03-01 cut", "payment amex 2027-03-01 cut"]
+    expect labels[2..].sorted() == ["domain bolt 2027-03-01", "payment cash 2027-03-01"]
+    expect group_sizes() == "ann 1, bo 1, cy 1" and trial("ann") == "open 1/3 until 2027-03-10"
+  })
+}
+
 fn one_of_each_write() -> List<Reply> {
   [
     app().with_header("idempotency-key", "1").post("/accounts", `{"id":"cy","domain":"bolt"}`),
@@ -1198,6 +1320,35 @@ test "whatever fails, a payment method's mark or its removal is kept once it's a
 
     expect mark_one_card_and_unmark_another().map(reply => reply.status()) == [204, 204]
     expect group_sizes() == "ann 1, bo 1, cy 2"
+  })
+}
+
+fn add_cut_and_restore_labels() -> List<Reply> {
+  restorer = sam().with_header("idempotency-key", "1")
+  [
+    try_add("ann", "acme", "cash"),
+    cut_label("ann", "payment", "visa"),
+    restorer.post("/accounts/ann/cuts/remove", link_body("payment", "amex")),
+  ]
+}
+
+test "whatever fails, an added label, its cut or its restoring is kept once it's acknowledged" {
+  set_time_limit(120s)
+  with_server(() => {
+    sign_up("ann")
+    for card in ["visa", "amex"] { add("ann", payment: card) }
+    expect cut_label("ann", "payment", "amex").status() == 200
+    replies = simulate(add_cut_and_restore_labels)
+
+    labels = seen("ann").labels
+    expect labels.size is 2 | 4  // Two that come together are saved together.
+    if replies[0].end is :status(204) { expect labels.size == 4 }
+    if replies[1].end is :status(200) { expect labels[0].cut }
+    if replies[2].end is :status(204) { expect not labels[1].cut }
+
+    expect add_cut_and_restore_labels().map(reply => reply.status()) == [204, 200, 204]
+    expect seen("ann").labels.map(each => (each.label, each.cut))
+      == [("visa", true), ("amex", false), ("acme", false), ("cash", false)]
   })
 }
 

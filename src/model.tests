@@ -12,27 +12,30 @@ pub type Span = Int where 1 <= it <= 12  // in days, and long enough to pass a d
 pub data Labels { domain: Name?, payment: Name? }
 
 // `withdraw` and `restore` pick from the extensions and the cuts that stand, counting round from
-// the oldest, so that they seldom miss.
+// the oldest, so that they seldom miss. One that isn't named gives just its cut's account and kind.
 pub type Action =
   | sign_up(Person, Labels)
+  | add(Person, Labels)
   | use_product(Person)
   | report_late(Person, days_ago: Span)
   | extend(Person, active_days: Few, days_from_now: Span)
   | withdraw(pick: Few)
-  | cut(Person, Kind)
-  | restore(pick: Few)
+  | cut(Person, Kind, Name?)
+  | restore(pick: Few, is_named: Bool)
   | set_public(Kind, Name, Bool)
   | wait_days(Span)
 
 data Arrival { person: Person, day: Int, labels: Labels }
+pub data Hold { person: Person, kind: Kind, name: Name }
 data Grant { person: Person, active_days: Int, deadline: Int }
 
 pub type Model {
   pub readonly today: Int = 0,
   arrivals: List<Arrival> = [],
+  given: List<(Hold, Int)> = [],  // every label that was sent, with its day, even if it's a repeat
   uses: List<(Person, Int)> = [],
   grants: List<Grant> = [],
-  pub readonly cuts: List<(Person, Kind)> = [],
+  pub readonly cuts: List<Hold> = [],
   public: Set<(Kind, Name)> = Set(),
 }
 
@@ -46,6 +49,11 @@ pub fn Model.apply(edit self, action: Action) -> Bool {
     :sign_up(person, labels) => {
       if @has(person) { return false }
       @arrivals.push(Arrival { person, day: @today, labels })
+      @give(person, labels)
+    }
+    :add(person, labels) => {
+      if not @has(person) or (labels.domain is none and labels.payment is none) { return false }
+      @give(person, labels)
     }
     :use_product(person) => {
       if not @has(person) { return false }
@@ -64,14 +72,16 @@ pub fn Model.apply(edit self, action: Action) -> Bool {
       if @grants.is_empty() { return false }
       _ = @grants.remove(pick % @grants.size)
     }
-    :cut(person, kind) => {
-      arrival = @arrivals.first_where(each => each.person == person) else return false
-      if arrival.labels.of(kind) is none { return false }
-      @cuts.push_unique((person, kind))
+    :cut(person, kind, named) => {
+      hold = @meant(person, kind, named) else return false
+      if not @holds_of(person).has(hold) { return false }
+      @cuts.push_unique(hold)
     }
-    :restore(pick) => {
+    :restore(pick, is_named) => {
       if @cuts.is_empty() { return false }
-      _ = @cuts.remove(pick % @cuts.size)
+      Hold { person, kind, name } = @cuts[pick % @cuts.size]
+      hold = @meant(person, kind, if is_named { name } else { none }) else return false
+      _ = @cuts.remove(@cuts.find(hold) else return false)
     }
     :set_public(kind, name, true) => @public.add((kind, name))
     :set_public(kind, name, false) => return @public.swap_remove((kind, name))
@@ -81,17 +91,38 @@ pub fn Model.apply(edit self, action: Action) -> Bool {
   true
 }
 
-fn Labels.of(self, kind: Kind) -> Name? {
+fn Model.give(edit self, person: Person, labels: Labels) {
+  for kind in [Kind.domain, Kind.payment] {
+    if labels.of(kind) is some(name) { @given.push((Hold { person, kind, name }, @today)) }
+  }
+}
+
+// All that the person was ever given, oldest first.
+pub fn Model.holds_of(self, person: Person) -> List<Hold> {
+  var holds = List<Hold>()
+  for (hold, _) in @given {
+    if hold.person == person { holds.push_unique(hold) }
+  }
+
+  holds
+}
+
+fn Model.meant(self, person: Person, kind: Kind, named: Name?) -> Hold? {
+  arrival = try @arrivals.first_where(each => each.person == person)
+  Hold { person, kind, name: try (named else arrival.labels.of(kind)) }
+}
+
+pub fn Labels.of(self, kind: Kind) -> Name? {
   if kind is :domain { @domain } else { @payment }
 }
 
 fn Model.are_linked(self, a: Arrival, b: Arrival) -> Bool {
-  Kind.all.any(kind => {
-    name = a.labels.of(kind) else return false
-    if @public.has((kind, name)) { return false }
-    b.labels.of(kind) == name
-      and not @cuts.has((a.person, kind))
-      and not @cuts.has((b.person, kind))
+  @holds_of(a.person).any(hold => {
+    other = Hold { ..hold, person: b.person }
+    @holds_of(b.person).has(other)
+      and not @public.has((hold.kind, hold.name))
+      and not @cuts.has(hold)
+      and not @cuts.has(other)
   })
 }
 
@@ -162,11 +193,13 @@ pub data ShownAccount {
   signed_up: Text,
   domain: Name?,
   payment: Name?,
+  labels: List<ShownLabel>,
   active_days: List<Text>,
   extensions: List<ShownExtension>,
   cuts: List<ShownCut>,
 }
 
+pub data ShownLabel { link: Kind, label: Name, added: Text, cut: Bool, public: Bool }
 pub data ShownExtension { active_days: Int, deadline: Text }
 pub data ShownCut { link: Kind, label: Name }
 
@@ -181,21 +214,28 @@ fn Model.shown_account(self, arrival: Arrival) -> ShownAccount {
     if @uses.has((person, each)) { active_days.push(date_of(each)) }
   }
 
-  cut_kinds = Kind.all.filter(kind => @cuts.has((person, kind)))
+  holds = @holds_of(person)
+  cut_kinds = Kind.all.filter(kind => @meant(person, kind, none) is some(hold) and @cuts.has(hold))
   ShownAccount {
     id: person.name,
     signed_up: date_of(day),
     domain: if cut_kinds.has(:domain) { none } else { labels.domain },
     payment: if cut_kinds.has(:payment) { none } else { labels.payment },
+    labels: holds.map(hold => ShownLabel {
+      link: hold.kind,
+      label: hold.name,
+      added: date_of(@given.first_where(each => each.0 == hold)?.1 else panic("it was given")),
+      cut: @cuts.has(hold),
+      public: @public.has((hold.kind, hold.name)),
+    }),
     active_days,
     extensions: @grants.filter(grant => grant.person == person).map(grant => ShownExtension {
       active_days: grant.active_days,
       deadline: date_of(grant.deadline),
     }),
-    cuts: cut_kinds.map(link => ShownCut {
-      link,
-      label: labels.of(link) else panic("only a label is cut"),
-    }),
+    cuts: holds
+      .filter(hold => @cuts.has(hold))
+      .map(hold => ShownCut { link: hold.kind, label: hold.name }),
   }
 }
 
