@@ -238,8 +238,13 @@ fn follow_links(state: State, id: Str, edit followed: Set<Link>) -> List<Text> {
     }
   }
 
+  links = state.links_of(id)
   var neighbors = List<Text>()
-  for link in state.links_of(id) {
+  for done, link in links {
+    invariant every earlier in links[..done] {
+      followed.has(earlier) or state.marking(earlier.kind, earlier.label) is not none
+    }
+
     if not state.is_public(link.kind, link.label) and followed.add(link) {
       neighbors.append(state.holders(link))
     }

@@ -92,7 +92,11 @@ pub spec fn unlabeled(row: Account?) -> Account? {
 // Whether the account was given this label, at its sign-up or since, and it isn't cut.
 pub spec fn State.holds(self, id: Str, link: Link) -> Bool {
   (@accounts.row(id) is some(account) and account.label(link.kind) == link.label)
-    or (@added_labels.row((id, link.kind.name, link.label)) is some(row) and row.cut is none)
+    or @holds_added(id, link)
+}
+
+pub spec fn State.holds_added(self, id: Str, link: Link) -> Bool {
+  @added_labels.row((id, link.kind.name, link.label)) is some(row) and row.cut is none
 }
 
 // The label of this kind that came with the account's sign-up, whether or not it's cut.
@@ -148,8 +152,28 @@ pub fn State.links_of(self, id: Str) -> List<Link> {
   var links = List<Link>()
   if account.domain is some(label) { links.push(Link { kind: :domain, label }) }
   if account.payment is some(label) { links.push(Link { kind: :payment, label }) }
-  for ((_, link, label), row) in @added_labels.all().under(id).to_list() {
-    if row.cut is none { links.push(Link { kind: kind_named(link), label }) }
+  links + @added_links_of(id)
+}
+
+fn State.added_links_of(self, id: Str) -> List<Link> {
+  claim every link in result { @holds_added(id, link) }
+  claim every link: Link {
+    if @holds_added(id, link) { result.has(link) }
+  }
+
+  rows = @added_labels.all().under(id).to_list()
+  var links = List<Link>()
+  for done, ((_, name, label), row) in rows {
+    invariant every link in links { @holds_added(id, link) }
+    invariant every link: Link {
+      every (key, earlier) in rows[..done] {
+        if key.1 == link.kind.name and key.2 == link.label and earlier.cut is none {
+          links.has(link)
+        }
+      }
+    }
+
+    if row.cut is none { links.push(Link { kind: kind_named(name), label }) }
   }
 
   links
@@ -174,6 +198,8 @@ pub fn State.labels_of(self, id: Str) -> List<GivenLabel> {
 }
 
 fn kind_named(name: Str) -> LabelKind {
+  claim result.name == name
+
   LabelKind.from_name(name) else panic("a label is stored under its kind's name")
 }
 
