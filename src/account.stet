@@ -24,6 +24,13 @@ pub LabelKind is Json
 // A label of one kind. Unless it's public, it joins all of the accounts that hold it.
 pub data Link { kind: LabelKind, label: Text }
 
+pub spec fn Link.is_among(self, domain: Label?, payment: Label?) -> Bool {
+  match @kind {
+    :domain => domain == @label
+    :payment => payment == @label
+  }
+}
+
 pub const max_days = 3_650
 pub type Days = Int where 1 <= it <= max_days
 

@@ -31,6 +31,7 @@ pub State is store.Tables
 
 pub fn State.new() -> State {
   claim result.is_numbered_in_order()
+  claim result.has_each_label_once()
 
   State {}
 }
@@ -68,6 +69,25 @@ pub spec fn State.is_numbered_in_order(self) -> Bool {
     }
 }
 
+// A label is on its account, in the cut of a sign-up's label or among the added ones, and never in
+// two of those.
+pub spec fn State.has_each_label_once(self) -> Bool {
+  every id: Text {
+    every kind: LabelKind {
+      if @cuts.row((id, kind.name)) is not none {
+        @accounts.row(id) is some(account) and account.label(kind) is none
+      }
+    }
+  }
+    and every id: Text {
+      every link: Link {
+        if @added_row(id, link) is not none {
+          @accounts.row(id) is not none and not @came_with_sign_up(id, link)
+        }
+      }
+    }
+}
+
 // These are all that a group or a trial may depend on.
 pub spec fn State.has_same_facts(self, other: State) -> Bool {
   every id: Text {
@@ -96,7 +116,31 @@ pub spec fn State.holds(self, id: Str, link: Link) -> Bool {
 }
 
 pub spec fn State.holds_added(self, id: Str, link: Link) -> Bool {
-  @added_labels.row((id, link.kind.name, link.label)) is some(row) and row.cut is none
+  @added_row(id, link) is some(row) and row.cut is none
+}
+
+pub spec fn State.added_row(self, id: Str, link: Link) -> AddedLabel? {
+  @added_labels.row((id, link.kind.name, link.label))
+}
+
+// These two are true whether or not the label is cut.
+pub spec fn State.came_with_sign_up(self, id: Str, link: Link) -> Bool {
+  (@accounts.row(id) is some(account) and account.label(link.kind) == link.label)
+    or (@cuts.row((id, link.kind.name)) is some(cut) and cut.label == link.label)
+}
+
+pub spec fn State.was_given(self, id: Str, link: Link) -> Bool {
+  @came_with_sign_up(id, link) or @added_row(id, link) is not none
+}
+
+pub spec fn State.is_cut(self, id: Str, link: Link) -> Bool {
+  @was_given(id, link) and not @holds(id, link)
+}
+
+// Whether a request for this kind of label, which may or may not name one, is about `link`.
+pub spec fn State.means(self, id: Str, kind: LabelKind, named: Label?, link: Link) -> Bool {
+  link.kind == kind
+    and if named is some(label) { link.label == label } else { @came_with_sign_up(id, link) }
 }
 
 // The label of this kind that came with the account's sign-up, whether or not it's cut.
@@ -107,11 +151,17 @@ pub fn State.sign_up_label(self, id: Str, kind: LabelKind) -> Label? {
 
 // A request that names no label means the sign-up's.
 pub fn State.link_meant(self, id: Str, kind: LabelKind, named: Label?) -> Link? {
+  claim if @has_each_label_once() {
+    every link: Link { (result == link) == @means(id, kind, named, link) }
+  }
+
   Link { kind, label: try (named else @sign_up_label(id, kind)) }
 }
 
 // Returns none unless the account was given this label, and it stands cut.
 pub fn State.cut_of(self, id: Str, link: Link) -> Cut? {
+  claim if @has_each_label_once() { (result is not none) == @is_cut(id, link) }
+
   if @cuts.get((id, link.kind.name)) is some(cut) and cut.label == link.label { return cut }
   @added_labels.get((id, link.kind.name, link.label))?.cut
 }
@@ -236,10 +286,33 @@ pub fn State.sign_up(
 
 // Returns false if there's no such account.
 pub fn State.add_labels(edit self, id: Str, domain: Label?, payment: Label?, today: Date) -> Bool {
+  claim result == ((old @accounts).row(id) is not none)
+  claim if result { @only_added_labels_differ(old self) } else { identical(self, old self) }
+
+  // Only a label that's sent for the first time gets a row, and no other row changes.
+  claim if (old self).has_each_label_once() {
+    every who: Text {
+      every link: Link {
+        if result
+            and who == id
+            and link.is_among(domain, payment)
+            and not (old self).was_given(id, link) {
+          @added_row(who, link) is some(row) and row.added == today and row.cut is none
+        } else {
+          @added_row(who, link) == (old self).added_row(who, link)
+        }
+      }
+    }
+  }
+
   if not @accounts.has(id) { return false }
   if domain is some(label) { @add_label(id, :domain, label, today) }
   if payment is some(label) { @add_label(id, :payment, label, today) }
   true
+}
+
+pub spec fn State.only_added_labels_differ(self, was: State) -> Bool {
+  identical(self, State { ..was, added_labels: @added_labels })
 }
 
 // A label that the account was already given stays as it is, even if it's cut.
@@ -324,6 +397,20 @@ pub fn State.cut_link(
   by: Str,
   at: Moment,
 ) -> Bool {
+  claim if not result { identical(self, old self) }
+  claim if (old self).has_each_label_once() {
+    if (old self).link_meant(id, kind, named) is some(link) and (old self).holds(id, link) {
+      result
+        and @only_hold_differs(old self, id, link)
+        and not @holds(id, link)
+        and @cut_of(id, link) is some(cut)
+        and cut == Cut { label: cut.label, reason, by, at }
+    } else {
+      not result
+    }
+  }
+
+  if not @accounts.has(id) { return false }
   if named is some(label) and @sign_up_label(id, kind) != label {
     @set_added_cut(id, Link { kind, label }, Cut { label, reason, by, at })
   } else {
@@ -333,10 +420,45 @@ pub fn State.cut_link(
 
 // Gives an account back the label that's meant. Returns false unless that label stands cut.
 pub fn State.restore_link(edit self, id: Str, kind: LabelKind, named: Label?) -> Bool {
+  claim if not result { identical(self, old self) }
+  claim if (old self).has_each_label_once() {
+    if (old self).link_meant(id, kind, named) is some(link) and (old self).is_cut(id, link) {
+      result
+        and @only_hold_differs(old self, id, link)
+        and @holds(id, link)
+        and @cut_of(id, link) is none
+    } else {
+      not result
+    }
+  }
+
   if named is some(label) and @sign_up_label(id, kind) != label {
     @set_added_cut(id, Link { kind, label }, none)
   } else {
     @restore_sign_up_link(id, kind)
+  }
+}
+
+// Nothing differs but whether this account's link to this label is cut.
+pub spec fn State.only_hold_differs(self, was: State, id: Str, link: Link) -> Bool {
+  if was.came_with_sign_up(id, link) {
+    @only_link_differs(was, id, link.kind)
+      and @came_with_sign_up(id, link)
+      and lacking(@accounts.row(id), link.kind) == lacking(was.accounts.row(id), link.kind)
+  } else {
+    @only_added_labels_differ(was)
+      and @added_labels.differs_only_at(was.added_labels, (id, link.kind.name, link.label))
+      and was.added_row(id, link) is some(old_row)
+      and @added_row(id, link) is some(row)
+      and row == AddedLabel { ..old_row, cut: row.cut }
+  }
+}
+
+pub spec fn lacking(row: Account?, kind: LabelKind) -> Account? {
+  account = row else return none
+  match kind {
+    :domain => Account { ..account, domain: none }
+    :payment => Account { ..account, payment: none }
   }
 }
 
@@ -556,6 +678,9 @@ pub State is saved_state.Stored {
 
     kept_added_new = tx.keeps_rule("an account is given each label only once", added_are_new)
     proved require kept_added_new
+    if not tx.skips_proof {
+      proved require if before.has_each_label_once() { after.has_each_label_once() }
+    }
 
     // A rule can't see the request, so which one goes is left to `withdraw_extension`'s claims.
     extensions_are_kept = accounts.all_changes(before.accounts, (_, old_row, new_row) => {
