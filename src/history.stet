@@ -3,9 +3,9 @@
 // of one Write, so what's proved here of any list of those holds of any series of requests.
 import time { Date }
 import server/http { Response }
-import ./account { Account, AccountId, Extension, Label, LabelKind, Reason, Terms }
+import ./account { AccountId, Extension, Label, LabelKind, Link, Reason, Terms }
 import ./groups
-import ./state { Marking, State }
+import ./state { Marking, State, unlabeled }
 
 // There's a case for each method that edits a State.
 pub type Write =
@@ -19,28 +19,37 @@ pub type Write =
   | mark_public(LabelKind, label: Text, marking: Marking)
   | unmark_public(LabelKind, label: Text)
 
-// Runs any history twice, the second time with `id` signing up without its label of that kind.
-// If the link stands cut at the end of the first run, each account has the same trial in both.
-pub fn cut_leaves_no_trace(history: [Write], id: Str, kind: LabelKind, asked: Str) -> Bool
+// Runs any history twice, the second time with `id` never being given that label, however often it
+// was sent. If the link stands cut at the end of the first run, each account has the same trial in
+// both.
+pub fn cut_leaves_no_trace(history: [Write], id: Str, link: Link, asked: Str) -> Bool
     fails nothing {
   claim result
 
   var real = State(), unlinked = State()
   for write in history {
-    // With no tie for first, the facts leave only one trial that a group can have.
-    invariant real.is_numbered_in_order()
-    invariant differ_by_link(real, unlinked, id, kind)
+    invariant differ_by_link(real, unlinked, id, link)
+    invariant not unlinked.was_given(id, link)
 
-    apply_to_both(edit real, edit unlinked, write, id, kind)
+    apply_to_both(edit real, write, edit unlinked, without_label(write, id, link), id, link)
   }
 
-  if not real.cuts.has((id, kind.name)) { return true }
+  if real.cut_of(id, link) is none { return true }
 
   // The label was all that the accounts differed by, and the cut has taken it away.
-  prove real.has_same_facts(unlinked)
-  match (groups.group_of(real, asked), groups.group_of(unlinked, asked)) {
+  have_same_trial(real, unlinked, asked)
+}
+
+fn have_same_trial(a: State, b: State, id: Str) -> Bool {
+  proved require a.has_same_facts(b)
+
+  // With no tie for first, the facts leave only one trial that a group can have.
+  proved require a.is_numbered_in_order()
+  claim result
+
+  match (groups.group_of(a, id), groups.group_of(b, id)) {
     (some(one), some(other)) => {
-      proof groups.same_facts_give_same_trial(real, unlinked, asked, one, other)
+      proof groups.same_facts_give_same_trial(a, b, id, one, other)
       one.trial == other.trial
     }
     (none, none) => true
@@ -48,14 +57,63 @@ pub fn cut_leaves_no_trace(history: [Write], id: Str, kind: LabelKind, asked: St
   }
 }
 
-fn apply_to_both(edit real: State, edit unlinked: State, write: Write, id: Str, kind: LabelKind) {
-  proved require real.is_numbered_in_order()
-  proved require differ_by_link(real, unlinked, id, kind)
-  claim real.is_numbered_in_order()
-  claim differ_by_link(real, unlinked, id, kind)
+// Makes two writes that are alike, except that one may give `id` the label.
+fn apply_to_both(edit a: State, to_a: Write, edit b: State, to_b: Write, id: Str, link: Link) {
+  proved require without_label(to_a, id, link) == without_label(to_b, id, link)
+  proved require differ_by_link(a, b, id, link)
+  claim differ_by_link(a, b, id, link)
+  claim follows_write(old b, b, to_b, id, link)
 
-  _ = apply(edit real, write)
-  _ = apply(edit unlinked, without_label(write, id, kind))
+  step(edit a, to_a)
+  step(edit b, to_b)
+  prove agree_apart_from_labels(a, b) by { cases to_a }
+  prove every who: Text {
+    every other: Link {
+      if who != id or other != link { agree_on(a, b, who, other) }
+    }
+  } by {
+    prove agree_on(old a, old b, who, other)
+    prove ((old a).accounts.row(who) is none) == ((old b).accounts.row(who) is none)
+    prove follows_write(old a, a, to_a, who, other)
+    prove follows_write(old b, b, to_b, who, other)
+    cases to_a
+  }
+}
+
+fn step(edit state: State, write: Write) {
+  proved require is_valid(state)
+  claim is_valid(state)
+  claim every id: Text {
+    every link: Link { follows_write(old state, state, write, id, link) }
+  }
+
+  _ = apply(edit state, write)
+}
+
+// What a write does to one link. It doesn't depend on any other, which is why a cut leaves no
+// trace.
+spec fn follows_write(was: State, now: State, write: Write, id: Str, link: Link) -> Bool {
+  is_known = was.accounts.row(id) is not none
+  signs_up_with_it = write is :sign_up(who, domain, payment, _, _)
+    and who == id
+    and not is_known
+    and link.is_among(domain, payment)
+  adds_it = write is :add_labels(who, domain, payment, _)
+    and who == id
+    and is_known
+    and link.is_among(domain, payment)
+    and not was.was_given(id, link)
+  cuts_it =
+    write is :cut_link(who, kind, named, _, _, _) and who == id and was.means(id, kind, named, link)
+  restores_it = write is :restore_link(who, kind, named)
+    and who == id
+    and was.means(id, kind, named, link)
+    and was.was_given(id, link)
+
+  now.came_with_sign_up(id, link) == (was.came_with_sign_up(id, link) or signs_up_with_it)
+    and now.was_given(id, link) == (was.was_given(id, link) or signs_up_with_it or adds_it)
+    and now.holds(id, link)
+      == ((was.holds(id, link) and not cuts_it) or signs_up_with_it or adds_it or restores_it)
 }
 
 // Returns whether the write was accepted.
@@ -91,45 +149,49 @@ pub spec fn Outcome.matches(self, state: State, is_accepted: Bool) -> Bool {
 // The store discards a change that returns a 4xx or a 5xx, whatever it did to the State.
 pub spec fn is_saved_with(reply: Response) -> Bool { reply.status < 400 }
 
-fn without_label(write: Write, id: Str, kind: LabelKind) -> Write {
-  :sign_up(who, domain, payment, terms, today) = write else return write
-  if who != id { return write }
-  match kind {
-    :domain => :sign_up(who, none, payment, terms, today)
-    :payment => :sign_up(who, domain, none, terms, today)
+fn without_label(write: Write, id: Str, link: Link) -> Write {
+  match write {
+    :sign_up(who, domain, payment, terms, today) if who == id => {
+      :sign_up(who, unless(link, :domain, domain), unless(link, :payment, payment), terms, today)
+    }
+    :add_labels(who, domain, payment, today) if who == id => {
+      :add_labels(who, unless(link, :domain, domain), unless(link, :payment, payment), today)
+    }
+    else => write
   }
 }
 
-// The two states are alike, except that `unlinked` has neither the label nor a cut of it.
-spec fn differ_by_link(real: State, unlinked: State, id: Str, kind: LabelKind) -> Bool {
-  real.accounts.size() == unlinked.accounts.size()
-    and every other: Text {
-      if other != id { unlinked.accounts.row(other) == real.accounts.row(other) }
+// The label that was sent, unless it's that of `link`.
+fn unless(link: Link, kind: LabelKind, sent: Label?) -> Label? {
+  if kind == link.kind and sent == link.label { none } else { sent }
+}
+
+// The two states are valid, and alike except in whether, and when, `id` was given that label.
+spec fn differ_by_link(a: State, b: State, id: Str, link: Link) -> Bool {
+  is_valid(a) and is_valid(b) and agree_apart_from_labels(a, b) and every who: Text {
+    every other: Link {
+      if who != id or other != link { agree_on(a, b, who, other) }
     }
-    and unlinked.accounts.row(id) == lacking(real.accounts.row(id), kind)
-    and every domain: Text {
-      unlinked.public_domains.row(domain) == real.public_domains.row(domain)
+  }
+}
+
+spec fn is_valid(state: State) -> Bool {
+  state.is_numbered_in_order() and state.has_each_label_once()
+}
+
+spec fn agree_apart_from_labels(a: State, b: State) -> Bool {
+  a.accounts.size() == b.accounts.size()
+    and every id: Text {
+      unlabeled(a.accounts.row(id)) == unlabeled(b.accounts.row(id))
     }
+    and every domain: Text { a.public_domains.row(domain) == b.public_domains.row(domain) }
     and every payment: Text {
-      unlinked.public_payments.row(payment) == real.public_payments.row(payment)
-    }
-    and every other: Text {
-      every link: LabelKind {
-        if other != id or link != kind {
-          unlinked.cuts.row((other, link.name)) == real.cuts.row((other, link.name))
-        }
-      }
-    }
-    and unlinked.cuts.row((id, kind.name)) is none
-    and if real.cuts.row((id, kind.name)) is not none {
-      real.accounts.row(id) is some(account) and account.label(kind) is none
+      a.public_payments.row(payment) == b.public_payments.row(payment)
     }
 }
 
-spec fn lacking(row: Account?, kind: LabelKind) -> Account? {
-  account = row else return none
-  match kind {
-    :domain => Account { ..account, domain: none }
-    :payment => Account { ..account, payment: none }
-  }
+spec fn agree_on(a: State, b: State, id: Str, link: Link) -> Bool {
+  a.came_with_sign_up(id, link) == b.came_with_sign_up(id, link)
+    and a.was_given(id, link) == b.was_given(id, link)
+    and a.holds(id, link) == b.holds(id, link)
 }

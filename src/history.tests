@@ -26,12 +26,18 @@ test "a history with every kind of write runs to its end" {
     // Only the mark keeps Cy from joining the sides.
     :sign_up("cy", "acme", "amex", terms, second),
     :withdraw_extension("bo", "2"),
+    :add_labels("ann", none, "cash", second),
+    :cut_link("bo", :payment, "cash", "", "sam", at),
+    :restore_link("bo", :payment, "cash"),
+    :cut_link("bo", :payment, "cash", "", "sam", at),
+    :add_labels("bo", "acme", "cash", second),
   ]
 
   var state = State()
   for write in history { _ = apply(edit state, write) }
-  expect state.cuts.has(("bo", "domain"))
+  link = each(Link { kind: :domain, label: "acme" }, Link { kind: :payment, label: "cash" })
+  expect state.cut_of("bo", link) is not none
   expect groups.group_of(state, "ann")?.trial.days_allowed == 8
   expect groups.group_of(state, "bo")?.trial.days_allowed == 3
-  expect cut_leaves_no_trace(history, "bo", :domain, each("ann", "bo", "nobody"))
+  expect cut_leaves_no_trace(history, "bo", link, each("ann", "bo", "nobody"))
 }
