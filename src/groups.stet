@@ -160,7 +160,9 @@ spec fn is_across_cut(state: State, link: Link, other: Str) -> Bool {
   state.holds(other, link) and state.marking(link.kind, link.label) is none
 }
 
-spec fn has_member(group: Group, id: Str) -> Bool { group.members.any(member => member.id == id) }
+pub spec fn has_member(group: Group, id: Str) -> Bool {
+  group.members.any(member => member.id == id)
+}
 
 // Two accounts are linked if they share a payment method or a domain, and it isn't public. It makes
 // no difference when either of them gave it.

@@ -1,10 +1,11 @@
-// The proof of rule 5: a cut leaves everyone the trial that they'd have had without the link.
+// The proofs of rules 5 and 9: a cut leaves everyone the trial that they'd have had without the
+// link, and a label that comes late links just as it would have at sign-up.
 // The server never runs this code. Each route that writes claims that its change has the `outcome`
 // of one Write, so what's proved here of any list of those holds of any series of requests.
 import time { Date }
 import server/http { Response }
 import ./account { AccountId, Extension, Label, LabelKind, Link, Reason, Terms }
-import ./groups
+import ./groups { Group }
 import ./state { Marking, State, unlabeled }
 
 // There's a case for each method that edits a State.
@@ -37,10 +38,35 @@ pub fn cut_leaves_no_trace(history: [Write], id: Str, link: Link, asked: Str) ->
   if real.cut_of(id, link) is none { return true }
 
   // The label was all that the accounts differed by, and the cut has taken it away.
-  have_same_trial(real, unlinked, asked)
+  have_same_group_and_trial(real, unlinked, asked)
 }
 
-fn have_same_trial(a: State, b: State, id: Str) -> Bool {
+// Runs any history twice, the second time with `id` giving that label at its sign-up, if that had
+// none of its kind. If `id` holds the label at the end of both runs, each account has the same
+// group and trial in both.
+pub fn late_label_links_alike(
+  history: [Write],
+  id: Str,
+  kind: LabelKind,
+  label: Label,
+  asked: Str,
+) -> Bool fails nothing {
+  claim result
+
+  link = Link { kind, label }
+  var real = State(), early = State()
+  for write in history {
+    invariant differ_by_link(real, early, id, link)
+
+    apply_to_both(edit real, write, edit early, with_label(write, id, kind, label), id, link)
+  }
+
+  if not real.accounts.has(id) { return true }
+  if not (real.links_of(id).has(link) and early.links_of(id).has(link)) { return true }
+  have_same_group_and_trial(real, early, asked)
+}
+
+fn have_same_group_and_trial(a: State, b: State, id: Str) -> Bool {
   proved require a.has_same_facts(b)
 
   // With no tie for first, the facts leave only one trial that a group can have.
@@ -50,11 +76,19 @@ fn have_same_trial(a: State, b: State, id: Str) -> Bool {
   match (groups.group_of(a, id), groups.group_of(b, id)) {
     (some(one), some(other)) => {
       proof groups.same_facts_give_same_trial(a, b, id, one, other)
-      one.trial == other.trial
+      proof groups.same_facts_give_same_members(a, b, id, one, other)
+      one.trial == other.trial and is_within(one, other) and is_within(other, one)
     }
     (none, none) => true
     else => false
   }
+}
+
+fn is_within(one: Group, other: Group) -> Bool {
+  claim if every id: Text { groups.has_member(one, id) == groups.has_member(other, id) } { result }
+
+  prove every member in one.members { groups.has_member(one, member.id) }
+  one.members.all(member => other.members.any(each => each.id == member.id))
 }
 
 // Makes two writes that are alike, except that one may give `id` the label.
@@ -148,6 +182,15 @@ pub spec fn Outcome.matches(self, state: State, is_accepted: Bool) -> Bool {
 
 // The store discards a change that returns a 4xx or a 5xx, whatever it did to the State.
 pub spec fn is_saved_with(reply: Response) -> Bool { reply.status < 400 }
+
+fn with_label(write: Write, id: Str, kind: LabelKind, label: Label) -> Write {
+  :sign_up(who, domain, payment, terms, today) = write else return write
+  if who != id { return write }
+  match kind {
+    :domain => :sign_up(who, domain else label, payment, terms, today)
+    :payment => :sign_up(who, domain, payment else label, terms, today)
+  }
+}
 
 fn without_label(write: Write, id: Str, link: Link) -> Write {
   match write {

@@ -41,3 +41,19 @@ test "a history with every kind of write runs to its end" {
   expect groups.group_of(state, "bo")?.trial.days_allowed == 3
   expect cut_leaves_no_trace(history, "bo", link, each("ann", "bo", "nobody"))
 }
+
+test "a history with a late label runs to its end, with the label held" {
+  history: List<Write> = [
+    :sign_up("ann", "acme", "visa", terms, first),
+    :sign_up("bo", "bolt", none, terms, second),
+    :record_use("bo", second, second),
+    :add_labels("bo", none, "visa", second),
+  ]
+
+  var state = State()
+  for write in history { expect apply(edit state, write) }
+  expect state.links_of("bo").has(Link { kind: :payment, label: "visa" })
+  expect with_label(history[1], "bo", :payment, "visa")
+    == :sign_up("bo", "bolt", "visa", terms, second)
+  expect late_label_links_alike(history, "bo", :payment, "visa", each("ann", "bo", "nobody"))
+}

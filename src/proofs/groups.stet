@@ -71,6 +71,25 @@ pub proof fn same_facts_give_same_trial(a: State, b: State, id: Str, one: Group,
   }
 }
 
+pub proof fn same_facts_give_same_members(a: State, b: State, id: Str, one: Group, other: Group) {
+  require a.has_same_facts(b), is_group_of(a, id, one), is_group_of(b, id, other)
+  claim every each: Text { has_member(one, each) == has_member(other, each) }
+
+  prove every ones: List<Text> {
+    every others: List<Text> {
+      if are_all_linked_to(a, id, ones)
+          and are_all_linked_to(b, id, others)
+          and is_trial_for(b, others, other.trial) {
+        every each: Text { ones.has(each) == others.has(each) }
+      }
+    }
+  } by {
+    same_facts_fit_same_group(a, b, id, others, other.trial)
+    chain_stays_on_one_side(a, id, ones, id, others)
+    chain_stays_on_one_side(a, id, others, id, ones)
+  }
+}
+
 proof fn same_facts_fit_same_group(a: State, b: State, id: Str, ids: [Text], found: Trial) {
   require a.has_same_facts(b), are_all_linked_to(b, id, ids), is_trial_for(b, ids, found)
   claim are_all_linked_to(a, id, ids)
