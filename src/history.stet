@@ -29,6 +29,7 @@ pub fn cut_leaves_no_trace(history: [Write], id: Str, link: Link, asked: Str) ->
 
   var real = State(), unlinked = State()
   for write in history {
+    // The runs never differ by more than that label, which the second never gets.
     invariant differ_by_link(real, unlinked, id, link)
     invariant not unlinked.was_given(id, link)
 
@@ -56,6 +57,7 @@ pub fn late_label_links_alike(
   link = Link { kind, label }
   var real = State(), early = State()
   for write in history {
+    // Nothing that's done before the label comes is any different for its being late.
     invariant differ_by_link(real, early, id, link)
 
     apply_to_both(edit real, write, edit early, with_label(write, id, kind, label), id, link)
