@@ -2,7 +2,7 @@
 
 An HTTP service that links sign-ups belonging to the same customer, gives them one trial between them, and counts only the days on which they use the product.
 
-Accounts that share a company domain or a payment method form a group, even through a chain of others. A label that sales have marked as public, such as a mail provider's domain or an agency's card, links nobody. A group has the terms of its first sign-up, plus its accounts' extensions. Only facts about single accounts and labels are stored, and groups are worked out on each read, so a cut takes effect at once and leaves no trace in either trial. NOTES.md has the finer rules.
+Accounts that share a company domain or a payment method form a group, even through a chain of others. An account can hold any number of each, and one that's added later links just as one given at sign-up does. A label that sales have marked as public, such as a mail provider's domain or an agency's card, links nobody. A group has the terms of its first sign-up, plus its accounts' extensions. Only facts about single accounts and labels are stored, and groups are worked out on each read, so a cut takes effect at once and leaves no trace in either trial. NOTES.md has the finer rules.
 
 ## Running it
 
@@ -24,6 +24,8 @@ Groups have no size limit and no cache, and each read of a trial goes through th
 
 Marking the shared label as public ends both at once.
 
+**For an account with 1,000 labels,** each of the longest, adding one takes about 1 ms, and reading its trial about 5 ms. Adding takes no longer with more, but a read goes through all of the group's labels. It takes about 60 ms at 20,000 and 500 ms at 150,000. At 250,000 it fails as above, and no single mark or cut ends that.
+
 Ann and Bo sign up with the same card, and Bo inherits the day that Ann has used. Then sales cut the link, and give Bo five more days:
 
     app() { curl -s -H 'Authorization: Bearer [REDACTED]' 127.0.0.1:8080"$@"; echo; }
@@ -40,15 +42,18 @@ Ann and Bo sign up with the same card, and Bo inherits the day that Ann has used
 
 ## Routes
 
-The product asks for the trial, lets the user in if its `status` is `open`, and then reports their use. Sales staff may call these three too. A `?` marks a field that may be left out, and dates are in UTC, as `2027-03-01`.
+The product asks for the trial, lets the user in if its `status` is `open`, and then reports their use. Sales staff may call these four too. A `?` marks a field that may be left out, and dates are in UTC, as `2027-03-01`.
 
 | Route | Body | What it does |
 |-|-|-|
 | `POST /accounts` | `id`, `domain?`, `payment?` | Records a sign-up, or gives 409 if the id is taken |
+| `POST /accounts/:id/labels` | `domain?`, `payment?` | Adds one or both to the account's labels, and gives 204. One that it was already given changes nothing, and stays cut if it was cut |
 | `GET /accounts/:id/trial` | | Gives `status` (`open`, `used_up` or `expired`), `today`, `started`, `deadline`, `days_allowed`, `days_used` and `days_left` |
 | `POST /accounts/:id/activity` | `day?` | Records use today, or on an earlier day since the sign-up |
 
-**If you're connecting the product, have it check that a person belongs to their domain** before it sends their sign-up. The service takes its word for both labels, and a sign-up that joins two groups takes effect at once. Without that check, a stranger with an old card can end a company's trial or share its extension.
+**If you're connecting the product, have it check that a person belongs to their domain** before it sends that domain. The service takes its word for every label, and one that joins two groups takes effect at once. Without that check, a stranger with an old card can end a company's trial or share its extension.
+
+**Send each new card or checked domain to `POST /accounts/:id/labels`, and then ask for the trial again,** since the account may now share one that's spent. It's safe to send the same card at every visit.
 
 Only sales staff may call the rest.
 
@@ -58,8 +63,9 @@ Only sales staff may call the rest.
 | `GET /accounts/:id/group` | | Gives the group's trial and active days, and its accounts with their labels, days, extensions and cuts |
 | `POST /accounts/:id/extensions` | `active_days?`, `deadline?`, `reason?` | Grants more active days, a later deadline or both |
 | `DELETE /accounts/:id/extensions/:extension_id` | | Withdraws an extension |
-| `POST /accounts/:id/cuts` | `link` (`domain` or `payment`), `reason?` | Parts the account from that label, and gives the `groups` on each side. There's just one if another link still joins them, or the label is public |
-| `DELETE /accounts/:id/cuts/:link` | | Restores a link |
+| `POST /accounts/:id/cuts` | `link` (`domain` or `payment`), `label?`, `reason?` | Parts the account from that label, which by default is its sign-up's, and gives the `groups` on each side. There's just one if another link still joins them, or the label is public. Gives 409 if the account was never given it |
+| `POST /accounts/:id/cuts/remove` | `link`, `label` | Restores that link, or gives 404 if there's no such cut |
+| `DELETE /accounts/:id/cuts/:link` | | Restores the link to the label that was given at sign-up |
 | `GET /public-domains` | | Lists the public domains |
 | `POST /public-domains` | `domain` | Marks a domain as public |
 | `POST /public-domains/remove` | `domain` | Removes the mark, or gives 404 if there's none |
@@ -67,7 +73,8 @@ Only sales staff may call the rest.
 | `POST /public-payments` | `payment` | Marks a payment method as public |
 | `POST /public-payments/remove` | `payment` | Removes the mark, or gives 404 if there's none |
 
-- Lists come in pages. Pass `?limit=` (50 by default, up to 200), and a reply's `next` as `?from=`.
+- An account's `labels` are all that it was ever given, oldest first, each with `link`, `label`, `added`, `cut` and `public`. Its `cuts` are in that order too. Its `domain` and `payment` are the sign-up's, or null if absent or cut.
+- Lists of groups, accounts and public labels come in pages. Pass `?limit=` (50 by default, up to 200), and a reply's `next` as `?from=`.
 - An error is `{"error": CODE, "message": TEXT}`. `GET /healthz` needs no token.
 - To retry a write safely, send the same `Idempotency-Key` header each time, within a day. Without one, a repeated extension is granted twice. Only memory limits the number of keys: each takes a few hundred bytes for that day, and once they fill it, writes with a new key get 507.
 - A report of use that may be retried should name its `day`, and then needs no key. Otherwise it counts for the day on which it arrives, which may be the next one.
@@ -76,18 +83,20 @@ Only sales staff may call the rest.
 ## What's proved, and what isn't
 
 **Proved, about groups and trials:**
-- A group is exactly the accounts that a chain of shared domains and payment methods leads to, leaving out those that are public. Someone who holds only public labels is alone.
+- A group is exactly the accounts that a chain of shared domains and payment methods leads to, whenever they were given, leaving out those that are public or cut. Someone who holds only public labels is alone.
 - A group's active days are exactly those on which one of its accounts was active, each counted once.
 - A group's trial has the first sign-up's start and terms, plus every extension's days, and the latest deadline that was granted if that's later. A later colleague's own terms add nothing, and a new sign-up never counts as earlier than an old one.
 - A trial is open just when using it today would keep the group within its days and its deadline.
-- While a link stands cut, every account has exactly the trial that it would have had if that label had never been given. That holds after any history of sign-ups, use, late reports, grants, withdrawals, cuts, restored links, and marks made or removed on domains and payment methods (src/history.stet).
+- While a link stands cut, every account has exactly the trial that it would have had if that account had never been given that label, however often it was sent. That holds after any history of sign-ups, added labels, use, late reports, grants, withdrawals, cuts, restored links, and marks made or removed on domains and payment methods (src/history.stet).
+- If an account signs up without a card or a domain and adds it later, every account has the group and the trial that it would have had if the label had come with the sign-up. That holds after any such history, unless that link stands cut either way.
 - The groups that are found for a cut are those at its two ends, and nobody is in both.
 
 **Proved, about writes:**
-- Each of today's routes makes just the change that was asked for, and doesn't then discard it. Use is recorded whatever the state of the trial, a grant gets a new id, a withdrawal takes only the extension that's named, and restoring a link touches only that label and its cut. Unless the store refuses a change, whether it's made depends only on the request, the date, and the one account or label that it names.
+- Each of today's routes makes just the change that was asked for, and doesn't then discard it. Use is recorded whatever the state of the trial, a grant gets a new id, a withdrawal takes only the extension that's named, and cutting or restoring a link touches only that label and its cut. Unless the store refuses a change, whether it's made depends only on the request, the date, and the one account or label that it names.
+- Adding labels to an account that exists stores each new one, uncut and with today's date, and changes nothing else. One that the account was already given keeps its date, and its cut if it has one.
 - Marking a label as public, or removing its mark, changes that one mark and nothing else: no account, no cut, and no mark of the other kind. Marking it again keeps the first mark.
 - No route, including any that's added later, makes more than one change.
-- No route, including any that's added later, removes a sign-up, changes its start or its terms, forgets a day of use, or loses a label or the record of a cut that stands. Extensions leave an account only one at a time, in a change that does nothing else to it.
+- No route, including any that's added later, removes a sign-up, changes its start or its terms, forgets a day of use, or loses a label or the record of a cut that stands. None gives an account the same label twice, or changes an added label's date or place. Extensions leave an account only one at a time, in a change that does nothing else to it.
 - Only a caller with the role of sales can grant or withdraw an extension, cut or restore a link, or say which domains and payment methods are public.
 
 The rules in the last two lines are also checked on every change.
@@ -95,11 +104,13 @@ The rules in the last two lines are also checked on every change.
 **Where the proofs stop:**
 - They take the store's word for its tables, its indexes, its new ids and its saving, and say nothing of a call that panics or never ends.
 - They begin once the request has been read and its caller is known, and end at the stored change or the trial that's worked out. They don't cover the reply, except that a change never returns an error status that would undo it.
-- The proof about cuts is for one link at a time, for data that began empty, and for the kinds of write that exist today. It gives both histories the same days of use, so it doesn't make up for a day on which a mistaken link kept someone out.
+- The proofs about cuts and late labels are for one link at a time, for data that began empty, and for the kinds of write that exist today. They give both histories the same days of use, so they don't make up for a day on which a mistaken link kept someone out.
+- Those about adding, cutting and restoring a label take it that no account has a label stored twice. That's proved of empty data, and of every change to data in which it holds.
 
 **Only tested:**
-- That requests are read correctly, and that replies have the right status and show what the proved code found, for the right account and day. Generated histories are run on the server against a plain model, and against a world in which none of the cut links existed.
+- That requests are read correctly, and that replies have the right status and show what the proved code found, for the right account and day. Generated histories are run on the server against a plain model, against a world in which none of the cut links existed, and against one in which the labels came at sign-up.
+- That sales are shown all of an account's labels and cuts, with their dates, in order of arrival.
 - That a token gets the right role, and that only sales can see groups. Also settings, paging and the list of groups.
 - That acknowledged writes survive crashes, power cuts and callers who act at the same time.
 - That no series of requests causes a panic.
-- Size. Reading a trial takes time and memory in proportion to its group (see "Running it"), and a script tries 20,000 accounts on one domain, and as many on one card. Another checks that 110,000 reports from one customer don't get the next one refused.
+- Size. Reading a trial takes time and memory in proportion to its group's accounts and labels (see "Running it"), and a script tries 20,000 accounts on one domain, and as many on one card. Another gives one account 20,000 cards, and a third checks that 110,000 reports from one customer don't get the next one refused.
