@@ -14,10 +14,12 @@ None.
 8. Only sales staff can mark a domain or a payment method as public, or remove its mark, and neither loses anyone's label, day of use, extension or cut.
 9. Once I've given a card or a domain, however late, I have exactly the group and the trial that I'd have had by giving it at sign-up.
 10. A label that was acknowledged is never lost, and nothing that the product sends removes one or undoes a cut.
+11. When sales give us 7 calendar days, we get 7 more than we had, and none of them is already past. Only December 31, 9999 stops them short.
+12. Calendar days never change how many active days we've used or have left.
 
 ## Other rules
 - Labels are compared byte for byte. A domain never matches a payment method, even if they're spelled alike, and a mark on one does nothing to the other.
-- An account may gain any number of labels of each kind, whatever the state of its trial. It keeps the earlier ones, so a card that's been replaced still links.
+- An account may gain any number of labels of each kind, whatever the state of its trial. It keeps the earlier ones, so a card that's been replaced still links. The owner accepts that with enough of them its trial can't be read, at the size that README.md gives.
 - Sending a label that the account was already given, at sign-up or since, changes nothing: it keeps its date and its place, and stays cut if it was cut. A new label that comes with it is still added.
 - An account's labels and cuts are shown in the order in which the labels arrived, even if the clock was set back, with the domain first if two came together. Its `domain` and `payment` are only ever the sign-up's.
 - A link is one account's hold on any one of its labels. Cutting it parts that account from everyone who shares the label, now or later. They stay in one group if another link still joins them, and any account that comes to hold both sides' labels joins them again, unless one of those labels is public.
@@ -31,7 +33,10 @@ None.
 - Marking a domain or a payment method as public, or removing the mark, regroups earlier sign-ups at once, and applies to later ones. An account keeps a public label, sales still see it, and its other labels link it as before.
 - A label can be marked before anyone holds it. Marking it again keeps the first mark's author and time.
 - Marks and cuts are independent. A link to a public label can be cut or restored, and the cut's reply shows only the account's own group. Removing a mark restores no cut link.
-- Extensions' active days add up, and the latest deadline wins. Active days alone don't move the deadline, so they don't reopen a trial that has expired.
+- Extensions' active days add up. Active days alone don't move the deadline, so they don't reopen a trial that has expired, and calendar days alone don't reopen one that's used up.
+- A group's extensions move its deadline in the order in which they were granted, whichever accounts have them, and even if the clock was set back. A `deadline` wins only if it's later than the one that those before it left. Calendar days count on from that one, or from the day of their grant, which is then the first of them, if it had passed by that day.
+- Calendar days are a number of days, and not a promise of a date. After a withdrawal, a cut, a mark or a join, they're counted again for the group as it is then, as if it had always been so. Two groups that were each given 7 have 14 once they're joined. The extension's `deadline` shows the date as it's now counted, which may not be the one that the customer was told.
+- A keyed retry of a grant gets the first reply, with the `deadline` that it had then.
 - An expired trial still shows its unspent days in `days_left`, so go by `status`.
 - Cutting a link that's cut already changes nothing, and keeps the first reason. The reply shows the groups as they are now, even for a retry.
 - The service says that a trial is over, and the product turns the user away. Use that's reported after that is still recorded and counted, so a later extension pays for those days first.
