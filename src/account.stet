@@ -39,16 +39,17 @@ pub data Terms { active_days: Days, calendar_days: Days } where active_days < ca
 
 pub type Reason = Text where it.size <= 500
 
-// More active days, a later deadline, or both. The deadline is a date and not a number of days to
-// add, so it means the same in whichever group the account ends up, and can reopen an old trial.
+// More active days, a later deadline, or both. The deadline is given as a date or as a number of
+// calendar days. Where those days end depends on the group, so that date is never stored.
 pub data Extension {
-  id: Text,
+  id: Text,  // A later grant's sorts after an earlier one's.
   active_days: Days?,
   deadline: Date?,
+  calendar_days: Days? = none,
   reason: Reason,
   by: Text,
   at: Moment,
-}
+} where deadline is none or calendar_days is none
 
 pub data Account {
   // The order of arrival, which a date can't give: two may share a day, or the clock be set back.

@@ -3,9 +3,9 @@
 part proofs/groups
 
 import time { Date }
-import ./account { Account, Link }
+import ./account { Account, Extension, Link }
 import ./state { State }
-import ./trial { Trial }
+import ./trial { Trial, is_extended, own_last_day }
 
 pub data Member { id: Text, account: Account }
 
@@ -74,35 +74,32 @@ spec fn are_members(state: State, ids: [Text], members: [Member]) -> Bool {
 // The trial that the accounts `ids` have between them. It has the terms of the first to arrive and
 // everyone's extensions, and is charged for just the days on which one of them was active.
 spec fn is_trial_for(state: State, ids: [Text], trial: Trial) -> Bool {
-  any first in ids { has_terms_of(state, ids, first, trial) }
-    and every day: Date {
-      if ids.any(id => was_granted(state, id, day)) { day <= trial.deadline }
-    }
-    and every day: Date {
-      trial.active_days.has(day) == ids.any(id => was_active(state, id, day))
-    }
+  any first in ids { has_terms_of(state, ids, first, trial) } and every day: Date {
+    trial.active_days.has(day) == ids.any(id => was_active(state, id, day))
+  }
 }
 
 spec fn has_terms_of(state: State, ids: [Text], first: Str, trial: Trial) -> Bool {
   account = state.accounts.row(first) else return false
-  days_to_deadline = time.days_between(account.signed_up, trial.deadline) + 1
   every id in ids {
     state.accounts.row(id) is some(other) and account.number <= other.number
   }
     and trial.started == account.signed_up
     and trial.days_allowed == account.terms.active_days + ids.sum(id => days_granted_to(state, id))
-    and days_to_deadline >= account.terms.calendar_days
-    and (days_to_deadline == account.terms.calendar_days
-      or ids.any(id => was_granted(state, id, trial.deadline)))
+    and is_extended(
+      own_last_day(account),
+      granted_to(state, ids),
+      trial.deadline_before,
+      trial.deadline,
+    )
 }
 
 spec fn days_granted_to(state: State, id: Str) -> Int {
   if state.accounts.row(id) is some(account) { trial.days_granted(account) } else { 0 }
 }
 
-spec fn was_granted(state: State, id: Str, deadline: Date) -> Bool {
-  state.accounts.row(id) is some(account)
-    and any extension in account.extensions { extension.deadline == deadline }
+spec fn granted_to(state: State, ids: [Text]) -> [Extension] {
+  ids.flat_map(id => if state.accounts.row(id) is some(account) { account.extensions } else { [] })
 }
 
 spec fn was_active(state: State, id: Str, day: Date) -> Bool {

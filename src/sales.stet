@@ -180,7 +180,7 @@ fn grant_extension(caller: Staff<Text>, request: Request, id: Str, new: NewExten
       fail error.conflict("that account has too many extensions", code: "too_many_extensions")
     }
 
-    Created(views.extension_view(extension)).respond()
+    Created(views.extension_view(extension, extension.deadline)).respond()
   })
 }
 

@@ -1,10 +1,11 @@
 // The trial that a group of accounts has. It's worked out from their own facts, and never stored.
 import time { Date }
-import ./account { Account }
+import ./account { Account, Extension }
 
 pub data Trial {
   started: Date,
-  deadline: Date,  // the last day on which it can be open
+  deadline: Date,                    // the last day on which it can be open
+  deadline_before: Map<Text, Date>,  // what each extension counts on from, by its id
   days_allowed: Int,
   active_days: Set<Date>,
 }
@@ -17,68 +18,129 @@ pub fn trial_of(accounts: [Account]) -> Trial {
   claim is_trial_of(accounts, result)
 
   first = accounts.min_by(account => account.number) else panic("a group has an account")
+  (deadline, deadline_before) = extended_deadline(first.own_deadline(), accounts)
   Trial {
     started: first.signed_up,
-    deadline: extended_deadline(first.own_deadline(), accounts),
+    deadline,
+    deadline_before,
     days_allowed: first.terms.active_days + accounts.sum(account => account.extra_days()),
     active_days: active_days_of(accounts),
   }
 }
 
 pub spec fn is_trial_of(accounts: [Account], trial: Trial) -> Bool {
-  any first in accounts { has_terms_of(accounts, first, trial) }
-    and every day: Date {
-      if grants_deadline(accounts, day) { day <= trial.deadline }
-    }
-    and every day: Date {
-      trial.active_days.has(day) == accounts.any(account => account.active_days.has(day))
-    }
+  any first in accounts { has_terms_of(accounts, first, trial) } and every day: Date {
+    trial.active_days.has(day) == accounts.any(account => account.active_days.has(day))
+  }
 }
 
 // The terms are those of the first to arrive. The others add their extensions, and nothing else.
 pub spec fn has_terms_of(accounts: [Account], first: Account, trial: Trial) -> Bool {
-  calendar_days = time.days_between(first.signed_up, trial.deadline) + 1
   accounts.all(other => first.number <= other.number)
     and trial.started == first.signed_up
     and trial.days_allowed
       == first.terms.active_days + accounts.sum(account => days_granted(account))
-    and calendar_days >= first.terms.calendar_days
-    and (calendar_days == first.terms.calendar_days or grants_deadline(accounts, trial.deadline))
+    and is_extended(
+      own_last_day(first),
+      extensions_of(accounts),
+      trial.deadline_before,
+      trial.deadline,
+    )
 }
 
 pub spec fn days_granted(account: Account) -> Int {
   account.extensions.sum(extension => if extension.active_days is some(days) { days } else { 0 })
 }
 
-pub spec fn grants_deadline(accounts: [Account], day: Date) -> Bool {
-  any account in accounts {
-    any extension in account.extensions { extension.deadline == day }
-  }
+// The claims about deadlines count in day numbers, which go on past the last date.
+pub spec fn own_last_day(account: Account) -> Int {
+  account.signed_up.day_number() + account.terms.calendar_days - 1
 }
 
-fn extended_deadline(original: Date, accounts: [Account]) -> Date {
-  claim result >= original
-  claim result == original or grants_deadline(accounts, result)
-  claim every day: Date {
-    if grants_deadline(accounts, day) { day <= result }
+pub spec fn extensions_of(accounts: [Account]) -> [Extension] {
+  accounts.flat_map(account => account.extensions)
+}
+
+// The deadline is the latest of the original and those that the extensions give. Each extension
+// counts on from the latest of the original and those that were given before it.
+pub spec fn is_extended(
+  original: Int,
+  extensions: [Extension],
+  before: Map<Text, Date>,
+  deadline: Date,
+) -> Bool {
+  every id: Text {
+    before.has(id) == extensions.any(extension => extension.id == id)
   }
-
-  var latest = original
-  for done, account in accounts {
-    invariant every day: Date {
-      if grants_deadline(accounts[..done], day) { day <= latest }
+    and every id: Text {
+      if before.get(id) is some(start) { is_latest(original, extensions, before, id, start) }
     }
+    and is_latest(original, extensions, before, none, deadline)
+}
 
-    for at, extension in account.extensions {
-      invariant every earlier in account.extensions[..at] {
-        if earlier.deadline is some(day) { day <= latest }
+// If there's a `limit`, only the extensions whose ids come before it count.
+pub spec fn is_latest(
+  original: Int,
+  extensions: [Extension],
+  before: Map<Text, Date>,
+  limit: Text?,
+  day: Date,
+) -> Bool {
+  day.day_number() >= original
+    and every extension in extensions {
+      if is_before(extension, limit) and day_given(extension, before) is some(given) {
+        given <= day.day_number()
       }
-
-      if extension.deadline is some(day) and day > latest { latest = day }
     }
+    and (day.day_number() == original or any extension in extensions {
+      is_before(extension, limit) and day_given(extension, before) == day.day_number()
+    })
+}
+
+spec fn is_before(extension: Extension, limit: Text?) -> Bool {
+  if limit is some(id) { extension.id < id } else { true }
+}
+
+pub spec fn day_given(extension: Extension, before: Map<Text, Date>) -> Int? {
+  days = extension.calendar_days else return extension.deadline?.day_number()
+  start = before.get(extension.id) else return none
+  eve_of_grant = time.date(extension.at).day_number() - 1
+  min(max(start.day_number(), eve_of_grant) + days, last_date.day_number())
+}
+
+pub const last_date = Date { year: 9999, month: 12, day: 31 }
+
+// Returns the deadline that the extensions leave, and the one that each of them counts on from.
+fn extended_deadline(original: Date, accounts: [Account]) -> (Date, Map<Text, Date>) {
+  claim is_extended(original.day_number(), extensions_of(accounts), result.1, result.0)
+
+  var extensions = List<read Extension>()
+  for account in accounts {
+    for extension in account.extensions { extensions.push(extension) }
   }
 
-  latest
+  // Ids are in the order of the grants. Their times aren't, if the clock was set back.
+  extensions.sort_by(extension => extension.id[..])
+  var latest = original, before = Map<Text, Date>()
+  for extension in extensions {
+    start = before.get_or_insert(extension.id, latest)
+    if deadline_from(start, extension) is some(day) and day > latest { latest = day }
+  }
+
+  (latest, before)
+}
+
+fn deadline_from(start: Date, extension: Extension) -> Date? {
+  days = extension.calendar_days else return extension.deadline
+  granted = time.date(extension.at)
+  day = if start < granted { granted.plus_days(days - 1) } else { start.plus_days(days) }
+  day else last_date
+}
+
+// The deadline that one of the group's extensions gives, or none if it gives only active days.
+pub fn Trial.deadline_given_by(self, extension: Extension) -> Date? {
+  start = @deadline_before.get(extension.id) else panic("the extension is one of the group's")
+  deadline_from(start, extension)
 }
 
 fn active_days_of(accounts: [Account]) -> Set<Date> {

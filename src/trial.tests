@@ -52,3 +52,52 @@ test "extensions add their days, and the latest deadline wins" {
 test "an extension never brings a deadline forward" {
   expect trial_of([extended(account(1, 1, []), none, march(5))]).deadline == march(10)
 }
+
+// Calendar days that were granted on a day of March. Grants were made in the order of their ids.
+fn calendar_days(id: Str, days: Days, granted: Int) -> Extension {
+  at = march(granted).start_of_day()
+  Extension {
+    id,
+    active_days: none,
+    deadline: none,
+    calendar_days: days,
+    reason: "",
+    by: "sam",
+    at,
+  }
+}
+
+fn until(id: Str, deadline: Date) -> Extension {
+  Extension { ..calendar_days(id, 1, 1), calendar_days: none, deadline }
+}
+
+// An account whose own deadline is March 10.
+fn holder(number: Int, take extensions: List<Extension>) -> Account {
+  Account { ..account(number, 1, []), extensions }
+}
+
+test "calendar days follow the deadline, or begin on the day of the grant if it has passed" {
+  (granted, deadline) = each((1, 17), (10, 17), (11, 17), (12, 18), (20, 26))
+  trial = trial_of([holder(1, [calendar_days("a", 7, granted)])])
+  expect trial.deadline == march(deadline) and trial.days_allowed == 3
+}
+
+test "each grant counts on from those before it, whoever has them and whatever their times" {
+  (a, b) = (calendar_days("a", 2, 14), until("b", march(20)))
+  (c, d) = (calendar_days("c", 3, 2), until("d", march(21)))
+  trial = trial_of([holder(2, [c]), holder(1, [b, d]), holder(3, [a])])
+  expect trial.deadline == march(23)
+  for (extension, day) in [(a, 15), (b, 20), (c, 23), (d, 21)] {
+    expect trial.deadline_given_by(extension) == march(day)
+  }
+}
+
+test "calendar days stop at the end of the year 9999" {
+  near_the_end = until("a", Date { year: 9999, month: 12, day: 29 })
+  (days, last) = each((1, 30), (2, 31), (3, 31), (3650, 31))
+  expect trial_of([holder(1, [near_the_end, calendar_days("b", days, 1)])]).deadline
+    == Date { year: 9999, month: 12, day: last }
+
+  late = Extension { ..calendar_days("a", 7, 1), at: last_date.start_of_day() }
+  expect trial_of([holder(1, [late])]).deadline == last_date
+}

@@ -71,12 +71,12 @@ pub fn group_view(
     trial: trial_view(group.trial, today),
     active_days: group.trial.active_days.keys().sorted(),
     size: group.members.size,
-    accounts: rest.first_items(limit).map(member => member_view(state, member)),
+    accounts: rest.first_items(limit).map(member => member_view(state, group.trial, member)),
     next: rest.get(limit)?.account.number,
   }
 }
 
-fn member_view(state: State, member: Member) -> MemberView {
+fn member_view(state: State, trial: Trial, member: Member) -> MemberView {
   account = member.account
   labels = state.labels_of(member.id)
   MemberView {
@@ -92,7 +92,7 @@ fn member_view(state: State, member: Member) -> MemberView {
       public: state.is_public(given.kind, given.label),
     }),
     active_days: account.active_days.sorted(),
-    extensions: account.extensions.map(extension_view),
+    extensions: account.extensions.map(each => extension_view(each, trial.deadline_given_by(each))),
     cuts: labels.filter_map(given => {
       cut = try given.cut
       CutView { link: given.kind, label: given.label, reason: cut.reason, by: cut.by, at: cut.at }
@@ -103,6 +103,7 @@ fn member_view(state: State, member: Member) -> MemberView {
 pub data ExtensionView {
   id: Text,
   active_days: Int?,
+  calendar_days: Int?,
   deadline: Date?,
   reason: Text,
   by: Text,
@@ -111,7 +112,8 @@ pub data ExtensionView {
 
 pub ExtensionView is Json { writes_null = true }
 
-pub fn extension_view(extension: Extension) -> ExtensionView {
-  Extension { id, active_days, deadline, reason, by, at } = extension
-  ExtensionView { id, active_days, deadline, reason, by, at }
+// `deadline` is the one that it gives, which for calendar days depends on its group.
+pub fn extension_view(extension: Extension, deadline: Date?) -> ExtensionView {
+  Extension { id, active_days, calendar_days, deadline: _, reason, by, at } = extension
+  ExtensionView { id, active_days, calendar_days, deadline, reason, by, at }
 }
