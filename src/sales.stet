@@ -8,7 +8,7 @@ import server/verbs { Verbs }
 import ./account { Days, Extension, Label, LabelKind, Reason, max_days }
 import ./groups
 import ./history { is_saved_with, outcome }
-import ./state { database, Marking }
+import ./state { database, Marking, State }
 import ./views { GroupView, PageSize, TrialView, usual_page_size }
 
 pub fn add_routes(edit router: http.Router<Text>) {
@@ -127,17 +127,28 @@ fn restore_link(caller: Staff<Text>, request: Request, id: Str, link: LabelKind)
   })
 }
 
-data NewExtension is Json { active_days: Days?, deadline: Date?, reason: Reason = "" }
+data NewExtension is Json {
+  active_days: Days?,
+  deadline: Date?,
+  calendar_days: Days?,
+  reason: Reason = "",
+}
 
 fn grant_extension(caller: Staff<Text>, request: Request, id: Str, new: NewExtension) -> Response {
   claim if succeeds {
     Database.write returned _
   } else {
-    Database.write called or (new.active_days is none and new.deadline is none)
+    Database.write called
+      or (new.active_days is none and new.deadline is none and new.calendar_days is none)
+      or (new.deadline is not none and new.calendar_days is not none)
   }
 
-  if new.active_days is none and new.deadline is none {
-    fail error.bad_request("give active_days, a deadline or both", code: "empty_extension")
+  if new.active_days is none and new.deadline is none and new.calendar_days is none {
+    fail error.bad_request("give active_days, calendar_days or a deadline", code: "empty_extension")
+  }
+
+  if new.deadline is not none and new.calendar_days is not none {
+    fail error.bad_request("give calendar_days or a deadline, not both", code: "bad_deadline")
   }
 
   database.write(request, caller, (state, tx) => {
@@ -154,6 +165,7 @@ fn grant_extension(caller: Staff<Text>, request: Request, id: Str, new: NewExten
         any Tx.new_id(_) returned fresh { extension.id == fresh }
           and extension.active_days == new.active_days
           and extension.deadline == new.deadline
+          and extension.calendar_days == new.calendar_days
           and extension.reason == new.reason
           and extension.by == (old tx).user_id
           and extension.at == (old tx).now
@@ -171,6 +183,7 @@ fn grant_extension(caller: Staff<Text>, request: Request, id: Str, new: NewExten
       id: tx.new_id(),
       active_days: new.active_days,
       deadline: new.deadline,
+      calendar_days: new.calendar_days,
       reason: new.reason,
       by: tx.user_id,
       at: tx.now,
@@ -180,8 +193,16 @@ fn grant_extension(caller: Staff<Text>, request: Request, id: Str, new: NewExten
       fail error.conflict("that account has too many extensions", code: "too_many_extensions")
     }
 
-    Created(views.extension_view(extension, extension.deadline)).respond()
+    // The date is found in the change, so that a keyed retry gets the same one.
+    Created(views.extension_view(extension, deadline_to_tell(state, id, extension))).respond()
   })
+}
+
+// Other writers wait while this runs, so it only looks for the group if it has to.
+fn deadline_to_tell(state: State, id: Str, extension: Extension) -> Date? {
+  if extension.calendar_days is none { return extension.deadline }
+  group = groups.group_of(state, id) else panic("the account has just been granted an extension")
+  group.trial.deadline_given_by(extension)
 }
 
 fn withdraw_extension(
