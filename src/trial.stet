@@ -5,7 +5,7 @@ import ./account { Account, Extension }
 pub data Trial {
   started: Date,
   deadline: Date,                    // the last day on which it can be open
-  deadline_before: Map<Text, Date>,  // what each extension counts on from, by its id
+  deadline_before: Map<Text, Date>,  // what calendar days count on from, by their extension's id
   days_allowed: Int,
   active_days: Set<Date>,
 }
@@ -61,8 +61,8 @@ pub spec fn extensions_of(accounts: [Account]) -> [Extension] {
   accounts.flat_map(account => account.extensions)
 }
 
-// The deadline is the latest of the original and those that the extensions give. Each extension
-// counts on from the latest of the original and those that were given before it.
+// The deadline is the latest of the original and those that the extensions give. Calendar days
+// count on from the latest of the original and those that were given before them.
 pub spec fn is_extended(
   original: Int,
   extensions: [Extension],
@@ -70,7 +70,8 @@ pub spec fn is_extended(
   deadline: Date,
 ) -> Bool {
   every id: Text {
-    before.has(id) == extensions.any(extension => extension.id == id)
+    before.has(id)
+      == extensions.any(extension => extension.id == id and extension.calendar_days is not none)
   }
     and every id: Text {
       if before.get(id) is some(start) { is_latest(original, extensions, before, id, start) }
@@ -110,7 +111,7 @@ pub spec fn day_given(extension: Extension, before: Map<Text, Date>) -> Int? {
 
 pub const last_date = Date { year: 9999, month: 12, day: 31 }
 
-// Returns the deadline that the extensions leave, and the one that each of them counts on from.
+// Returns the deadline that the extensions leave, and those that their calendar days count on from.
 fn extended_deadline(original: Date, accounts: [Account]) -> (Date, Map<Text, Date>) {
   claim is_extended(original.day_number(), extensions_of(accounts), result.1, result.0)
 
@@ -119,19 +120,24 @@ fn extended_deadline(original: Date, accounts: [Account]) -> (Date, Map<Text, Da
     for extension in account.extensions { extensions.push(extension) }
   }
 
-  // Ids are in the order of the grants. Their times aren't, if the clock was set back.
-  extensions.sort_by(extension => extension.id[..])
+  // Order matters only to calendar days. Ids give it, since times can't if the clock was set back.
+  // The store never repeats an id, but if two tied, neither would count on from the other.
+  if extensions.any(extension => extension.calendar_days is not none) {
+    extensions.sort_by(extension => (extension.id[..], extension.calendar_days is none))
+  }
+
   var latest = original, before = Map<Text, Date>()
   for extension in extensions {
-    start = before.get_or_insert(extension.id, latest)
-    if deadline_from(start, extension) is some(day) and day > latest { latest = day }
+    if extension.calendar_days is not none { _ = before.get_or_insert(extension.id, latest) }
+    if deadline_given(extension, before) is some(day) and day > latest { latest = day }
   }
 
   (latest, before)
 }
 
-fn deadline_from(start: Date, extension: Extension) -> Date? {
+fn deadline_given(extension: Extension, before: Map<Text, Date>) -> Date? {
   days = extension.calendar_days else return extension.deadline
+  start = before.get(extension.id) else panic("the extension is one of the group's")
   granted = time.date(extension.at)
   day = if start < granted { granted.plus_days(days - 1) } else { start.plus_days(days) }
   day else last_date
@@ -139,8 +145,7 @@ fn deadline_from(start: Date, extension: Extension) -> Date? {
 
 // The deadline that one of the group's extensions gives, or none if it gives only active days.
 pub fn Trial.deadline_given_by(self, extension: Extension) -> Date? {
-  start = @deadline_before.get(extension.id) else panic("the extension is one of the group's")
-  deadline_from(start, extension)
+  deadline_given(extension, @deadline_before)
 }
 
 fn active_days_of(accounts: [Account]) -> Set<Date> {
