@@ -664,7 +664,17 @@ fn add(id: Str, domain: Str? = none, payment: Str? = none) {
 
 data SeenLabel { link: Text, label: Text, added: Text, cut: Bool, public: Bool }
 data SeenCut { link: Text, label: Text, reason: Text, by: Text }
-data Seen { id: Text, domain: Text?, payment: Text?, labels: List<SeenLabel>, cuts: List<SeenCut> }
+data SeenExtension { deadline: Text? }
+
+data Seen {
+  id: Text,
+  domain: Text?,
+  payment: Text?,
+  labels: List<SeenLabel>,
+  extensions: List<SeenExtension>,
+  cuts: List<SeenCut>,
+}
+
 Seen is json.Json
 
 // What sales see of one account in its group.
@@ -1059,6 +1069,67 @@ test "a bad grant of calendar days is refused, and grants nothing" {
   })
 }
 
+// The deadline that sales are now shown for an account's first extension.
+fn shown_deadline(id: Str) -> Text? { seen(id).extensions[0].deadline }
+
+test "calendar days are counted again after a withdrawal, from the day on which they were granted" {
+  with_server(() => {
+    for id in ["ann", "bo"] { sign_up(id, "acme") }
+    mistake = give_deadline("ann", "2027-05-01")
+    wait(day * 14)
+    expect give_days("bo", 7).text_at("deadline") == "2027-05-08"
+    wait(day * 2)
+    withdraw("ann", mistake)
+    expect trial("ann") == "open 0/3 until 2027-03-21" and shown_deadline("bo") == "2027-03-21"
+  })
+}
+
+test "calendar days stay with their account through a cut, and add up when groups are joined" {
+  with_server(() => {
+    sign_up("ann", payment: "visa")
+    wait(day * 5)
+    sign_up("bo", payment: "visa")
+    expect give_days("ann", 2).text_at("deadline") == "2027-03-12"
+    expect give_days("bo", 7).text_at("deadline") == "2027-03-19"
+    sides = cut("bo", "payment")
+    expect sides.text_at("groups.0.accounts.0.extensions.0.deadline") == "2027-03-22"
+    expect trial("bo") == "open 0/3 until 2027-03-22"
+    expect trial("ann") == "open 0/3 until 2027-03-12"
+    for id in ["ann", "bo"] { add(id, "acme") }
+    expect trial("ann") == "open 0/3 until 2027-03-19" and shown_deadline("bo") == "2027-03-19"
+  })
+}
+
+test "grants count in their own order, though the clock is set back and the server restarted" {
+  with_server(() => {
+    for id in ["ann", "bo"] { sign_up(id, "acme") }
+    wait(day * 20)
+    expect give_deadline("bo", "2027-05-01").status() == 201
+    kill()
+    move_clock(day * -15)
+    start([])
+    expect give_days("ann", 7).text_at("deadline") == "2027-05-08"
+    expect trial("bo") == "open 0/3 until 2027-05-08"
+  })
+}
+
+test "an account may have 100 grants of calendar days, and a group's stop at the year 9999" {
+  set_time_limit(120s)
+  with_server(() => {
+    for n in 0..8 {
+      sign_up("a{n}", "acme")
+      for _ in 0..100 { expect give_days("a{n}", 3650).status() == 201 }
+    }
+
+    expect give_days("a0", 1).text_at("error") == "too_many_extensions"
+    sign_up("bo", "acme")
+    last = give_days("bo", 1)
+    expect last.text_at("deadline") == "9999-12-31" and shown_deadline("bo") == "9999-12-31"
+    withdraw("bo", last)
+    expect trial("bo") == "open 0/3 until 9999-12-31"
+  })
+}
+
 // One history on the server. Its ids and labels begin with `prefix`, so that one server can hold
 // two that have nothing in common. It keeps the extensions' paths and the cuts that stand.
 type World {
@@ -1073,6 +1144,17 @@ fn World.label(self, name: Name) -> Text { "{@prefix}{name.name}" }
 
 fn World.sign_up_hold(self, person: Person, kind: Kind) -> Hold? {
   Hold { person, kind, name: try (try @sign_ups.get(person)).of(kind) }
+}
+
+data GivenDays is json.Json { calendar_days: Int, active_days: Int? }
+
+fn World.grant(edit self, person: Person, body: Str) -> Reply {
+  granted = extend(@id(person), body)
+  if granted.status() == 201 {
+    @extensions.push("/accounts/{@id(person)}/extensions/{granted.text_at("id")}")
+  }
+
+  granted
 }
 
 // Takes an action on the server, and returns whether it was accepted.
@@ -1108,9 +1190,12 @@ fn World.act(edit self, action: Action, today: Int) -> Bool {
       body = json.object()
         .put("active_days", active_days)
         .put("deadline", model.date_of(today + days_from_now))
-      granted = extend(@id(person), body.finish())
+      @grant(person, body.finish())
+    }
+    :give_days(person, calendar_days, active_days) => {
+      granted = @grant(person, json.encode(GivenDays { calendar_days, active_days }))
       if granted.status() == 201 {
-        @extensions.push("/accounts/{@id(person)}/extensions/{granted.text_at("id")}")
+        expect trial(@id(person)).ends_with("until {granted.text_at("deadline")}")
       }
 
       granted
@@ -1235,6 +1320,7 @@ test "after cuts, everyone has the trial they'd have had if those links had neve
         :use_product(_)
             | :report_late(_, _)
             | :extend(_, _, _)
+            | :give_days(_, _, _)
             | :withdraw(_)
             | :set_public(_, _, _) => {
           _ = never_linked.act(action, today)
@@ -1395,6 +1481,19 @@ test "labels that are sent at the same time are each kept once, and undo no cut"
   })
 }
 
+test "calendar days that are granted at the same time all count, and each reply has its own date" {
+  with_server(() => {
+    ids = ["ann", "bo"]
+    for id in ids { sign_up(id, "acme") }
+    replies = simulate(only: [], () => tasks.map_index(4, caller => give_days(ids[caller % 2], 7)))
+    expect replies.map(reply => reply.text_at("deadline")).sorted()
+      == ["2027-03-17", "2027-03-24", "2027-03-31", "2027-04-07"]
+    expect trial("ann") == "open 0/3 until 2027-04-07"
+    group = sam().get("/accounts/ann/group")
+    for reply in replies { expect group.body.contains(reply.body) }
+  })
+}
+
 fn one_of_each_write() -> List<Reply> {
   [
     app().with_header("idempotency-key", "1").post("/accounts", `{"id":"cy","domain":"bolt"}`),
@@ -1476,6 +1575,32 @@ test "whatever fails, an added label, its cut or its restoring is kept once it's
   })
 }
 
+fn give_two_weeks() -> List<Reply> {
+  ["ann", "bo"].map(id => {
+    sam()
+      .with_header("idempotency-key", id)
+      .post("/accounts/{id}/extensions", `{"calendar_days":7}`)
+  })
+}
+
+test "whatever fails, calendar days are kept once they're acknowledged, and a retry adds none" {
+  set_time_limit(120s)
+  with_server(() => {
+    for id in ["ann", "bo"] { sign_up(id, "acme") }
+    replies = simulate(give_two_weeks)
+
+    group = sam().get("/accounts/ann/group")
+    for at, retry in give_two_weeks() {
+      expect retry.status() == 201
+      if replies[at].end is :status(201) {
+        expect group.body.contains(replies[at].body) and retry.body == replies[at].body
+      }
+    }
+
+    expect trial("ann") == "open 0/3 until 2027-03-24"
+  })
+}
+
 test "the product can't use any of sales' routes" {
   with_server(() => {
     sign_up("ann", "acme")
@@ -1508,6 +1633,7 @@ fn set_up_customer(name: Str) -> Customer {
   sign_up(name, "acme", "visa")
   add(name, "bolt", "amex")
   use_product(name)
+  _ = give_days(name, 7)
   granted = extend(name, `{"active_days":1}`)
   _ = sam().delete("/accounts/{name}/extensions/{granted.text_at("id")}")
   for link in ["domain", "payment"] { _ = cut(name, link) }

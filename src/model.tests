@@ -19,6 +19,7 @@ pub type Action =
   | use_product(Person)
   | report_late(Person, days_ago: Span)
   | extend(Person, active_days: Few, days_from_now: Span)
+  | give_days(Person, calendar_days: Span, active_days: Few?)
   | withdraw(pick: Few)
   | cut(Person, Kind, Name?)
   | restore(pick: Few, is_named: Bool)
@@ -27,7 +28,8 @@ pub type Action =
 
 data Arrival { person: Person, day: Int, labels: Labels }
 pub data Hold { person: Person, kind: Kind, name: Name }
-data Grant { person: Person, active_days: Int, deadline: Int }
+type Move = until(deadline: Int) | later_by(days: Int, granted: Int)
+data Grant { person: Person, active_days: Int?, move: Move }
 
 pub type Model {
   pub readonly today: Int = 0,
@@ -66,7 +68,11 @@ pub fn Model.apply(edit self, action: Action) -> Bool {
     }
     :extend(person, active_days, days_from_now) => {
       if not @has(person) { return false }
-      @grants.push(Grant { person, active_days, deadline: @today + days_from_now })
+      @grants.push(Grant { person, active_days, move: :until(@today + days_from_now) })
+    }
+    :give_days(person, calendar_days, active_days) => {
+      if not @has(person) { return false }
+      @grants.push(Grant { person, active_days, move: :later_by(calendar_days, @today) })
     }
     :withdraw(pick) => {
       if @grants.is_empty() { return false }
@@ -136,15 +142,27 @@ fn Model.group(self, person: Person) -> List<Arrival> {
   group
 }
 
+// The deadline that the first `count` of all the grants leave the person's group with.
+fn Model.deadline(self, person: Person, count: Int) -> Int {
+  group = @group(person)
+  var deadline = group[0].day + 9
+  for grant in @grants[..count].filter(each => group.any(member => member.person == each.person)) {
+    match grant.move {
+      :until(day) => deadline = max(deadline, day)
+      :later_by(days, granted) => for _ in 0..days {
+        deadline = if deadline < granted { granted } else { deadline + 1 }
+      }
+    }
+  }
+
+  deadline
+}
+
 // The person's trial in brief, as in "open 1/3 until 2027-03-10".
 pub fn Model.trial(self, person: Person) -> Text {
-  group = @group(person)
-  people = group.map(each => each.person)
-  var allowed = 3, deadline = group[0].day + 9
-  for grant in @grants.filter(each => people.has(each.person)) {
-    allowed += grant.active_days
-    deadline = max(deadline, grant.deadline)
-  }
+  people = @group(person).map(each => each.person)
+  deadline = @deadline(person, @grants.size)
+  allowed = 3 + @grants.filter(each => people.has(each.person)).sum(each => each.active_days else 0)
 
   var used = 0, used_before_today = 0
   for day in 0..=@today {
@@ -177,7 +195,7 @@ pub fn Model.listed(self) -> List<Listed> {
   firsts = @arrivals.filter(arrival => @group(arrival.person)[0] == arrival)
   firsts.sorted_by(first => first.person.name).map(first => {
     people = @group(first.person).map(each => each.person)
-    granted = @grants.filter(each => people.has(each.person)).sum(grant => grant.active_days)
+    granted = @grants.filter(each => people.has(each.person)).sum(grant => grant.active_days else 0)
     used = Set.of(@uses.filter(use => people.has(use.0)).map(use => use.1)).size
     trial = ListedTrial { started: date_of(first.day), days_left: max(3 + granted - used, 0) }
     Listed { first_account: first.person.name, size: people.size, trial }
@@ -200,7 +218,7 @@ pub data ShownAccount {
 }
 
 pub data ShownLabel { link: Kind, label: Name, added: Text, cut: Bool, public: Bool }
-pub data ShownExtension { active_days: Int, deadline: Text }
+pub data ShownExtension { active_days: Int?, calendar_days: Int?, deadline: Text }
 pub data ShownCut { link: Kind, label: Name }
 
 pub fn Model.shown(self, person: Person) -> Shown {
@@ -212,6 +230,11 @@ fn Model.shown_account(self, arrival: Arrival) -> ShownAccount {
   var active_days = List<Text>()
   for each in 0..=@today {
     if @uses.has((person, each)) { active_days.push(date_of(each)) }
+  }
+
+  var extensions = List<ShownExtension>()
+  for at, grant in @grants {
+    if grant.person == person { extensions.push(@shown_extension(at)) }
   }
 
   holds = @holds_of(person)
@@ -229,13 +252,24 @@ fn Model.shown_account(self, arrival: Arrival) -> ShownAccount {
       public: @public.has((hold.kind, hold.name)),
     }),
     active_days,
-    extensions: @grants.filter(grant => grant.person == person).map(grant => ShownExtension {
-      active_days: grant.active_days,
-      deadline: date_of(grant.deadline),
-    }),
+    extensions,
     cuts: holds
       .filter(hold => @cuts.has(hold))
       .map(hold => ShownCut { link: hold.kind, label: hold.name }),
+  }
+}
+
+fn Model.shown_extension(self, at: Int) -> ShownExtension {
+  Grant { person, active_days, move } = @grants[at]
+  match move {
+    :until(day) => ShownExtension { active_days, calendar_days: none, deadline: date_of(day) }
+    :later_by(days, _) => {
+      ShownExtension {
+        active_days,
+        calendar_days: days,
+        deadline: date_of(@deadline(person, at + 1)),
+      }
+    }
   }
 }
 

@@ -4,12 +4,14 @@
 import exec
 import json { Json }
 import tasks
+import time { Date }
 import ./built_server { start }
 
 const strangers = 20_000
 
 data SignUp is Json { id: Text, domain: Text, payment: Text }
 data Trial is Json { status: Text, days_allowed: Int }
+data Dated is Json { deadline: Date }
 data Group is Json { size: Int }
 data Groups is Json { groups: List<Group> }
 
@@ -50,11 +52,20 @@ fn main() {
 
   _ = sam.post("/accounts/user-0/extensions", :json(`{"active_days":6}`))
 
+  // This one goes through the whole group inside its change, which has tighter limits than a read.
+  before = app.get_json<Dated>("/accounts/user-1/trial").deadline
+  week = sam.post_json<Dated>("/accounts/user-2/extensions", `{"calendar_days":7}`)
+  if time.days_between(before, week.deadline) != 7 { panic("a week isn't seven days") }
+
   // It's all really on the disk.
   _ = exec.stop(server, :kill, 0s)
   server = start()
   if app.get_json<Trial>("/accounts/user-1/trial") != (Trial { status: "open", days_allowed: 20 }) {
     panic("the group doesn't share its extension")
+  }
+
+  if app.get_json<Dated>("/accounts/user-1/trial") != week {
+    panic("the group doesn't share its calendar days")
   }
 
   if sam.get_json<Groups>("/groups").groups != [Group { size: strangers }] {
