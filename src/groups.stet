@@ -99,7 +99,11 @@ spec fn days_granted_to(state: State, id: Str) -> Int {
 }
 
 spec fn granted_to(state: State, ids: [Text]) -> [Extension] {
-  ids.flat_map(id => if state.accounts.row(id) is some(account) { account.extensions } else { [] })
+  ids.flat_map(id => extensions_held(state, id))
+}
+
+spec fn extensions_held(state: State, id: Str) -> [Extension] {
+  if state.accounts.row(id) is some(account) { account.extensions } else { [] }
 }
 
 spec fn was_active(state: State, id: Str, day: Date) -> Bool {

@@ -1,4 +1,6 @@
 // The trial that a group of accounts has. It's worked out from their own facts, and never stored.
+part proofs/trial
+
 import time { Date }
 import ./account { Account, Extension }
 
@@ -115,27 +117,69 @@ pub const last_date = Date { year: 9999, month: 12, day: 31 }
 fn extended_deadline(original: Date, accounts: [Account]) -> (Date, Map<Text, Date>) {
   claim is_extended(original.day_number(), extensions_of(accounts), result.1, result.0)
 
-  var extensions = List<read Extension>()
-  for account in accounts {
-    for extension in account.extensions { extensions.push(extension) }
+  extensions = in_order_of_grant(accounts)
+  var latest = original, before = Map<Text, Date>()
+  for done, extension in extensions {
+    invariant is_extended(original.day_number(), extensions[..done], before, latest)
+
+    spec was_before = before
+    spec was_latest = latest
+    if extension.calendar_days is not none { _ = before.get_or_insert(extension.id, latest) }
+    if deadline_given(extension, before) is some(day) and day > latest { latest = day }
+    proof count_one_more(
+      original.day_number(),
+      extensions[..done],
+      was_before,
+      was_latest,
+      extension,
+      before,
+      latest,
+    )
   }
 
-  // Order matters only to calendar days. Ids give it, since times can't if the clock was set back.
-  // The store never repeats an id, but if two tied, neither would count on from the other.
+  proof same_extensions_fit(
+    original.day_number(),
+    extensions,
+    extensions_of(accounts),
+    before,
+    latest,
+  )
+  (latest, before)
+}
+
+// Order matters only to calendar days, so without any of those, the extensions aren't sorted.
+fn in_order_of_grant(accounts: [Account]) -> List<read Extension> {
+  claim every extension: Extension {
+    result.has(extension) == extensions_of(accounts).has(extension)
+  }
+
+  claim every i in 0..result.size {
+    every j in 0..i { may_follow(result[j], result[i]) }
+  }
+
+  var extensions = List<read Extension>()
+  for done, account in accounts {
+    invariant extensions == extensions_of(accounts[..done])
+
+    for at, extension in account.extensions {
+      invariant extensions == extensions_of(accounts[..done]) + account.extensions[..at]
+
+      extensions.push(extension)
+    }
+  }
+
+  // Ids give the order, which times can't if the clock was set back. The store never repeats an
+  // id, but if two tied, neither would count on from the other.
   if extensions.any(extension => extension.calendar_days is not none) {
     extensions.sort_by(extension => (extension.id[..], extension.calendar_days is none))
   }
 
-  var latest = original, before = Map<Text, Date>()
-  for extension in extensions {
-    if extension.calendar_days is not none { _ = before.get_or_insert(extension.id, latest) }
-    if deadline_given(extension, before) is some(day) and day > latest { latest = day }
-  }
-
-  (latest, before)
+  extensions
 }
 
 fn deadline_given(extension: Extension, before: Map<Text, Date>) -> Date? {
+  claim result?.day_number() == day_given(extension, before)
+
   days = extension.calendar_days else return extension.deadline
   start = before.get(extension.id) else panic("the extension is one of the group's")
   granted = time.date(extension.at)
@@ -145,6 +189,8 @@ fn deadline_given(extension: Extension, before: Map<Text, Date>) -> Date? {
 
 // The deadline that one of the group's extensions gives, or none if it gives only active days.
 pub fn Trial.deadline_given_by(self, extension: Extension) -> Date? {
+  claim result?.day_number() == day_given(extension, @deadline_before)
+
   deadline_given(extension, @deadline_before)
 }
 

@@ -10,6 +10,7 @@ proof fn is_trial_for_ids(state: State, ids: [Text], accounts: [Account], found:
 
   prove accounts.sum(account => trial.days_granted(account))
     == ids.sum(id => days_granted_to(state, id))
+  prove trial.extensions_of(accounts) == granted_to(state, ids)
 }
 
 // A chain of links can neither enter a group nor leave it.
@@ -100,6 +101,8 @@ proof fn same_facts_fit_same_group(a: State, b: State, id: Str, ids: [Text], fou
   }
 
   sum_same(ids, each => days_granted_to(a, each), each => days_granted_to(b, each))
+  prove every each in ids { extensions_held(a, each) == extensions_held(b, each) }
+  prove granted_to(a, ids) == granted_to(b, ids)
   prove every first in ids {
     has_terms_of(a, ids, first, found) == has_terms_of(b, ids, first, found)
   }
@@ -129,7 +132,20 @@ proof fn group_has_one_trial(
   }
 
   prove one.started == other.started and one.days_allowed == other.days_allowed
-  prove one.deadline == other.deadline
+  if ones.first_where(x => has_terms_of(state, ones, x, one)) is some(first)
+      and state.accounts.row(first) is some(account) {
+    original = own_last_day(account)
+    trial.same_extensions_fit(
+      original,
+      granted_to(state, others),
+      granted_to(state, ones),
+      other.deadline_before,
+      other.deadline,
+    )
+    trial.has_one_deadline(original, granted_to(state, ones), one, other)
+  }
+
+  prove one.deadline == other.deadline and one.deadline_before == other.deadline_before
   prove every day: Date { one.active_days.has(day) == other.active_days.has(day) }
 }
 
