@@ -69,7 +69,7 @@ pub proof fn has_one_deadline(original: Int, extensions: [Extension], one: Trial
   claim one.deadline_before == other.deadline_before and one.deadline == other.deadline
 
   prove every id: Text { one.deadline_before.get(id) == other.deadline_before.get(id) } by {
-    has_one_start(original, extensions, one, other, id)
+    has_one_start(original, extensions, one, extensions, other, id)
   }
 
   prove every each in extensions {
@@ -79,19 +79,37 @@ pub proof fn has_one_deadline(original: Int, extensions: [Extension], one: Trial
 
 // What calendar days count on from is settled by the grants before them, and so on back to the
 // first.
-proof fn has_one_start(original: Int, extensions: [Extension], one: Trial, other: Trial, id: Text) {
-  require is_extended(original, extensions, one.deadline_before, one.deadline)
-  require is_extended(original, extensions, other.deadline_before, other.deadline)
-  claim one.deadline_before.get(id) == other.deadline_before.get(id)
-  decreases extensions.count(each => each.id < id)
+proof fn has_one_start(
+  original: Int,
+  ones: [Extension],
+  one: Trial,
+  others: [Extension],
+  other: Trial,
+  id: Text,
+) {
+  require every each: Extension {
+    if each.id <= id { ones.has(each) == others.has(each) }
+  }
 
-  prove every earlier in extensions {
+  require is_extended(original, ones, one.deadline_before, one.deadline)
+  require is_extended(original, others, other.deadline_before, other.deadline)
+  claim one.deadline_before.get(id) == other.deadline_before.get(id)
+  decreases ones.count(each => each.id < id)
+
+  prove every earlier in ones {
     if earlier.id < id {
       day_given(earlier, one.deadline_before) == day_given(earlier, other.deadline_before)
     }
   } by {
-    fewer_come_before(extensions, earlier.id, id)
-    has_one_start(original, extensions, one, other, earlier.id)
+    fewer_come_before(ones, earlier.id, id)
+    has_one_start(original, ones, one, others, other, earlier.id)
+  }
+
+  prove one.deadline_before.has(id) == other.deadline_before.has(id)
+
+  if one.deadline_before.get(id) is some(start) {
+    prove is_latest(original, ones, one.deadline_before, id, start)
+    prove is_latest(original, others, other.deadline_before, id, start)
   }
 }
 
@@ -99,4 +117,29 @@ proof fn fewer_come_before(extensions: [Extension], early: Text, late: Text) {
   require early < late
   claim extensions.count(each => each.id < early) + extensions.count(each => each.id == early)
     <= extensions.count(each => each.id < late)
+}
+
+// The newest extension's calendar days count on from the deadline that the group had without it.
+pub proof fn newest_counts_on(
+  original: Int,
+  earlier: [Extension],
+  was: Trial,
+  new: Extension,
+  now: Trial,
+) {
+  require new.calendar_days is not none, every each in earlier { each.id < new.id }
+  require is_extended(original, earlier, was.deadline_before, was.deadline)
+  require is_extended(original, earlier + [new], now.deadline_before, now.deadline)
+  claim now.deadline_before.get(new.id) == was.deadline
+  claim day_given(new, now.deadline_before) == now.deadline.day_number()
+
+  prove every each in earlier {
+    day_given(each, was.deadline_before) == day_given(each, now.deadline_before)
+  } by {
+    has_one_start(original, earlier, was, earlier + [new], now, each.id)
+  }
+
+  prove now.deadline_before.has(new.id)
+  prove now.deadline_before.get(new.id) == was.deadline
+  prove day_given(new, now.deadline_before) is some(given) and given >= was.deadline.day_number()
 }
