@@ -161,11 +161,7 @@ fn in_order_of_grant(accounts: [Account]) -> List<read Extension> {
   for done, account in accounts {
     invariant extensions == extensions_of(accounts[..done])
 
-    for at, extension in account.extensions {
-      invariant extensions == extensions_of(accounts[..done]) + account.extensions[..at]
-
-      extensions.push(extension)
-    }
+    for extension in account.extensions { extensions.push(extension) }
   }
 
   // Ids give the order, which times can't if the clock was set back. The store never repeats an

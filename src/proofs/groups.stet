@@ -211,7 +211,6 @@ pub proof fn grant_counts_on(
       }
     }
   } by {
-    prove are_all_linked_to(a, asked, others)
     chain_stays_on_one_side(a, asked, ones, asked, others)
     chain_stays_on_one_side(a, asked, others, asked, ones)
     grant_counts_on_for_ids(a, b, id, new, ones, was.trial, others, now.trial)

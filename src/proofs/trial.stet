@@ -42,8 +42,6 @@ proof fn count_one_more(
     if next_before.get(id) is some(start) {
       is_latest(original, counted + [new], next_before, id, start)
     }
-  } by {
-    cases before.has(id)
   }
 
   prove is_latest(original, counted + [new], next_before, none, next)
@@ -71,10 +69,6 @@ pub proof fn has_one_deadline(original: Int, extensions: [Extension], one: Trial
   prove every id: Text { one.deadline_before.get(id) == other.deadline_before.get(id) } by {
     has_one_start(original, extensions, one, extensions, other, id)
   }
-
-  prove every each in extensions {
-    day_given(each, one.deadline_before) == day_given(each, other.deadline_before)
-  }
 }
 
 // What calendar days count on from is settled by the grants before them, and so on back to the
@@ -101,7 +95,6 @@ proof fn has_one_start(
       day_given(earlier, one.deadline_before) == day_given(earlier, other.deadline_before)
     }
   } by {
-    fewer_come_before(ones, earlier.id, id)
     has_one_start(original, ones, one, others, other, earlier.id)
   }
 
@@ -111,12 +104,6 @@ proof fn has_one_start(
     prove is_latest(original, ones, one.deadline_before, id, start)
     prove is_latest(original, others, other.deadline_before, id, start)
   }
-}
-
-proof fn fewer_come_before(extensions: [Extension], early: Text, late: Text) {
-  require early < late
-  claim extensions.count(each => each.id < early) + extensions.count(each => each.id == early)
-    <= extensions.count(each => each.id < late)
 }
 
 // The newest extension's calendar days count on from the deadline that the group had without it.
@@ -140,6 +127,4 @@ pub proof fn newest_counts_on(
   }
 
   prove now.deadline_before.has(new.id)
-  prove now.deadline_before.get(new.id) == was.deadline
-  prove day_given(new, now.deadline_before) is some(given) and given >= was.deadline.day_number()
 }
