@@ -26,6 +26,8 @@ Marking the shared label as public ends both at once.
 
 **For an account with 1,000 labels,** each of the longest, adding one takes about 1 ms, and reading its trial about 5 ms. Adding takes no longer with more, but a read goes through all of the group's labels. It takes about 60 ms at 20,000 and 500 ms at 150,000. At 250,000 it fails as above, and no single mark or cut ends that.
 
+**A grant of `calendar_days` goes through the whole group too,** to find the date for its reply, and other writes wait for it. It takes as long as a read. Where reads fail, it gets 413 and grants nothing, but a `deadline` or `active_days` can still be granted.
+
 Ann and Bo sign up with the same card, and Bo inherits the day that Ann has used. Then sales cut the link, and give Bo five more days:
 
     app() { curl -s -H 'Authorization: Bearer [REDACTED]' 127.0.0.1:8080"$@"; echo; }
@@ -39,6 +41,12 @@ Ann and Bo sign up with the same card, and Bo inherits the day that Ann has used
     sam /accounts/bo/cuts --json '{"link": "payment", "reason": "an agency paid for both"}'
     sam /accounts/bo/extensions --json '{"active_days": 5}'
     app /accounts/bo/trial      # "days_left":19
+
+**To give a customer another week,** grant 7 calendar days to any of their accounts, and tell them the reply's `deadline`:
+
+    sam /accounts/bo/extensions --json '{"calendar_days": 7, "reason": "asked for another week"}'
+
+That moves the whole group's deadline 7 days later. If the trial has expired, today is the first of the 7. It adds no active days, so if they're short of those too, send `{"calendar_days": 7, "active_days": 7}`.
 
 ## Routes
 
@@ -61,7 +69,7 @@ Only sales staff may call the rest.
 |-|-|-|
 | `GET /groups` | | Lists each group's first account, size and trial |
 | `GET /accounts/:id/group` | | Gives the group's trial and active days, and its accounts with their labels, days, extensions and cuts |
-| `POST /accounts/:id/extensions` | `active_days?`, `deadline?`, `reason?` | Grants more active days, a later deadline or both |
+| `POST /accounts/:id/extensions` | `active_days?`, `calendar_days?`, `deadline?`, `reason?` | Grants more active days, a later deadline or both. Give the deadline as a number of `calendar_days` to add or as a date, but not both |
 | `DELETE /accounts/:id/extensions/:extension_id` | | Withdraws an extension |
 | `POST /accounts/:id/cuts` | `link` (`domain` or `payment`), `label?`, `reason?` | Parts the account from that label, which by default is its sign-up's, and gives the `groups` on each side. There's just one if another link still joins them, or the label is public. Gives 409 if the account was never given it |
 | `POST /accounts/:id/cuts/remove` | `link`, `label` | Restores that link, or gives 404 if there's no such cut |
@@ -74,6 +82,7 @@ Only sales staff may call the rest.
 | `POST /public-payments/remove` | `payment` | Removes the mark, or gives 404 if there's none |
 
 - An account's `labels` are all that it was ever given, oldest first, each with `link`, `label`, `added`, `cut` and `public`. Its `cuts` are in that order too. Its `domain` and `payment` are the sign-up's, or null if absent or cut.
+- An extension has `id`, `active_days`, `calendar_days`, `deadline`, `reason`, `by` and `at`, with null for what it didn't give. If it gave calendar days, its `deadline` is the date to which they move the trial, which is December 31, 9999 at the latest. That date can change if an earlier extension is withdrawn, or the group changes.
 - Lists of groups, accounts and public labels come in pages. Pass `?limit=` (50 by default, up to 200), and a reply's `next` as `?from=`.
 - An error is `{"error": CODE, "message": TEXT}`. `GET /healthz` needs no token.
 - To retry a write safely, send the same `Idempotency-Key` header each time, within a day. Without one, a repeated extension is granted twice. Only memory limits the number of keys: each takes a few hundred bytes for that day, and once they fill it, writes with a new key get 507.
@@ -85,14 +94,15 @@ Only sales staff may call the rest.
 **Proved, about groups and trials:**
 - A group is exactly the accounts that a chain of shared domains and payment methods leads to, whenever they were given, leaving out those that are public or cut. Someone who holds only public labels is alone.
 - A group's active days are exactly those on which one of its accounts was active, each counted once.
-- A group's trial has the first sign-up's start and terms, plus every extension's days, and the latest deadline that was granted if that's later. A later colleague's own terms add nothing, and a new sign-up never counts as earlier than an old one.
+- A group's trial has the first sign-up's start and terms, plus every extension's active days. Its deadline is the latest of the first sign-up's and those that the extensions give. Calendar days count on from the deadline that earlier grants left, or from the day of their grant if that had passed. A later colleague's own terms add nothing, and a new sign-up never counts as earlier than an old one.
+- A grant of calendar days gives everyone in the group exactly that many more days from the day of the grant on, or as many as there are until the end of 9999, and the date that's worked out for it is their new deadline. It leaves the active days that they've used as they were, and adds only the `active_days` that come with it.
 - A trial is open just when using it today would keep the group within its days and its deadline.
 - While a link stands cut, every account has exactly the trial that it would have had if that account had never been given that label, however often it was sent. That holds after any history of sign-ups, added labels, use, late reports, grants, withdrawals, cuts, restored links, and marks made or removed on domains and payment methods (src/history.stet).
 - If an account signs up without a card or a domain and adds it later, every account has the group and the trial that it would have had if the label had come with the sign-up. That holds after any such history, unless that link stands cut either way.
 - The groups that are found for a cut are those at its two ends, and nobody is in both.
 
 **Proved, about writes:**
-- Each of today's routes makes just the change that was asked for, and doesn't then discard it. Use is recorded whatever the state of the trial, a grant gets a new id, a withdrawal takes only the extension that's named, and cutting or restoring a link touches only that label and its cut. Unless the store refuses a change, whether it's made depends only on the request, the date, and the one account or label that it names.
+- Each of today's routes makes just the change that was asked for, and doesn't then discard it. Use is recorded whatever the state of the trial, a grant gets a new id, a withdrawal takes only the extension that's named, and cutting or restoring a link touches only that label and its cut. Unless the store refuses a change, as it does one that runs out of memory, whether it's made depends only on the request, the date, and the one account or label that it names.
 - Adding labels to an account that exists stores each new one, uncut and with today's date, and changes nothing else. One that the account was already given keeps its date, and its cut if it has one.
 - Marking a label as public, or removing its mark, changes that one mark and nothing else: no account, no cut, and no mark of the other kind. Marking it again keeps the first mark.
 - No route, including any that's added later, makes more than one change.
@@ -102,7 +112,7 @@ Only sales staff may call the rest.
 The rules in the last two lines are also checked on every change.
 
 **Where the proofs stop:**
-- They take the store's word for its tables, its indexes, its new ids and its saving, and say nothing of a call that panics or never ends.
+- They take the store's word for its tables, its indexes, its new ids (that each sorts after the earlier ones, which is what puts grants in order) and its saving, and say nothing of a call that panics or never ends.
 - They begin once the request has been read and its caller is known, and end at the stored change or the trial that's worked out. They don't cover the reply, except that a change never returns an error status that would undo it.
 - The proofs about cuts and late labels are for one link at a time, for data that began empty, and for the kinds of write that exist today. They give both histories the same days of use, so they don't make up for a day on which a mistaken link kept someone out.
 - Those about adding, cutting and restoring a label take it that no account has a label stored twice. That's proved of empty data, and of every change to data in which it holds.
@@ -110,7 +120,8 @@ The rules in the last two lines are also checked on every change.
 **Only tested:**
 - That requests are read correctly, and that replies have the right status and show what the proved code found, for the right account and day. Generated histories are run on the server against a plain model, against a world in which none of the cut links existed, and against one in which the labels came at sign-up.
 - That sales are shown all of an account's labels and cuts, with their dates, in order of arrival.
+- That the reply to a grant, and each extension that sales are shown, has the date that was worked out for it, and that a keyed retry gets the same one.
 - That a token gets the right role, and that only sales can see groups. Also settings, paging and the list of groups.
 - That acknowledged writes survive crashes, power cuts and callers who act at the same time.
 - That no series of requests causes a panic.
-- Size. Reading a trial takes time and memory in proportion to its group's accounts and labels (see "Running it"), and a script tries 20,000 accounts on one domain, and as many on one card. Another gives one account 20,000 cards, and a third checks that 110,000 reports from one customer don't get the next one refused.
+- Size. Reading a trial takes time and memory in proportion to its group's accounts and labels (see "Running it"), and a script tries 20,000 accounts on one domain, with a grant of calendar days, and as many on one card. Another gives one account 20,000 cards, and a third checks that 110,000 reports from one customer don't get the next one refused.
