@@ -94,25 +94,29 @@ Only sales staff may call the rest.
 **Proved, about groups and trials:**
 - A group is exactly the accounts that a chain of shared domains and payment methods leads to, whenever they were given, leaving out those that are public or cut. Someone who holds only public labels is alone.
 - A group's active days are exactly those on which one of its accounts was active, each counted once.
-- A group's trial has the first sign-up's start and terms, plus every extension's active days. Its deadline is the latest of the first sign-up's and those that the extensions give. Calendar days count on from the deadline that earlier grants left, or from the day of their grant if that had passed. A later colleague's own terms add nothing, and a new sign-up never counts as earlier than an old one.
-- A grant of calendar days gives everyone in the group exactly that many more days from the day of the grant on, or as many as there are until the end of 9999, and the date that's worked out for it is their new deadline. It leaves the active days that they've used as they were, and adds only the `active_days` that come with it.
+- A group's trial has the first sign-up's start and terms, plus every extension's active days. A later colleague's own terms add nothing, and a new sign-up never counts as earlier than an old one.
+- Its deadline is the latest of the first sign-up's and those that the extensions give. Calendar days count on from the deadline that earlier grants left. If that deadline had passed, the day of the grant is the first of them.
+- When calendar days are granted, everyone in the group gets exactly that many more, and none of them is already past. Only the end of 9999 stops them short. That's proved of the moment of the grant, and doesn't promise a date: a later withdrawal, cut, mark or join counts the days again, and can move them into the past.
+- Calendar days don't change how many active days a group has used or is allowed.
 - A trial is open just when using it today would keep the group within its days and its deadline.
 - While a link stands cut, every account has exactly the trial that it would have had if that account had never been given that label, however often it was sent. That holds after any history of sign-ups, added labels, use, late reports, grants, withdrawals, cuts, restored links, and marks made or removed on domains and payment methods (src/history.stet).
-- If an account signs up without a card or a domain and adds it later, every account has the group and the trial that it would have had if the label had come with the sign-up. That holds after any such history, unless that link stands cut either way.
+- If an account signs up with no card and adds one later, every account has the group and the trial that it would have had if the card had come with the sign-up. The same goes for a domain. That holds after any such history, unless the link stands cut, or would have if the label had come with the sign-up.
 - The groups that are found for a cut are those at its two ends, and nobody is in both.
 
 **Proved, about writes:**
-- Each of today's routes makes just the change that was asked for, and doesn't then discard it. Use is recorded whatever the state of the trial, a grant gets a new id, a withdrawal takes only the extension that's named, and cutting or restoring a link touches only that label and its cut. Unless the store refuses a change, as it does one that runs out of memory, whether it's made depends only on the request, the date, and the one account or label that it names.
+- Each of today's routes makes just the change that was asked for, and doesn't then discard it. Use is recorded whatever the state of the trial, a grant gets a new id, a withdrawal takes only the extension that's named, and cutting or restoring a link touches only that label and its cut.
+- Whether a write is accepted depends only on the request, the date, and the one account or label that it names.
 - Adding labels to an account that exists stores each new one, uncut and with today's date, and changes nothing else. One that the account was already given keeps its date, and its cut if it has one.
 - Marking a label as public, or removing its mark, changes that one mark and nothing else: no account, no cut, and no mark of the other kind. Marking it again keeps the first mark.
 - No route, including any that's added later, makes more than one change.
-- No route, including any that's added later, removes a sign-up, changes its start or its terms, forgets a day of use, or loses a label or the record of a cut that stands. None gives an account the same label twice, or changes an added label's date or place. Extensions leave an account only one at a time, in a change that does nothing else to it.
+- No route, including any that's added later, removes a sign-up, changes its start or its terms, forgets a day of use, or loses a label or the record of a cut that stands. None gives an account the same label twice, or changes an added label's date or place. None takes more than one extension from an account at a time.
 - Only a caller with the role of sales can grant or withdraw an extension, cut or restore a link, or say which domains and payment methods are public.
 
 The rules in the last two lines are also checked on every change.
 
 **Where the proofs stop:**
-- They take the store's word for its tables, its indexes, its new ids (that each sorts after the earlier ones, which is what puts grants in order) and its saving, and say nothing of a call that panics or never ends.
+- They take the store's word for its tables, its indexes and its saving, and that each new id sorts after the earlier ones, which is what puts grants in order.
+- They say nothing of a request that panics, never ends, or runs out of memory or time. So a very large group's trial may be unreadable, and a grant of calendar days to it may be refused (see "Running it").
 - They begin once the request has been read and its caller is known, and end at the stored change or the trial that's worked out. They don't cover the reply, except that a change never returns an error status that would undo it.
 - The proofs about cuts and late labels are for one link at a time, for data that began empty, and for the kinds of write that exist today. They give both histories the same days of use, so they don't make up for a day on which a mistaken link kept someone out.
 - Those about adding, cutting and restoring a label take it that no account has a label stored twice. That's proved of empty data, and of every change to data in which it holds.
