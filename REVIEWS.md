@@ -34,3 +34,29 @@ These follow README.md and NOTES.md, but could hurt a customer. Trials have 14 a
    - A join: Bo signs up on June 1, is granted 7 that day, and is told July 22. On June 20 he adds a card that an account from March 1 holds. His trial has expired, and his extension now shows June 7.
    - A withdrawal: Wi signs up on March 1, and is granted 7 that day and 7 on April 20, which makes April 28. Withdrawing the first leaves April 26. So withdrawing 7 days may take fewer than 7.
 2. **Should sales be able to find the label that has made a group too large to read?** At 110,000 accounts, the group's page and the first page of `GET /groups` gave 507. Marking the label cures it, but labels are opaque and only the group's page shows them. The one way that I found, without asking the product, is to cut an account's domain (which answers 500, but is saved) and then read that account's group.
+
+## January 7, 2027, a second look (288812a)
+
+I found no new bug. The code hasn't changed since the review above, so its two bugs and two questions stand.
+
+**Tried on the built server, on four cores:**
+- Upgrades: 24 random histories, written by builds of the three earlier releases, and opened by each later one in turn or by today's at once. Every group, trial, cut and keyed retry was as before. An earlier build refuses data that it would lose, and leaves it whole.
+- Odd idempotency keys, one key from two sellers, repeated JSON fields, odd settings and tokens, and paging through public labels with NUL bytes and long common beginnings.
+- Memory filled with about 525,000 keys, and then a restart. Writes with a new key got 507, while retries, reads and writes without a key worked.
+- A journal that's changed, emptied or removed stops the server from starting. One that has lost its last lines does too after a clean stop, but after a kill it starts without those writes, and logs that it was torn. Replacing it under a running server gives 503. So does moving its folder, within 3 s, and writes until then go to the moved folder.
+- Other large shapes: a chain of 50,000 accounts that's cut in the middle, 20,000 grants in one group, and the group page, a cut and a grant for an account with 150,000 labels. All worked.
+- Up to 300 reads at once of a group of 20,000 with the longest labels. All passed with `STET_MEMORY=512M`. With 256M up to a fifth got 503 or 507, and no other customer's request failed.
+
+**Tried on a simulated clock:** 30 random histories over weeks or years, with late reports, the clock set back and power cuts, against a model of my own. All 2,700 trials agreed. Also 3,700 days of use on one account, and a keyed retry after a power cut in each hour of its day.
+
+**More on bug 1 above:** it doesn't take one very large group. With 100,000 accounts and random ids, the whole of `GET /groups` takes 7 s for 2,000 groups of 50 (40 pages), against 1.3 s for 20,000 groups of 5 (400 pages).
+
+### For the owner to decide
+
+Neither is ruled out by README.md or NOTES.md.
+
+1. **Should `DELETE /accounts/:id/cuts/:link` refuse a request that names a label?** It ignores the label, and may restore another link without warning.
+   - Ann signs up with the card `agency`, and uses a day. Bo signs up with `agency`, and adds `visa`. Sales cut both of his links, and he has 14 days left.
+   - They send `DELETE /accounts/bo/cuts/payment?label=visa`, or put `{"label": "visa"}` in its body, and get 204. `visa` is still cut. Bo is back in Ann's group with 13 left, and the record of the `agency` cut has gone.
+   - In the same way, `POST /accounts/:id/activity?day=…` with the body `{}` charges today, whatever day is named, and no route takes a day back.
+2. **Does it matter that correcting the clock can make a key expire early?** With the clock three days slow, sales grant 7 calendar days under a key. The clock is put right, and they retry an hour later. It's granted again, though README.md says that a retry within a day is safe. Sales can see both grants, and withdraw one.
