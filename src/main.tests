@@ -1130,6 +1130,75 @@ test "an account may have 100 grants of calendar days, and a group's stop at the
   })
 }
 
+// An account's cuts in brief, each as in "visa: why".
+fn cuts_of(id: Str) -> List<Text> { seen(id).cuts.map(each => "{each.label}: {each.reason}") }
+
+test "a DELETE that names a label is refused, and doesn't restore the sign-up's instead" {
+  with_default_terms(() => {
+    sign_up("ann", payment: "agency")
+    use_product("ann")
+    sign_up("bo", payment: "agency")
+    add("bo", payment: "visa")
+    for body in [
+      `{"link":"payment","reason":"an agency"}`,
+      `{"link":"payment","label":"visa","reason":"a typo"}`,
+    ] {
+      expect sam().post("/accounts/bo/cuts", body).status() == 200
+    }
+
+    path = "/accounts/bo/cuts/payment"
+    expect sam().delete("{path}?label=visa").status() == 400
+    for body in [`{"label": "visa"}`, "visa"] {
+      expect sam().call("DELETE", path, body).status() == 400
+    }
+
+    expect group_sizes() == "ann 1, bo 1" and days_left("bo") == 14
+    expect cuts_of("bo") == ["agency: an agency", "visa: a typo"]
+    expect app().delete("{path}?label=visa").status() == 403
+    expect anonymous().delete("{path}?label=visa").status() == 401
+
+    expect remove_cut("bo", "payment", "visa").status() == 204 and days_left("bo") == 14
+    expect sam().delete(path).status() == 204 and days_left("bo") == 13
+    expect cut("bo", "payment").status() == 200 and days_left("bo") == 14
+    expect sam().call("DELETE", path, `{}`).status() == 204
+    expect days_left("bo") == 13 and cuts_of("bo").is_empty()
+  })
+}
+
+test "a day or a label in a query is refused, and no other is charged or cut instead" {
+  with_default_terms(() => {
+    sign_up("cy", payment: "c1")
+    add("cy", payment: "c2")
+    wait(day)
+    expect app().post("/accounts/cy/activity?day=2027-03-01", `{}`).status() == 400
+    expect trial("cy") == "open 0/14 until 2027-04-14"
+    expect report_day("cy", "2027-03-01").status() == 204
+    expect sam().get("/accounts/cy/group").json_at("active_days") == `["2027-03-01"]`
+    expect sam().post("/accounts/cy/cuts?label=c2", `{"link":"payment"}`).status() == 400
+    expect cuts_of("cy").is_empty()
+  })
+}
+
+test "a write that's refused for its query leaves its key unused, and a read ignores its query" {
+  with_default_terms(() => {
+    expect app().post("/accounts?domain=acme", `{"id":"di"}`).status() == 400
+    expect app().get("/accounts/di/trial").status() == 404
+    sign_up("di")
+
+    keyed = sam().with_header("idempotency-key", "1")
+    expect keyed.post("/accounts/di/extensions?calendar_days=7", `{"active_days":7}`).status()
+      == 400
+    granted = keyed.post("/accounts/di/extensions", `{"active_days":7,"calendar_days":7}`)
+    expect granted.status() == 201 and trial("di") == "open 0/21 until 2027-04-21"
+
+    path = "/accounts/di/extensions/{granted.text_at("id")}"
+    expect sam().delete("{path}?active_days=1").status() == 400
+    expect sam().call("DELETE", path, `{"active_days":1}`).status() == 400
+    expect trial("di") == "open 0/21 until 2027-04-21"
+    expect app().get("/accounts/di/trial?x=1").status() == 200
+  })
+}
+
 // One history on the server. Its ids and labels begin with `prefix`, so that one server can hold
 // two that have nothing in common. It keeps the extensions' paths and the cuts that stand.
 type World {
