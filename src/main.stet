@@ -4,6 +4,7 @@
 import cores
 import settings
 import system
+import url
 import server/config
 import server/http
 import server/saved_state { Database }
@@ -16,6 +17,17 @@ import ./state { database }
 // A route's only change is the one that its claims describe.
 claim before Database.write(_, _, _, _) inside http.run_route { Database.write never called }
 claim never uses Database.change except [Database.write]
+
+// No route reads a write's query or a DELETE's body, so nothing is written if either says anything.
+claim before Database.write(_, request, _, _) inside http.run_route {
+  url.parse_query(request.target().cut('?').1 else "").is_empty()
+}
+
+claim before Database.write(_, request, _, _) inside http.run_route {
+  if request.method == "DELETE" {
+    every byte in request.any_sent().body() { byte is '{' | '}' or byte.is_space() }
+  }
+}
 
 fn add_routes(edit router: http.Router<Text>) {
   product.add_routes(edit router)

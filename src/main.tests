@@ -1199,6 +1199,81 @@ test "a write that's refused for its query leaves its key unused, and a read ign
   })
 }
 
+data Write { method: Text, path: Text, body: Text = "" }
+
+fn Write.send(self, client: TestClient) -> Reply { client.call(@method, @path, @body) }
+
+// Sets up an account, and returns a write for each route. Sent in order, each changes something.
+fn every_write() -> List<Write> {
+  sign_up("ann", "acme", "visa")
+  granted = extend("ann", `{"active_days":1}`).text_at("id")
+  expect cut("ann", "domain").status() == 200
+  [
+    ("POST", "/accounts", `{"id":"bo"}`),
+    ("POST", "/accounts/ann/labels", `{"payment":"amex"}`),
+    ("POST", "/accounts/ann/activity", `{"day":"2027-03-01"}`),
+    ("POST", "/accounts/ann/cuts", `{"link":"payment"}`),
+    ("POST", "/accounts/ann/cuts/remove", `{"link":"payment","label":"visa"}`),
+    ("DELETE", "/accounts/ann/cuts/domain", ""),
+    ("POST", "/accounts/ann/extensions", `{"calendar_days":7}`),
+    ("DELETE", "/accounts/ann/extensions/{granted}"[..], ""),
+    ("POST", "/public-domains", `{"domain":"mail"}`),
+    ("POST", "/public-domains/remove", `{"domain":"mail"}`),
+    ("POST", "/public-payments", `{"payment":"agency"}`),
+    ("POST", "/public-payments/remove", `{"payment":"agency"}`),
+  ].map(((method, path, body)) => Write { method, path, body })
+}
+
+fn all_that_sales_see() -> List<Text> {
+  paths = ["/groups", "/accounts/ann/group", "/public-domains", "/public-payments"]
+  paths.map(path => sam().get(path).body)
+}
+
+type FieldName = x | id | domain | payment | day | link | label | active_days | from | limit
+type Extra = named(FieldName) | other(Text)
+
+// The write, with one thing more in each of the places where it could go.
+fn Write.with_extra(self, name: Str, value: Str) -> List<Write> {
+  query = "{name.percent_encode()}={value.percent_encode()}"
+  var writes: List<Write> = [Write { ..self, path: "{@path}?{query}" }]
+  if @method == "DELETE" {
+    writes.push(Write { ..self, body: json.object().put(name, value).finish() })
+    writes.push(Write { ..self, body: query })
+  } else {
+    field = json.object().put("other_{name}", value).finish()
+    writes.push(Write { ..self, body: "{@body.trim_suffix("}")},{field[1..]}" })
+  }
+
+  writes
+}
+
+test "a write that's sent anything it can't use is refused, changes nothing and keeps its key" (
+  extra: Extra,
+  value: Text,
+) {
+  set_time_limit(120s)
+  name = match extra {
+    :named(field) => "{field.name}"
+    :other(text) => text
+  }
+
+  with_server(() => {
+    for at, write in every_write() {
+      before = all_that_sales_see()
+      keyed = sam().with_header("idempotency-key", "key-{at}")
+      for mistaken in write.with_extra(name, value) {
+        expect mistaken.send(keyed).status() == 400
+        expect mistaken.send(anonymous()).status() == 401
+        expect mistaken.send(app()).status() == if at < 3 { 400 } else { 403 }
+      }
+
+      expect all_that_sales_see() == before
+      expect write.send(keyed).status() is 200 | 201 | 204
+      expect all_that_sales_see() != before
+    }
+  })
+}
+
 // One history on the server. Its ids and labels begin with `prefix`, so that one server can hold
 // two that have nothing in common. It keeps the extensions' paths and the cuts that stand.
 type World {
