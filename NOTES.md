@@ -16,8 +16,10 @@ None.
 10. A label that was acknowledged is never lost, and nothing that the product sends removes one or undoes a cut.
 11. When sales give us 7 calendar days, we get 7 more than we had, and none of them is already past. Only December 31, 9999 stops them short.
 12. Calendar days never change how many active days we've used or have left.
+13. A write never does something other than what I asked. If it can't use part of my query or body, it's refused and changes nothing.
 
 ## Other rules
+- A `?` with no parameter after it isn't a query. A `DELETE`'s `{}` may have white space in or around it, but a body of only white space isn't empty. A refusal names just the first parameter or field that wasn't taken.
 - Labels are compared byte for byte. A domain never matches a payment method, even if they're spelled alike, and a mark on one does nothing to the other.
 - An account may gain any number of labels of each kind, whatever the state of its trial. It keeps the earlier ones, so a card that's been replaced still links. The owner accepts that with enough of them its trial can't be read, at the size that README.md gives.
 - Sending a label that the account was already given, at sign-up or since, changes nothing: it keeps its date and its place, and stays cut if it was cut. A new label that comes with it is still added.

@@ -85,6 +85,7 @@ Only sales staff may call the rest.
 - An extension has `id`, `active_days`, `calendar_days`, `deadline`, `reason`, `by` and `at`, with null for what it didn't give. If it gave calendar days, its `deadline` is the date to which they move the trial, which is December 31, 9999 at the latest. That date can change if an earlier extension is withdrawn, or the group changes.
 - Lists of groups, accounts and public labels come in pages. Pass `?limit=` (50 by default, up to 200), and a reply's `next` as `?from=`.
 - An error is `{"error": CODE, "message": TEXT}`. `GET /healthz` needs no token.
+- A write takes only the fields that are listed, and only in its body. An unknown field or any query parameter gets 400, and so does a `DELETE` with a body, unless that's empty or `{}`. The message says what wasn't taken. Nothing changes, an idempotency key isn't used up, and 401 and 403 come first. A read ignores parameters that it doesn't know.
 - To retry a write safely, send the same `Idempotency-Key` header each time, within a day. Without one, a repeated extension is granted twice. Only memory limits the number of keys: each takes a few hundred bytes for that day, and once they fill it, writes with a new key get 507.
 - A report of use that may be retried should name its `day`, and then needs no key. Otherwise it counts for the day on which it arrives, which may be the next one.
 - An id is up to 128 letters, digits and `- _ . @ +`, and can't begin with a dot. A label is up to 512 bytes, and a reason up to 500. An account may have 100 extensions, each of up to 3,650 days.
@@ -109,6 +110,7 @@ Only sales staff may call the rest.
 - Adding labels to an account that exists stores each new one, uncut and with today's date, and changes nothing else. One that the account was already given keeps its date, and its cut if it has one.
 - Marking a label as public, or removing its mark, changes that one mark and nothing else: no account, no cut, and no mark of the other kind. Marking it again keeps the first mark.
 - No route, including any that's added later, makes more than one change.
+- No route, including any that's added later, makes a change for a request that has a query parameter, or for a `DELETE` whose body has more in it than braces and white space.
 - No route, including any that's added later, removes a sign-up, changes its start or its terms, forgets a day of use, or loses a label or the record of a cut that stands. None gives an account the same label twice, or changes an added label's date or place. None takes more than one extension from an account at a time.
 - Only a caller with the role of sales can grant or withdraw an extension, cut or restore a link, or say which domains and payment methods are public.
 
@@ -117,12 +119,13 @@ The rules in the last two lines are also checked on every change.
 **Where the proofs stop:**
 - They take the store's word for its tables, its indexes and its saving, and that each new id sorts after the earlier ones, which is what puts grants in order.
 - They say nothing of a request that panics, never ends, or runs out of memory or time. So a very large group's trial may be unreadable, and a grant of calendar days to it may be refused (see "Running it").
-- They begin once the request has been read and its caller is known, and end at the stored change or the trial that's worked out. They don't cover the reply, except that a change never returns an error status that would undo it.
+- Apart from the one about queries and bodies, they begin once the request has been read and its caller is known. They end at the stored change or the trial that's worked out. They don't cover the reply, except that a change never returns an error status that would undo it.
 - The proofs about cuts and late labels are for one link at a time, for data that began empty, and for the kinds of write that exist today. They give both histories the same days of use, so they don't make up for a day on which a mistaken link kept someone out.
 - Those about adding, cutting and restoring a label take it that no account has a label stored twice. That's proved of empty data, and of every change to data in which it holds.
 
 **Only tested:**
 - That requests are read correctly, and that replies have the right status and show what the proved code found, for the right account and day. Generated histories are run on the server against a plain model, against a world in which none of the cut links existed, and against one in which the labels came at sign-up.
+- That a `POST` with an unknown field is refused. Also that a refusal of a field, a query or a body is a 400 that says what wasn't taken, comes after 401 and 403, and leaves its idempotency key unused.
 - That sales are shown all of an account's labels and cuts, with their dates, in order of arrival.
 - That the reply to a grant, and each extension that sales are shown, has the date that was worked out for it, and that a keyed retry gets the same one.
 - That a token gets the right role, and that only sales can see groups. Also settings, paging and the list of groups.

@@ -1199,6 +1199,34 @@ test "a write that's refused for its query leaves its key unused, and a read ign
   })
 }
 
+test "a refusal says what wasn't taken, and a query or a body that says nothing is let through" {
+  with_server(() => {
+    sign_up("ann", "acme")
+    path = "/accounts/ann/cuts/domain"
+    no_query = "a write takes no query parameters"
+    no_body = "a DELETE takes no body, other than \{}"
+    for (query, body, message) in [
+      ("?label=acme&x=1", "", "label: {no_query}"),
+      ("?&dry+run", "", "dry run: {no_query}"),
+      ("", `{"label":null,"x":1}`, "label: {no_body}"),
+    ] {
+      refused = sam().call("DELETE", "{path}{query}", body)
+      expect refused.status() == 400 and refused.text_at("error") == "unknown_name"
+      expect refused.text_at("message") == message
+    }
+
+    for body in ["acme", "null", "[]", " ", `{}{}`] {
+      refused = sam().call("DELETE", path, body)
+      expect refused.status() == 400 and refused.text_at("message") == no_body
+    }
+
+    for (query, body) in [("?", ""), ("?&", ""), ("", " \{ }\n")] {
+      expect cut("ann", "domain").status() == 200
+      expect sam().call("DELETE", "{path}{query}", body, :text).status() == 204
+    }
+  })
+}
+
 data Write { method: Text, path: Text, body: Text = "" }
 
 fn Write.send(self, client: TestClient) -> Reply { client.call(@method, @path, @body) }

@@ -9,6 +9,7 @@ import server/verbs { Verbs }
 import ./account { AccountId, BadDay, Label, Terms }
 import ./groups
 import ./history { is_saved_with, outcome }
+import ./leftovers { NothingElse }
 import ./state { database }
 import ./views { TrialView }
 
@@ -22,7 +23,7 @@ pub fn add_routes(edit router: http.Router<Text>) {
 data SignUp is Json { id: AccountId, domain: Label?, payment: Label? }
 data SignedUp is Json { id: Text, signed_up: Date }
 
-fn sign_up(caller: SignedIn<Text>, request: Request, new: SignUp) -> Response {
+fn sign_up(caller: SignedIn<Text>, request: Request, _: NothingElse, new: SignUp) -> Response {
   claim if succeeds { Database.write returned _ } else { Database.write called }
 
   terms: Terms = settings.Given<Terms>.get()
@@ -42,7 +43,13 @@ fn sign_up(caller: SignedIn<Text>, request: Request, new: SignUp) -> Response {
 
 data NewLabels is Json { domain: Label?, payment: Label? }
 
-fn add_labels(caller: SignedIn<Text>, request: Request, id: Str, new: NewLabels) -> Response {
+fn add_labels(
+  caller: SignedIn<Text>,
+  request: Request,
+  _: NothingElse,
+  id: Str,
+  new: NewLabels,
+) -> Response {
   claim if succeeds {
     Database.write returned _
   } else {
@@ -68,7 +75,13 @@ fn add_labels(caller: SignedIn<Text>, request: Request, id: Str, new: NewLabels)
 
 data Activity is Json { day: Date? }  // A report that's late says which day it's for.
 
-fn report_use(caller: SignedIn<Text>, request: Request, id: Str, activity: Activity) -> Response {
+fn report_use(
+  caller: SignedIn<Text>,
+  request: Request,
+  _: NothingElse,
+  id: Str,
+  activity: Activity,
+) -> Response {
   claim if succeeds { Database.write returned _ } else { Database.write called }
 
   database.write(request, caller, (state, tx) => {

@@ -8,6 +8,7 @@ import server/verbs { Verbs }
 import ./account { Days, Extension, Label, LabelKind, Reason, max_days }
 import ./groups
 import ./history { is_saved_with, outcome }
+import ./leftovers { NothingElse }
 import ./state { database, Marking, State }
 import ./views { GroupView, PageSize, TrialView, usual_page_size }
 
@@ -64,7 +65,7 @@ fn show_group(_: Staff<Text>, request: Request, id: Str, wanted: WantedMembers) 
 data NewCut is Json { link: LabelKind, label: Label?, reason: Reason = "" }
 data Sides is Json { groups: List<GroupView> }
 
-fn cut_link(caller: Staff<Text>, request: Request, id: Str, new: NewCut) -> Sides {
+fn cut_link(caller: Staff<Text>, request: Request, _: NothingElse, id: Str, new: NewCut) -> Sides {
   claim if succeeds { Database.write returned _ } else { Database.write called }
 
   _ = database.write(request, caller, (state, tx) => {
@@ -102,7 +103,13 @@ fn cut_link(caller: Staff<Text>, request: Request, id: Str, new: NewCut) -> Side
 
 data NamedCut is Json { link: LabelKind, label: Label }
 
-fn remove_cut(caller: Staff<Text>, request: Request, id: Str, named: NamedCut) -> Response {
+fn remove_cut(
+  caller: Staff<Text>,
+  request: Request,
+  _: NothingElse,
+  id: Str,
+  named: NamedCut,
+) -> Response {
   claim if succeeds { Database.write returned _ } else { Database.write called }
 
   database.write(request, caller, (state, _) => {
@@ -115,7 +122,13 @@ fn remove_cut(caller: Staff<Text>, request: Request, id: Str, named: NamedCut) -
 }
 
 // Restores only the label that came with the sign-up.
-fn restore_link(caller: Staff<Text>, request: Request, id: Str, link: LabelKind) -> Response {
+fn restore_link(
+  caller: Staff<Text>,
+  request: Request,
+  _: NothingElse,
+  id: Str,
+  link: LabelKind,
+) -> Response {
   claim if succeeds { Database.write returned _ } else { Database.write called }
 
   database.write(request, caller, (state, _) => {
@@ -134,7 +147,13 @@ data NewExtension is Json {
   reason: Reason = "",
 }
 
-fn grant_extension(caller: Staff<Text>, request: Request, id: Str, new: NewExtension) -> Response {
+fn grant_extension(
+  caller: Staff<Text>,
+  request: Request,
+  _: NothingElse,
+  id: Str,
+  new: NewExtension,
+) -> Response {
   claim if succeeds {
     Database.write returned _
   } else {
@@ -208,6 +227,7 @@ fn deadline_to_tell(state: State, id: Str, extension: Extension) -> Date? {
 fn withdraw_extension(
   caller: Staff<Text>,
   request: Request,
+  _: NothingElse,
   id: Str,
   extension_id: Str,
 ) -> Response {
@@ -239,7 +259,12 @@ fn list_public_domains(_: Staff<Text>, request: Request, wanted: Wanted) -> Publ
 // A label goes in the body, since it may have characters that a URL would change.
 data Domain is Json { domain: Label }
 
-fn mark_public_domain(caller: Staff<Text>, request: Request, given: Domain) -> Response {
+fn mark_public_domain(
+  caller: Staff<Text>,
+  request: Request,
+  _: NothingElse,
+  given: Domain,
+) -> Response {
   claim if succeeds { Database.write returned _ } else { Database.write called }
 
   database.write(request, caller, (state, tx) => {
@@ -254,7 +279,12 @@ fn mark_public_domain(caller: Staff<Text>, request: Request, given: Domain) -> R
   })
 }
 
-fn unmark_public_domain(caller: Staff<Text>, request: Request, given: Domain) -> Response {
+fn unmark_public_domain(
+  caller: Staff<Text>,
+  request: Request,
+  _: NothingElse,
+  given: Domain,
+) -> Response {
   claim if succeeds { Database.write returned _ } else { Database.write called }
 
   database.write(request, caller, (state, _) => {
@@ -282,7 +312,12 @@ fn list_public_payments(_: Staff<Text>, request: Request, wanted: Wanted) -> Pub
 
 data Payment is Json { payment: Label }
 
-fn mark_public_payment(caller: Staff<Text>, request: Request, given: Payment) -> Response {
+fn mark_public_payment(
+  caller: Staff<Text>,
+  request: Request,
+  _: NothingElse,
+  given: Payment,
+) -> Response {
   claim if succeeds { Database.write returned _ } else { Database.write called }
 
   database.write(request, caller, (state, tx) => {
@@ -297,7 +332,12 @@ fn mark_public_payment(caller: Staff<Text>, request: Request, given: Payment) ->
   })
 }
 
-fn unmark_public_payment(caller: Staff<Text>, request: Request, given: Payment) -> Response {
+fn unmark_public_payment(
+  caller: Staff<Text>,
+  request: Request,
+  _: NothingElse,
+  given: Payment,
+) -> Response {
   claim if succeeds { Database.write returned _ } else { Database.write called }
 
   database.write(request, caller, (state, _) => {
