@@ -485,6 +485,29 @@ test "each group is listed once, under its first sign-up" {
   })
 }
 
+// Each page of the list, as in "ann 1, bo 2".
+fn pages_of_groups(limit: Int) -> List<Text> {
+  var pages = List<Text>(), from = ""
+  loop {
+    page = sam().get("/groups?limit={limit}&from={from}")
+    listed = json.decode<List<model.Listed>>(page.json_at("groups"))
+    pages.push(listed.map(group => "{group.first_account} {group.size}").join(", "))
+    if page.json_at("next") == "null" { return pages }
+    from = page.text_at("next")
+  }
+}
+
+test "a group whose first two accounts share no label is listed once, until a cut parts them" {
+  with_default_terms(() => {
+    for (id, domain) in [("m", "x"), ("z", "y"), ("a", "x"), ("b", "y")] { sign_up(id, domain) }
+    sign_up("k")
+    for id in ["a", "b"] { add(id, payment: "c") }
+    expect pages_of_groups(1) == ["k 1", "m 4"]
+    expect cut_label("b", "payment", "c").status() == 200
+    expect pages_of_groups(1) == ["k 1", "m 2", "z 2"]
+  })
+}
+
 fn payment_body(label: Str) -> Text { json.object().put("payment", label).finish() }
 fn mark_payment(label: Str) -> Reply { sam().post("/public-payments", payment_body(label)) }
 

@@ -7,14 +7,15 @@ import web
 const product_token: Literal = "the-token-of-the-product"
 const sales_token: Literal = "the-token-of-sam-in-sales"
 
-// Starts the server, and waits until it says that it's ready.
-pub fn start() -> exec.Child {
+// Starts the server on the data in that folder, and waits until it says that it's ready.
+pub fn start(folder: Setting = "data") -> exec.Child {
   program = settings.program("PROGRAM") else panic("PROGRAM isn't set")
   options = exec.Start {
     output: :pipe,
     error: :discard,
     overrides: exec.any_environment(),
     settings: [
+      exec.EnvVar { name: "DATA", value: folder },
       exec.EnvVar { name: "PRODUCT_TOKENS", value: "app:{product_token}" },
       exec.EnvVar { name: "SALES_TOKENS", value: "sam:{sales_token}" },
     ],
