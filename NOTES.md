@@ -1,7 +1,7 @@
 # Notes
 
 ## Open questions
-None.
+1. Is it enough that the list of groups is in proportion to the accounts and labels for every shape that was tried? It can't be promised of all shapes while no group is stored, since each page has to find out afresh whether an account has an earlier colleague, and a group could be built to hide that one. For now nothing is stored. At worst a page takes a few times as long as reading every group once.
 
 ## What must always hold
 1. Customers who share a company domain that isn't public or a payment method that isn't public, directly or through others, have one trial, and nobody else is in it.
@@ -17,6 +17,7 @@ None.
 11. When sales give us 7 calendar days, we get 7 more than we had, and none of them is already past. Only December 31, 9999 stops them short.
 12. Calendar days never change how many active days we've used or have left.
 13. A write never does something other than what I asked. If it can't use part of my query or body, it's refused and changes nothing.
+14. The list of groups shows every group once, with the size and the trial that its own page shows.
 
 ## Other rules
 - A `?` with no parameter after it isn't a query. A `DELETE`'s `{}` may have white space in or around it, but a body of only white space isn't empty. A refusal names just the first parameter or field that wasn't taken.

@@ -26,6 +26,8 @@ Marking the shared label as public ends both at once.
 
 **For an account with 1,000 labels,** each of the longest, adding one takes about 1 ms, and reading its trial about 5 ms. Adding takes no longer with more, but a read goes through all of the group's labels. It takes about 60 ms at 20,000 and 500 ms at 150,000. At 250,000 it fails as above, and no single mark or cut ends that.
 
+**The whole list of groups takes time roughly in proportion to the accounts and their labels.** At the default page size, 70,000 accounts take 1 to 2 seconds, whether they're all alone or 20,000 of them share a domain. So do 100,000 in groups of 5 or of 50. Where those 20,000 are joined only by long chains of labels, it takes up to 7 seconds. The page that shows a large group takes two or three times as long as reading its trial.
+
 **A grant of `calendar_days` goes through the whole group too,** to find the date for its reply, and other writes wait for it. It takes as long as a read. Where reads fail, it gets 413 and grants nothing, but a `deadline` or `active_days` can still be granted.
 
 Ann and Bo sign up with the same card, and Bo inherits the day that Ann has used. Then sales cut the link, and give Bo five more days:
@@ -103,6 +105,7 @@ Only sales staff may call the rest.
 - While a link stands cut, every account has exactly the trial that it would have had if that account had never been given that label, however often it was sent. That holds after any history of sign-ups, added labels, use, late reports, grants, withdrawals, cuts, restored links, and marks made or removed on domains and payment methods (src/history.stet).
 - If an account signs up with no card and adds one later, every account has the group and the trial that it would have had if the card had come with the sign-up. The same goes for a domain. That holds after any such history, unless the link stands cut, or would have if the label had come with the sign-up.
 - The groups that are found for a cut are those at its two ends, and nobody is in both.
+- The list of groups passes over an account only if someone in its group signed up earlier. Otherwise it takes that account's whole group, with the trial that its own page has. Going through the accounts a page at a time, and making the rows, is only tested.
 
 **Proved, about writes:**
 - Each of today's routes makes just the change that was asked for, and doesn't then discard it. Use is recorded whatever the state of the trial, a grant gets a new id, a withdrawal takes only the extension that's named, and cutting or restoring a link touches only that label and its cut.
@@ -128,7 +131,8 @@ The rules in the last two lines are also checked on every change.
 - That a `POST` with an unknown field is refused. Also that a refusal of a field, a query or a body is a 400 that says what wasn't taken, comes after 401 and 403, and leaves its idempotency key unused.
 - That sales are shown all of an account's labels and cuts, with their dates, in order of arrival.
 - That the reply to a grant, and each extension that sales are shown, has the date that was worked out for it, and that a keyed retry gets the same one.
-- That a token gets the right role, and that only sales can see groups. Also settings, paging and the list of groups.
+- That a token gets the right role, and that only sales can see groups. Also settings and paging.
 - That acknowledged writes survive crashes, power cuts and callers who act at the same time.
 - That no series of requests causes a panic.
 - Size. Reading a trial takes time and memory in proportion to its group's accounts and labels (see "Running it"), and a script tries 20,000 accounts on one domain, with a grant of calendar days, and as many on one card. Another gives one account 20,000 cards, and a third checks that 110,000 reports from one customer don't get the next one refused.
+- The speed of the list of groups. A script times it for seven shapes of group in three orders of id, and slow/long_lists.stet for 70,000 and 100,000 accounts.

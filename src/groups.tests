@@ -1,5 +1,6 @@
+import random
 import time { Date }
-import ./account { Label, Terms }
+import ./account { Label, LabelKind, Terms }
 import ./state { Marking }
 
 fn sign_up(edit state: State, id: Str, domain: Label?, payment: Label?) {
@@ -93,4 +94,62 @@ test "a sign-up's label that was cut stays cut when it's sent again" {
   expect state.cut_link("bo", :payment, none, "", "sam", Moment.epoch())
   add(edit state, "bo", none, "visa")
   expect members(state, "bo") == "bo"
+}
+
+// Up to 40 accounts, whose ids have nothing to do with their order. Some labels are added, cut or
+// public, and some accounts and labels have more of each other than one step of a search reads.
+fn drawn_state(seed: u64) -> State {
+  var rng = random.new(seed), state = State()
+  var ids = List.filled_by(rng.between(1, 40), n => "{n}")
+  rng.shuffle(edit ids)
+  labels = rng.between(1, 60)
+  for id in ids {
+    domain: Label? = if rng.chance(0.6) { "{rng.below(labels)}" } else { none }
+    sign_up(edit state, id, domain, if rng.chance(0.3) { "{rng.below(labels)}" } else { none })
+  }
+
+  holders = rng.between(1, ids.size)
+  for _ in 0..rng.below(60) {
+    id = "{rng.below(holders)}"
+    label: Label = "{rng.below(labels)}"
+    kind = LabelKind.all[rng.below(2)]
+    if kind is :domain {
+      add(edit state, id, label, none)
+    } else {
+      add(edit state, id, none, label)
+    }
+
+    match rng.below(12) {
+      0 => state.mark_public(kind, label, Marking { by: "sam", at: Moment.epoch() })
+      1 | 2 => _ = state.cut_link(id, kind, label, "", "sam", Moment.epoch())
+      3 => _ = state.cut_link(id, kind, none, "", "sam", Moment.epoch())
+      else => {}
+    }
+  }
+
+  state
+}
+
+fn is_first(state: State, id: Str) -> Bool { members(state, id).split(' ').first() == id }
+
+// One that was missed would leave the list right, but slow.
+test "a search with steps to spare finds an earlier colleague whenever there is one" (seed: u64) {
+  state = drawn_state(seed)
+  for id in state.accounts.all().keys() {
+    var lister = Lister { state, joined_later: Set(), steps_left: 10_000 }
+    expect lister.finds_earlier(id) == not is_first(state, id)
+  }
+}
+
+test "a page has just the groups that its accounts began, whenever it runs out of steps" (
+  seed: u64,
+  skipped: u8,
+  steps_left: u8,
+) {
+  state = drawn_state(seed)
+  ids = state.accounts.all().keys()
+  var lister = Lister { state, joined_later: Set(), steps_left }
+  for id in ids[skipped % ids.size..] {
+    expect lister.group_begun_by(id) == if is_first(state, id) { group_of(state, id) } else { none }
+  }
 }

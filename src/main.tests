@@ -1472,6 +1472,7 @@ test "the server agrees with a plain model" (first_labels: [Labels; 3], rest: Ac
 
     expect json.decode<List<model.Listed>>(sam().get("/groups").json_at("groups"))
       == expected.listed()
+    expect pages_of_groups(1) == expected.listed().map(each => "{each.first_account} {each.size}")
     for kind in Kind.all {
       marks = json.parse(sam().get("/public-{kind.name}s").body)
       expect marks.at("{kind.name}s").items().map(mark => mark.at(kind.name).text())

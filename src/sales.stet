@@ -38,12 +38,9 @@ Groups is Json { writes_null = true }
 fn list_groups(_: Staff<Text>, request: Request, wanted: Wanted) -> Groups {
   today = time.date(Clock.now())
   database.read(request, state => {
-    var joined_later = Set<Text>()  // so that a group isn't found again for each of its members
+    var lister = groups.Lister(state)
     page = state.accounts.all().page(wanted.from, wanted.limit, (id, _) => {
-      if joined_later.has(id) { return none }
-      group = groups.group_of(state, id) else panic("a listed account exists")
-      for member in group.members[1..] { joined_later.add(member.id) }
-      if group.members[0].id != id { return none }
+      group = try lister.group_begun_by(id)
       trial = views.trial_view(group.trial, today)
       GroupSummary { first_account: id, size: group.members.size, trial }
     })

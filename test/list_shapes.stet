@@ -13,7 +13,7 @@ const linked = 3_000
 const alone = 3_000
 const page_size = 10
 
-type Shape = one_domain | middling | chain | star | comb | tangle
+type Shape = one_domain | middling | chain | star | comb | tangle | fringe
 type Order = ascending | descending | shuffled  // of the linked accounts' ids, as they sign up
 
 // The labels of the nth of the linked accounts to sign up.
@@ -26,6 +26,13 @@ fn labels_in(shape: Shape, n: Int, edit rng: random.Rng) -> (Text, Text) {
     // The earliest accounts are joined only by the latest, who share a domain with many others.
     :comb => (if n < 300 { "firm-{n}" } else { "mail" }, "card-{min(n, linked - 1 - n)}")
     :tangle => ("firm-{rng.below(linked / 4)}", "card-{rng.below(linked / 4)}")
+    // The 100 earliest accounts are each at the far end of a chain of 10 that hangs from a tangle.
+    :fringe => {
+      (chain, place) = (n % 100, n / 100)
+      if place >= 10 { return labels_in(:tangle, n, edit rng) }
+      firm = if place == 9 { "firm-{chain}" } else { "firm-{chain}-{(place + 1) / 2}" }
+      (firm, "card-{chain}-{place / 2}")
+    }
   }
 }
 
