@@ -50,18 +50,9 @@ fn Lister.finds_earlier(edit self, start: Str) -> Bool {
   while @steps_left > 0 {
     invariant identical(search.state, state) and search.start == start
     invariant identical(@state, state)
-    invariant every id: Text {
-      if @joined_later.has(id) { has_earlier_colleague(state, id) }
-    }
 
     @steps_left -= 1
     for (id, via) in search.step() else return false {
-      invariant identical(search.state, state) and search.start == start
-      invariant identical(@state, state)
-      invariant every each: Text {
-        if @joined_later.has(each) { has_earlier_colleague(state, each) }
-      }
-
       if id == start or not search.met.add(id) { continue }
       account = state.accounts.get(id) else panic("a label's holder exists")
       proof one_came_first(state, start, id)

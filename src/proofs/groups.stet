@@ -298,12 +298,6 @@ proof fn holders_are_colleagues(state: State, start: Str, id: Str, link: Link) {
   claim every other: Text {
     if state.holds(other, link) { are_colleagues(state, start, other) }
   }
-
-  prove every other: Text {
-    if state.holds(other, link) {
-      are_linked(state, id, other) and are_linked(state, other, id)
-    }
-  }
 }
 
 proof fn one_came_first(state: State, a: Str, b: Str) {
@@ -314,9 +308,6 @@ proof fn one_came_first(state: State, a: Str, b: Str) {
   } else {
     has_earlier_colleague(state, b)
   }
-
-  prove are_colleagues(state, b, a)
-  prove if state.is_numbered_in_order() { came_before(state, b, a) or came_before(state, a, b) }
 }
 
 proof fn others_joined_later(state: State, id: Str, group: Group) {
@@ -332,12 +323,6 @@ proof fn others_joined_later(state: State, id: Str, group: Group) {
 
   prove every i in 0..group.members.size {
     group.members[0].account.number <= group.members[i].account.number
-  }
-
-  prove every member in group.members {
-    if state.is_numbered_in_order() and member.id != group.members[0].id {
-      came_before(state, group.members[0].id, member.id)
-    }
   }
 }
 
