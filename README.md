@@ -20,15 +20,17 @@ Accounts that share a company domain or a payment method form a group, even thro
 
 Groups have no size limit and no cache, and each read of a trial goes through the whole group. On four cores, with the longest labels:
 - **At 20,000 accounts, reads are slow.** Each takes 50 to 140 ms, and 100 at once hold up other customers' reads for 1 to 4 seconds.
-- **At 120,000, they fail** with 507, and so does a page of `GET /groups` that reaches the group. A cut in it is saved, but answers 500.
+- **Up to 50,000 is safe,** if each has one domain and one card. Reads and grants work, and take up to half a second.
+- **Beyond that, a grant of `calendar_days` may be refused,** with 422 `over_cpu` or 413 `over_memory`. A refused grant grants nothing, and may come before reads fail: 422 has been seen at 100,000, where they still worked.
+- **By 110,000, reads fail** with 507, and so does a page of `GET /groups` that reaches the group. A cut in it is saved, but answers 500.
 
-Marking the shared label as public ends both at once.
+Marking the shared label as public ends all of that at once. Once a group is too large to read, get the label to mark from the product, as you do before launch.
 
 **For an account with 1,000 labels,** each of the longest, adding one takes about 1 ms, and reading its trial about 5 ms. Adding takes no longer with more, but a read goes through all of the group's labels. It takes about 60 ms at 20,000 and 500 ms at 150,000. At 250,000 it fails as above, and no single mark or cut ends that.
 
 **The whole list of groups takes time roughly in proportion to the accounts and their labels.** At the default page size, 70,000 accounts take 1 to 2 seconds, whether they're all alone or 20,000 of them share a domain. So do 100,000 in groups of 5 or of 50. Where those 20,000 are joined only by long chains of labels, it takes up to 7 seconds. The page that shows a large group takes two or three times as long as reading its trial.
 
-**A grant of `calendar_days` goes through the whole group too,** to find the date for its reply, and other writes wait for it. It takes as long as a read. Where reads fail, it gets 413 and grants nothing, but a `deadline` or `active_days` can still be granted.
+**A grant of `calendar_days` goes through the whole group too,** to find the date for its reply, and other writes wait for it. It takes as long as a read. Where the group is too large for it, a `deadline` or `active_days` can still be granted.
 
 Ann and Bo sign up with the same card, and Bo inherits the day that Ann has used. Then sales cut the link, and give Bo five more days:
 
@@ -49,6 +51,8 @@ Ann and Bo sign up with the same card, and Bo inherits the day that Ann has used
     sam /accounts/bo/extensions --json '{"calendar_days": 7, "reason": "asked for another week"}'
 
 That moves the whole group's deadline 7 days later. If the trial has expired, today is the first of the 7. It adds no active days, so if they're short of those too, send `{"calendar_days": 7, "active_days": 7}`.
+
+**A date that a customer was told may move earlier,** since calendar days are counted again when the group or its extensions change. After a cut, look at both sides' deadlines in its reply, and grant again if need be.
 
 ## Routes
 
@@ -88,7 +92,7 @@ Only sales staff may call the rest.
 - Lists of groups, accounts and public labels come in pages. Pass `?limit=` (50 by default, up to 200), and a reply's `next` as `?from=`.
 - An error is `{"error": CODE, "message": TEXT}`. `GET /healthz` needs no token.
 - A write takes only the fields that are listed, and only in its body. An unknown field or any query parameter gets 400, and so does a `DELETE` with a body, unless that's empty or `{}`. The message says what wasn't taken. Nothing changes, an idempotency key isn't used up, and 401 and 403 come first. A read ignores parameters that it doesn't know.
-- To retry a write safely, send the same `Idempotency-Key` header each time, within a day. Without one, a repeated extension is granted twice. Only memory limits the number of keys: each takes a few hundred bytes for that day, and once they fill it, writes with a new key get 507.
+- To retry a write safely, send the same `Idempotency-Key` header each time, within a day. A key lasts a day by the server's clock, so setting that forward ends it sooner. Without one, a repeated extension is granted twice. Only memory limits the number of keys: each takes a few hundred bytes for that day, and once they fill it, writes with a new key get 507.
 - A report of use that may be retried should name its `day`, and then needs no key. Otherwise it counts for the day on which it arrives, which may be the next one.
 - An id is up to 128 letters, digits and `- _ . @ +`, and can't begin with a dot. A label is up to 512 bytes, and a reason up to 500. An account may have 100 extensions, each of up to 3,650 days.
 
@@ -105,7 +109,7 @@ Only sales staff may call the rest.
 - While a link stands cut, every account has exactly the trial that it would have had if that account had never been given that label, however often it was sent. That holds after any history of sign-ups, added labels, use, late reports, grants, withdrawals, cuts, restored links, and marks made or removed on domains and payment methods (src/history.stet).
 - If an account signs up with no card and adds one later, every account has the group and the trial that it would have had if the card had come with the sign-up. The same goes for a domain. That holds after any such history, unless the link stands cut, or would have if the label had come with the sign-up.
 - The groups that are found for a cut are those at its two ends, and nobody is in both.
-- The list of groups passes over an account only if someone in its group signed up earlier. Otherwise it takes that account's whole group, with the trial that its own page has. Going through the accounts a page at a time, and making the rows, is only tested.
+- The list of groups takes a group at its first sign-up and at no other account, with the same accounts and trial that are found for its own page. Going through the accounts a page at a time, and making the rows, is only tested.
 
 **Proved, about writes:**
 - Each of today's routes makes just the change that was asked for, and doesn't then discard it. Use is recorded whatever the state of the trial, a grant gets a new id, a withdrawal takes only the extension that's named, and cutting or restoring a link touches only that label and its cut.
