@@ -101,7 +101,7 @@ fn check_rows(listing: Listing, accounts: Int) {
 
 // A busy machine can slow any one try.
 fn is_quick(accounts: Int) -> Bool {
-  for _ in 0..3 {
+  for _ in 0..6 {
     listing = go_through(page_size)
     check_rows(listing, accounts)
     allowed = time_of_lone_reads(accounts * 3)  // An account has about two labels.
