@@ -28,7 +28,7 @@ Marking the shared label as public ends all of that at once. Once a group is too
 
 **For an account with 1,000 labels,** each of the longest, adding one takes about 1 ms, and reading its trial about 5 ms. Adding takes no longer with more, but a read goes through all of the group's labels. It takes about 60 ms at 20,000 and 500 ms at 150,000. At 250,000 it fails as above, and no single mark or cut ends that.
 
-**The whole list of groups takes time roughly in proportion to the accounts and their labels,** for every shape of group that was tried (see NOTES.md). At the default page size, 70,000 accounts take 1 to 2 seconds, whether they're all alone or 20,000 of them share a domain. So do 100,000 in groups of 5 or of 50. Where those 20,000 are joined only by long chains of labels, it takes up to 7 seconds. The page that shows a large group takes two or three times as long as reading its trial.
+**The whole list of groups takes time roughly in proportion to the accounts and their labels,** for every shape of group that was tried. Since groups aren't stored, that isn't promised of every shape. At the default page size, 70,000 accounts take 1 to 2 seconds, whether they're all alone or 20,000 of them share a domain. So do 100,000 in groups of 5 or of 50. Where those 20,000 are joined only by long chains of labels, it takes up to 7 seconds. The page that shows a large group takes two or three times as long as reading its trial.
 
 **A grant of `calendar_days` goes through the whole group too,** to find the date for its reply, and other writes wait for it. It takes as long as a read. Where the group is too large for it, a `deadline` or `active_days` can still be granted.
 

@@ -1,4 +1,4 @@
-// The proofs of rules 5, 9, 11 and 12: a cut leaves everyone the trial that they'd have had without
+// The proofs of rules 4, 5 and 7: a cut leaves everyone the trial that they'd have had without
 // the link, a label that comes late links just as it would have at sign-up, and calendar days add
 // just that many days that aren't past.
 // The server never runs this code. Each route that writes claims that its change has the `outcome`
