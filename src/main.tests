@@ -1877,3 +1877,142 @@ test "the server doesn't start with bad settings" {
     },
   )
 }
+
+test "the health check needs no token" {
+  with_default_terms(() => { expect anonymous().get("/healthz").status() == 200 })
+}
+
+test "ids that differ only in case are different accounts, and capitals are listed first" {
+  with_default_terms(() => {
+    for id in ["ann", "Ann"] { sign_up(id) }
+    use_product("ann")
+    listed = json.decode<List<model.Listed>>(sam().get("/groups").json_at("groups"))
+    expect listed.map(group => (group.first_account, group.trial.days_left))
+      == [("Ann", 14), ("ann", 13)]
+  })
+}
+
+test "a cut's reply shows the first page of each side, and the group's own route goes on from it" {
+  with_default_terms(() => {
+    for n in 1..=52 { sign_up("u{n}", "acme") }
+    sides = cut("u1", "domain")
+    expect sides.int_at("groups.0.size") == 1 and sides.json_at("groups.0.next") == "null"
+    expect sides.int_at("groups.1.size") == 51
+    expect json.decode<List<Seen>>(sides.json_at("groups.1.accounts")).map(account => account.id)
+      == List.filled_by(50, at => "u{at + 2}")
+
+    rest = sam().get("/accounts/u2/group?from={sides.int_at("groups.1.next")}")
+    expect rest.int_at("accounts.size") == 1 and rest.text_at("accounts.0.id") == "u52"
+    expect rest.json_at("next") == "null"
+  })
+}
+
+test "every list takes a limit of 1 to 200" {
+  with_default_terms(() => {
+    sign_up("u2", "acme")
+    for path in ["/accounts/u2/group", "/groups", "/public-domains", "/public-payments"] {
+      for (limit, status) in [(0, 400), (1, 200), (200, 200), (201, 400)] {
+        expect sam().get("{path}?limit={limit}").status() == status
+      }
+    }
+  })
+}
+
+// Cuts the card that the account signed up with, and grants it an active day.
+fn cut_and_extend(id: Str, reason: Str) -> List<Int> {
+  cut_body = json.object().put("link", "payment").put("reason", reason).finish()
+  grant_body = json.object().put("active_days", 1).put("reason", reason).finish()
+  [sam().post("/accounts/{id}/cuts", cut_body).status(), extend(id, grant_body).status()]
+}
+
+test "a reason may have 500 bytes, and is shown whole" {
+  with_default_terms(() => {
+    sign_up("bo", payment: "visa")
+    longest = "é".repeat(250)
+    expect cut_and_extend("bo", "{longest}x") == [400, 400]
+    expect seen("bo").cuts.is_empty() and seen("bo").extensions.is_empty()
+    expect cut_and_extend("bo", longest) == [200, 201]
+    group = sam().get("/accounts/bo/group")
+    expect group.text_at("accounts.0.cuts.0.reason") == longest
+    expect group.text_at("accounts.0.extensions.0.reason") == longest
+  })
+}
+
+test "a link that's restored and cut again has only the new reason, whenever its label came" {
+  comes_late = each(false, true)
+  with_default_terms(() => {
+    if comes_late {
+      sign_up("cy")
+      add("cy", payment: "visa")
+    } else {
+      sign_up("cy", payment: "visa")
+    }
+
+    body = `{"link":"payment","label":"visa","reason":"first"}`
+    expect sam().post("/accounts/cy/cuts", body).status() == 200
+    expect remove_cut("cy", "payment", "visa").status() == 204
+    expect cut_label("cy", "payment", "visa").status() == 200
+    expect labels_of("cy") == ["payment visa 2027-03-01 cut"] and cuts_of("cy") == ["visa: "]
+  })
+}
+
+// A refusal in brief, as in "409 account_exists".
+fn refusal(reply: Reply) -> Text { "{reply.status()} {reply.text_at("error")}" }
+
+test "a grant is refused for its fields, then its account, then its date and then the 100 it has" {
+  with_default_terms(() => {
+    expect refusal(extend("nobody", `{}`)) == "400 empty_extension"
+    expect refusal(extend("nobody", `{"deadline":"2027-03-10","calendar_days":7}`))
+      == "400 bad_deadline"
+    expect give_deadline("nobody", "2027-02-28").status() == 404
+
+    sign_up("di")
+    first = give_deadline("di", "2027-03-01")
+    expect first.status() == 201 and trial("di") == "open 0/14 until 2027-04-14"
+    for _ in 0..99 { expect extend("di", `{"active_days":1}`).status() == 201 }
+    expect refusal(give_deadline("di", "2027-02-28")) == "400 bad_deadline"
+    expect refusal(extend("di", `{"active_days":1}`)) == "409 too_many_extensions"
+
+    withdraw("di", first)
+    expect extend("di", `{"active_days":1}`).status() == 201
+    expect trial("di") == "open 0/114 until 2027-04-14"
+  })
+}
+
+test "a grant's fields are checked before its key, and its date after" {
+  with_default_terms(() => {
+    sign_up("di")
+    keyed = sam().with_header("idempotency-key", "1")
+    path = "/accounts/di/extensions"
+    expect keyed.post(path, `{"active_days":1}`).status() == 201
+    expect refusal(keyed.post(path, `{}`)) == "400 empty_extension"
+    expect refusal(keyed.post(path, `{"deadline":"2027-03-10","calendar_days":7}`))
+      == "400 bad_deadline"
+    expect keyed.post(path, `{"deadline":"2027-02-28"}`).text_at("error") == "key_reused"
+  })
+}
+
+test "a missing or bad domain is refused, and nothing is marked" {
+  with_default_terms(() => {
+    too_long = json.object().put("domain", "d".repeat(513)).finish()
+    for path in ["/public-domains", "/public-domains/remove"] {
+      for body in [`{}`, `{"domain":" "}`, too_long[..], `{"payment":"mail"}`] {
+        expect sam().post(path, body).status() == 400
+      }
+    }
+
+    expect sam().get("/public-domains").body == `{"domains":[],"next":null}`
+  })
+}
+
+test "a domain that's marked again is listed once, with the time of its first mark" {
+  with_default_terms(() => {
+    expect sam().post("/public-domains", `{"domain":"mail"}`).status() == 204
+    marked_at = sam().get("/public-domains").text_at("domains.0.at")
+    expect marked_at.starts_with("2027-03-01T09:00:")
+    wait(hour)
+    expect sam().post("/public-domains", `{"domain":"mail"}`).status() == 204
+    expect sam().get("/public-domains").body
+      == `{"domains":[{"domain":"mail","by":"sam","at":"` + marked_at + `"}],"next":null}`
+  })
+}
