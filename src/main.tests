@@ -1,5 +1,5 @@
 // These tests run the real server on a simulated network, disk and clock. Each begins on
-// 2027-03-01 at 09:00 UTC, with trials of 3 active days within 10 calendar days.
+// 2027-03-01 at 09:00 UTC, with the terms that its `with_` function gives.
 import json
 import tasks
 import server/access_test { Customer }
@@ -15,7 +15,8 @@ const product_token = "the-token-of-the-product"
 const sales_token = "the-token-of-sam-in-sales"
 const sue_token = "the-token-of-sue-in-sales"
 
-fn with_server(scenario: fn()) {
+// Trials have 3 active days within 10 calendar days, as the model's do.
+fn with_short_terms(scenario: fn()) {
   scenarios.run(
     main,
     settings: [
@@ -28,7 +29,7 @@ fn with_server(scenario: fn()) {
   )
 }
 
-// Here trials have the default 14 active days within 45, and Sue is in sales too.
+// Trials have the default 14 active days within 45, and Sue is in sales too.
 fn with_default_terms(scenario: fn()) {
   scenarios.run(
     main,
@@ -52,6 +53,10 @@ fn sue() -> TestClient {
   as_user("sue").with_header("authorization", "Bearer {sue_token}")
 }
 
+fn with_key(client: TestClient, key: Str) -> TestClient {
+  client.with_header("idempotency-key", key)
+}
+
 data SignUp is json.Json { id: Text, domain: Text?, payment: Text? }
 
 fn try_sign_up(id: Str, domain: Str? = none, payment: Str? = none) -> Reply {
@@ -62,9 +67,8 @@ fn sign_up(id: Str, domain: Str? = none, payment: Str? = none) {
   expect try_sign_up(id, domain, payment).status() == 201
 }
 
-fn use_product(id: Str) {
-  expect app().post("/accounts/{id}/activity", `{}`).status() == 204
-}
+fn try_use(id: Str) -> Reply { app().post("/accounts/{id}/activity", `{}`) }
+fn use_product(id: Str) { expect try_use(id).status() == 204 }
 
 fn report_day(id: Str, date: Str) -> Reply {
   app().post("/accounts/{id}/activity", json.object().put("day", date).finish())
@@ -78,7 +82,7 @@ fn trial(id: Str) -> Text {
 }
 
 test "a sign-up survives a crash, and its id can't be used again" {
-  with_server(() => {
+  with_short_terms(() => {
     first = try_sign_up("ann", "acme", "card")
     expect first.status() == 201 and first.text_at("signed_up") == "2027-03-01"
     kill()
@@ -89,7 +93,7 @@ test "a sign-up survives a crash, and its id can't be used again" {
 }
 
 test "a sign-up needs a token" {
-  with_server(() => {
+  with_short_terms(() => {
     stranger = anonymous().with_header("authorization", "Bearer [REDACTED]")
     expect anonymous().post("/accounts", `{"id":"ann"}`).status() == 401
     expect stranger.post("/accounts", `{"id":"ann"}`).status() == 401
@@ -97,7 +101,7 @@ test "a sign-up needs a token" {
 }
 
 test "a bad id or label is refused" {
-  with_server(() => {
+  with_short_terms(() => {
     for id in ["", "..", "a/b", "a b", "a".repeat(129)] { expect try_sign_up(id).status() == 400 }
     for label in ["", " ", "a".repeat(513)] {
       expect try_sign_up("ann", domain: label).status() == 400
@@ -111,7 +115,7 @@ test "a bad id or label is refused" {
 }
 
 test "only days of use are counted, and the last one lasts until midnight" {
-  with_server(() => {
+  with_short_terms(() => {
     sign_up("ann")
     expect trial("ann") == "open 0/3 until 2027-03-10"
     use_product("ann")
@@ -132,7 +136,7 @@ test "only days of use are counted, and the last one lasts until midnight" {
 }
 
 test "a trial ends after its deadline, though it has days left" {
-  with_server(() => {
+  with_short_terms(() => {
     sign_up("ann")
     wait(day * 9)
     expect trial("ann") == "open 0/3 until 2027-03-10"
@@ -142,7 +146,7 @@ test "a trial ends after its deadline, though it has days left" {
 }
 
 test "a late report counts for its own day, if the account could have been active then" {
-  with_server(() => {
+  with_short_terms(() => {
     sign_up("ann")
     wait(day)
     expect report_day("ann", "2027-02-28").text_at("error") == "before_sign_up"
@@ -160,16 +164,15 @@ test "a late report counts for its own day, if the account could have been activ
 }
 
 test "a report that's retried after midnight needs its day, unless the first try arrived" {
-  with_server(() => {
+  with_short_terms(() => {
     for id in ["arrived", "lost", "dated"] { sign_up(id) }
-    keyed = app().with_header("idempotency-key", "1")
+    keyed = with_key(app(), "1")
     expect keyed.post("/accounts/arrived/activity", `{}`).status() == 204
     wait(hour * 15)
     expect keyed.post("/accounts/arrived/activity", `{}`).status() == 204
 
     // The server never saw the first tries of these two.
-    expect app().with_header("idempotency-key", "2").post("/accounts/lost/activity", `{}`).status()
-      == 204
+    expect with_key(app(), "2").post("/accounts/lost/activity", `{}`).status() == 204
     for _ in 0..2 { expect report_day("dated", "2027-03-01").status() == 204 }
 
     for (id, date) in [("arrived", "2027-03-01"), ("lost", "2027-03-02"), ("dated", "2027-03-01")] {
@@ -179,7 +182,7 @@ test "a report that's retried after midnight needs its day, unless the first try
 }
 
 test "use that's reported after the deadline is kept, whichever day it was on" {
-  with_server(() => {
+  with_short_terms(() => {
     sign_up("ann")
     wait(day * 20)
     for date in ["2027-03-02", "2027-03-15"] { expect report_day("ann", date).status() == 204 }
@@ -194,7 +197,7 @@ test "use that's reported after the deadline is kept, whichever day it was on" {
 }
 
 test "use is still recorded when the clock is set back past the sign-up" {
-  with_server(() => {
+  with_short_terms(() => {
     sign_up("ann")
     move_clock(hour * -10)
     use_product("ann")
@@ -203,7 +206,7 @@ test "use is still recorded when the clock is set back past the sign-up" {
 }
 
 test "a colleague who joins late inherits what remains, and a shared day counts once" {
-  with_server(() => {
+  with_short_terms(() => {
     sign_up("ann", "acme", "visa")
     use_product("ann")
     wait(day * 3)
@@ -220,7 +223,7 @@ test "a colleague who joins late inherits what remains, and a shared day counts 
 }
 
 test "a sign-up that joins two groups leaves one trial, which sales can look into" {
-  with_server(() => {
+  with_short_terms(() => {
     sign_up("bo", domain: "acme")
     wait(day)
     use_product("bo")
@@ -245,28 +248,25 @@ test "a sign-up that joins two groups leaves one trial, which sales can look int
 }
 
 test "marking a domain as public parts those that it linked, until the mark is removed" {
-  with_server(() => {
+  with_short_terms(() => {
     sign_up("ann", "mail")
     use_product("ann")
     wait(day)
     sign_up("bo", "mail")
-    for _ in 0..2 {
-      expect sam().post("/public-domains", `{"domain":"mail"}`).status() == 204
-    }
-
+    for _ in 0..2 { expect mark("domain", "mail").status() == 204 }
     sign_up("cy", "mail")
     expect trial("ann") == "open 1/3 until 2027-03-10"
     for id in ["bo", "cy"] { expect trial(id) == "open 0/3 until 2027-03-11" }
 
-    expect sam().post("/public-domains/remove", `{"domain":"mail"}`).status() == 204
-    expect sam().post("/public-domains/remove", `{"domain":"mail"}`).status() == 404
+    expect unmark("domain", "mail").status() == 204
+    expect unmark("domain", "mail").status() == 404
     expect trial("cy") == "open 1/3 until 2027-03-10"
   })
 }
 
 test "public domains are listed in pages" {
-  with_server(() => {
-    for body in [`{"domain":"b"}`, `{"domain":"a/+"}`] { _ = sam().post("/public-domains", body) }
+  with_short_terms(() => {
+    for label in ["b", "a/+"] { expect mark("domain", label).status() == 204 }
     first = sam().get("/public-domains?limit=1")
     expect first.text_at("domains.0.domain") == "a/+" and first.text_at("domains.0.by") == "sam"
     second = sam().get("/public-domains?from={first.text_at("next")}")
@@ -277,7 +277,7 @@ test "public domains are listed in pages" {
 fn extend(id: Str, body: Str) -> Reply { sam().post("/accounts/{id}/extensions", body) }
 
 test "an extension reopens the whole group's trial, until it's withdrawn" {
-  with_server(() => {
+  with_short_terms(() => {
     for id in ["ann", "bo"] { sign_up(id, "acme") }
     wait(day * 20)
     granted = extend("bo", `{"active_days":2,"deadline":"2027-03-21","reason":"a pilot"}`)
@@ -296,7 +296,7 @@ test "an extension reopens the whole group's trial, until it's withdrawn" {
 
 test "withdrawing an extension takes the one that's named, and only from its own account" {
   withdrawn = each(0..3)
-  with_server(() => {
+  with_short_terms(() => {
     for id in ["ann", "bo"] { sign_up(id, "acme") }
     var granted = [`{"active_days":1}`, `{"active_days":2}`, `{"active_days":4}`].map(
       body => extend("ann", body)
@@ -312,7 +312,7 @@ test "withdrawing an extension takes the one that's named, and only from its own
 }
 
 test "a bad extension is refused" {
-  with_server(() => {
+  with_short_terms(() => {
     sign_up("ann")
     expect extend("ann", `{"reason":"why"}`).text_at("error") == "empty_extension"
     for days in [-1, 0, 3651] {
@@ -335,15 +335,16 @@ test "a bad extension is refused" {
   })
 }
 
-fn cut(id: Str, link: Str) -> Reply {
-  sam().post(
-    "/accounts/{id}/cuts",
-    json.object().put("link", link).put("reason", "an agency's card").finish(),
-  )
+// These two are for the label that came with the sign-up.
+fn cut(id: Str, kind: Str) -> Reply {
+  body = json.object().put("link", kind).put("reason", "an agency's card").finish()
+  sam().post("/accounts/{id}/cuts", body)
 }
 
+fn restore(id: Str, kind: Str) -> Reply { sam().delete("/accounts/{id}/cuts/{kind}") }
+
 test "a cut gives each side its own start, days and extensions, and can be undone" {
-  with_server(() => {
+  with_short_terms(() => {
     sign_up("ann", "acme", "visa")
     for _ in 0..3 {
       use_product("ann")
@@ -371,15 +372,15 @@ test "a cut gives each side its own start, days and extensions, and can be undon
     sign_up("di", payment: "visa")  // A new holder of the label doesn't bring the link back.
     expect trial("bo") == "open 1/4 until 2027-03-13"
 
-    expect sam().delete("/accounts/bo/cuts/payment").status() == 204
-    expect sam().delete("/accounts/bo/cuts/payment").status() == 404
+    expect restore("bo", "payment").status() == 204
+    expect restore("bo", "payment").status() == 404
     expect trial("bo") == "used_up 4/4 until 2027-03-10"
     expect sam().get("/accounts/bo/group").int_at("accounts.1.cuts.size") == 0
   })
 }
 
 test "a later sign-up with both sides' labels joins them again, though the cut stands" {
-  with_server(() => {
+  with_short_terms(() => {
     sign_up("ann", "acme", "visa")
     use_product("ann")
     wait(day * 20)
@@ -394,7 +395,7 @@ test "a later sign-up with both sides' labels joins them again, though the cut s
 }
 
 test "a sign-up that joins two groups can reopen one's trial with the other's extension" {
-  with_server(() => {
+  with_short_terms(() => {
     sign_up("ann", "acme", "visa")
     wait(day * 20)
     sign_up("bo", "bolt", "amex")
@@ -407,7 +408,7 @@ test "a sign-up that joins two groups can reopen one's trial with the other's ex
 
 test "restoring a link keeps the account's days, its extensions and its other cut" {
   (first, second) = each(("domain", "payment"), ("payment", "domain"))
-  with_server(() => {
+  with_short_terms(() => {
     for id in ["ann", "bo"] { sign_up(id, "acme", "visa") }
     use_product("bo")
     expect extend("bo", `{"active_days":2}`).status() == 201
@@ -416,15 +417,15 @@ test "restoring a link keeps the account's days, its extensions and its other cu
     cut_once = sam().get("/accounts/bo/group").body
     expect cut("bo", first).status() == 200
 
-    expect sam().delete("/accounts/bo/cuts/{first}").status() == 204
+    expect restore("bo", first).status() == 204
     expect sam().get("/accounts/bo/group").body == cut_once
-    expect sam().delete("/accounts/bo/cuts/{second}").status() == 204
+    expect restore("bo", second).status() == 204
     expect sam().get("/accounts/bo/group").body == uncut
   })
 }
 
 test "a cut shows one group if another link remains, or the label linked nobody" {
-  with_server(() => {
+  with_short_terms(() => {
     for id in ["ann", "bo"] { sign_up(id, "acme", "visa") }
     still_joined = cut("bo", "domain")
     expect still_joined.int_at("groups.size") == 1
@@ -433,16 +434,16 @@ test "a cut shows one group if another link remains, or the label linked nobody"
     expect cut("ann", "payment").int_at("groups.size") == 1
 
     for id in ["cy", "di"] { sign_up(id, "mail") }
-    _ = sam().post("/public-domains", `{"domain":"mail"}`)
+    _ = mark("domain", "mail")
     expect cut("cy", "domain").int_at("groups.size") == 1
   })
 }
 
 // The route doesn't send the response to its write, so it could lose a refusal that came that way.
 test "a cut that reuses another's idempotency key isn't acknowledged" {
-  with_server(() => {
+  with_short_terms(() => {
     sign_up("ann", "acme", "visa")
-    keyed = sam().with_header("idempotency-key", "1")
+    keyed = with_key(sam(), "1")
     expect keyed.post("/accounts/ann/cuts", `{"link":"domain"}`).status() == 200
     expect keyed.post("/accounts/ann/cuts", `{"link":"payment"}`).text_at("error") == "key_reused"
     expect sam().get("/accounts/ann/group").text_at("accounts.0.payment") == "visa"
@@ -450,7 +451,7 @@ test "a cut that reuses another's idempotency key isn't acknowledged" {
 }
 
 test "a link that never existed can't be cut" {
-  with_server(() => {
+  with_short_terms(() => {
     sign_up("ann", "acme")
     expect cut("ann", "payment").text_at("error") == "no_such_link"
     expect cut("ann", "phone").status() == 400
@@ -459,7 +460,7 @@ test "a link that never existed can't be cut" {
 }
 
 test "a group's accounts come in pages, and a cut between two of them skips nobody" {
-  with_server(() => {
+  with_short_terms(() => {
     for id in ["di", "cy", "bo", "al"] { sign_up(id, "acme") }
     first = sam().get("/accounts/al/group?limit=2")
     expect first.int_at("size") == 4 and first.int_at("accounts.size") == 2
@@ -472,7 +473,7 @@ test "a group's accounts come in pages, and a cut between two of them skips nobo
 }
 
 test "each group is listed once, under its first sign-up" {
-  with_server(() => {
+  with_short_terms(() => {
     for id in ["cy", "al", "ed"] { sign_up(id, "acme") }
     sign_up("bo")
     use_product("al")
@@ -485,13 +486,22 @@ test "each group is listed once, under its first sign-up" {
   })
 }
 
-// Each page of the list, as in "ann 1, bo 2".
+fn groups_on(page: Reply) -> List<model.Listed> {
+  json.decode<List<model.Listed>>(page.json_at("groups"))
+}
+
+// Each group's first account and size, as in "ann 1, bo 2".
+fn sizes_on(page: Reply) -> Text {
+  groups_on(page).map(group => "{group.first_account} {group.size}").join(", ")
+}
+
+fn group_sizes() -> Text { sizes_on(sam().get("/groups")) }
+
 fn pages_of_groups(limit: Int) -> List<Text> {
   var pages = List<Text>(), from = ""
   loop {
     page = sam().get("/groups?limit={limit}&from={from}")
-    listed = json.decode<List<model.Listed>>(page.json_at("groups"))
-    pages.push(listed.map(group => "{group.first_account} {group.size}").join(", "))
+    pages.push(sizes_on(page))
     if page.json_at("next") == "null" { return pages }
     from = page.text_at("next")
   }
@@ -503,26 +513,22 @@ test "a group whose first two accounts share no label is listed once, until a cu
     sign_up("k")
     for id in ["a", "b"] { add(id, payment: "c") }
     expect pages_of_groups(1) == ["k 1", "m 4"]
-    expect cut_label("b", "payment", "c").status() == 200
+    expect cut_named("b", "payment", "c").status() == 200
     expect pages_of_groups(1) == ["k 1", "m 2", "z 2"]
   })
 }
 
-fn payment_body(label: Str) -> Text { json.object().put("payment", label).finish() }
-fn mark_payment(label: Str) -> Reply { sam().post("/public-payments", payment_body(label)) }
+// A `kind` is "domain" or "payment".
+fn label_body(kind: Str, label: Str) -> Text { json.object().put(kind, label).finish() }
 
-fn unmark_payment(label: Str) -> Reply {
-  sam().post("/public-payments/remove", payment_body(label))
+fn mark(kind: Str, label: Str) -> Reply { sam().post("/public-{kind}s", label_body(kind, label)) }
+
+fn unmark(kind: Str, label: Str) -> Reply {
+  sam().post("/public-{kind}s/remove", label_body(kind, label))
 }
 
 fn started(id: Str) -> Text { app().get("/accounts/{id}/trial").text_at("started") }
 fn days_left(id: Str) -> Int { app().get("/accounts/{id}/trial").int_at("days_left") }
-
-// Each group's first account and size, as in "ann 1, bo 2".
-fn group_sizes() -> Text {
-  listed = json.decode<List<model.Listed>>(sam().get("/groups").json_at("groups"))
-  listed.map(group => "{group.first_account} {group.size}").join(", ")
-}
 
 test "an agency's card links nobody while it's public, and its mark and its cuts are independent" {
   with_default_terms(() => {
@@ -537,7 +543,7 @@ test "an agency's card links nobody while it's public, and its mark and its cuts
     use_product("bo")
     expect trial("bo") == "open 3/14 until 2027-04-14"
     expect started("bo") == "2027-03-01" and days_left("bo") == 11
-    expect mark_payment("agency").status() == 204
+    expect mark("payment", "agency").status() == 204
     expect trial("bo") == "open 1/14 until 2027-04-16"
     expect started("bo") == "2027-03-03" and days_left("bo") == 13
     expect trial("ann") == "open 3/14 until 2027-04-14" and days_left("ann") == 11
@@ -555,38 +561,38 @@ test "an agency's card links nobody while it's public, and its mark and its cuts
     expect extend("cy", `{"active_days":5}`).status() == 201
     expect trial("bo") == "open 1/19 until 2027-04-16" and days_left("bo") == 18
     expect trial("ann") == "open 3/14 until 2027-04-14"
-    expect unmark_payment("agency").status() == 204
+    expect unmark("payment", "agency").status() == 204
     expect group_sizes() == "ann 3"
     for id in ["ann", "bo", "cy"] {
       expect trial(id) == "open 3/19 until 2027-04-14"
       expect started(id) == "2027-03-01" and days_left(id) == 16
     }
 
-    expect unmark_payment("agency").status() == 404
+    expect unmark("payment", "agency").status() == 404
 
     // A cut that's made while the card is public outlasts the mark.
-    expect mark_payment("agency").status() == 204
+    expect mark("payment", "agency").status() == 204
     sides = cut("ann", "payment")
     expect sides.status() == 200 and sides.int_at("groups.size") == 1
     expect sides.int_at("groups.0.size") == 1 and sides.text_at("groups.0.accounts.0.id") == "ann"
-    expect unmark_payment("agency").status() == 204
+    expect unmark("payment", "agency").status() == 204
     expect group_sizes() == "ann 1, bo 2"
     expect ["ann", "bo", "cy"].map(id => days_left(id)) == [11, 18, 18]
-    expect sam().delete("/accounts/ann/cuts/payment").status() == 204
+    expect restore("ann", "payment").status() == 204
     for id in ["ann", "bo", "cy"] { expect days_left(id) == 16 }
   })
 }
 
 test "a link that's restored while its payment method is public links nobody until the mark goes" {
-  with_server(() => {
+  with_short_terms(() => {
     for id in ["ann", "bo"] { sign_up(id, payment: "agency") }
     expect cut("bo", "payment").int_at("groups.size") == 2
-    expect mark_payment("agency").status() == 204
+    expect mark("payment", "agency").status() == 204
     expect cut("bo", "payment").int_at("groups.size") == 1
-    expect sam().delete("/accounts/bo/cuts/payment").status() == 204
+    expect restore("bo", "payment").status() == 204
     expect sam().get("/accounts/bo/group").text_at("accounts.0.payment") == "agency"
     expect group_sizes() == "ann 1, bo 1"
-    expect unmark_payment("agency").status() == 204
+    expect unmark("payment", "agency").status() == 204
     expect group_sizes() == "ann 2"
   })
 }
@@ -595,15 +601,15 @@ test "a payment method's mark does nothing to a domain that's spelled alike, nor
   with_default_terms(() => {
     for id in ["d1", "d2"] { sign_up(id, domain: "x") }
     for id in ["p1", "p2"] { sign_up(id, payment: "x") }
-    expect mark_payment("x").status() == 204
+    expect mark("payment", "x").status() == 204
     expect group_sizes() == "d1 2, p1 1, p2 1"
     expect sam().get("/public-domains").json_at("domains") == "[]"
-    expect sam().post("/public-domains/remove", `{"domain":"x"}`).status() == 404
+    expect unmark("domain", "x").status() == 404
     expect sam().get("/public-payments").text_at("payments.0.payment") == "x"
 
-    expect sam().post("/public-domains", `{"domain":"x"}`).status() == 204
-    expect unmark_payment("x").status() == 204
-    expect unmark_payment("x").status() == 404
+    expect mark("domain", "x").status() == 204
+    expect unmark("payment", "x").status() == 204
+    expect unmark("payment", "x").status() == 404
     expect sam().get("/public-payments").body == `{"payments":[],"next":null}`
     expect group_sizes() == "d1 1, d2 1, p1 2"
   })
@@ -614,11 +620,8 @@ test "accounts that share both labels are parted only when both are public" {
   is_payment_public = each(false, true)
   with_default_terms(() => {
     for id in ["eve", "fay"] { sign_up(id, "mail", "agency") }
-    if is_domain_public {
-      expect sam().post("/public-domains", `{"domain":"mail"}`).status() == 204
-    }
-
-    if is_payment_public { expect mark_payment("agency").status() == 204 }
+    if is_domain_public { expect mark("domain", "mail").status() == 204 }
+    if is_payment_public { expect mark("payment", "agency").status() == 204 }
     expect group_sizes()
       == if is_domain_public and is_payment_public { "eve 1, fay 1" } else { "eve 2" }
   })
@@ -626,11 +629,11 @@ test "accounts that share both labels are parted only when both are public" {
 
 test "public payment methods keep their first mark through a crash, and are listed in pages" {
   with_default_terms(() => {
-    for label in ["b", "a"] { expect mark_payment(label).status() == 204 }
+    for label in ["b", "a"] { expect mark("payment", label).status() == 204 }
     marked_at = sam().get("/public-payments").text_at("payments.1.at")
     expect marked_at.starts_with("2027-03-01T09:00:")
     wait(hour)
-    expect sue().post("/public-payments", payment_body("b")).status() == 204
+    expect sue().post("/public-payments", label_body("payment", "b")).status() == 204
     kill()
     start([])
 
@@ -650,26 +653,26 @@ test "a missing or bad payment method is refused, and nothing is marked" {
       }
 
       for label in ["", " ", "p".repeat(513)] {
-        expect sam().post(path, payment_body(label)).status() == 400
+        expect sam().post(path, label_body("payment", label)).status() == 400
       }
     }
 
     expect sam().get("/public-payments").json_at("payments") == "[]"
-    expect mark_payment("p".repeat(512)).status() == 204
+    expect mark("payment", "p".repeat(512)).status() == 204
   })
 }
 
 test "a keyed retry of a mark or its removal doesn't undo what sales have done since" {
-  with_server(() => {
+  with_short_terms(() => {
     for id in ["ann", "bo"] { sign_up(id, payment: "agency") }
-    body = payment_body("agency")
-    marker = sam().with_header("idempotency-key", "1")
-    remover = sam().with_header("idempotency-key", "2")
+    body = label_body("payment", "agency")
+    marker = with_key(sam(), "1")
+    remover = with_key(sam(), "2")
     expect marker.post("/public-payments", body).status() == 204
     expect remover.post("/public-payments/remove", body).status() == 204
     expect marker.post("/public-payments", body).status() == 204
     expect group_sizes() == "ann 2"
-    expect mark_payment("agency").status() == 204
+    expect mark("payment", "agency").status() == 204
     expect remover.post("/public-payments/remove", body).status() == 204
     expect group_sizes() == "ann 1, bo 1"
   })
@@ -714,16 +717,16 @@ fn labels_of(id: Str) -> List<Text> {
   })
 }
 
-fn link_body(link: Str, label: Str) -> Text {
-  json.object().put("link", link).put("label", label).finish()
+fn link_body(kind: Str, label: Str) -> Text {
+  json.object().put("link", kind).put("label", label).finish()
 }
 
-fn cut_label(id: Str, link: Str, label: Str) -> Reply {
-  sam().post("/accounts/{id}/cuts", link_body(link, label))
+fn cut_named(id: Str, kind: Str, label: Str) -> Reply {
+  sam().post("/accounts/{id}/cuts", link_body(kind, label))
 }
 
-fn remove_cut(id: Str, link: Str, label: Str) -> Reply {
-  sam().post("/accounts/{id}/cuts/remove", link_body(link, label))
+fn restore_named(id: Str, kind: Str, label: Str) -> Reply {
+  sam().post("/accounts/{id}/cuts/remove", link_body(kind, label))
 }
 
 test "a card that's added after signing up links at once, and can be cut and restored by itself" {
@@ -759,11 +762,11 @@ test "a card that's added after signing up links at once, and can be cut and res
     expect seen("bo").domain == "bolt" and seen("bo").payment is none
 
     expect extend("cy", `{"active_days":5}`).status() == 201
-    for refused in [cut("bo", "payment"), cut_label("bo", "payment", "bolt")] {
+    for refused in [cut("bo", "payment"), cut_named("bo", "payment", "bolt")] {
       expect refused.status() == 409 and refused.text_at("error") == "no_such_link"
     }
 
-    sides = cut_label("bo", "payment", "visa")
+    sides = cut_named("bo", "payment", "visa")
     expect sides.status() == 200 and sides.int_at("groups.size") == 2
     expect sides.json_at("groups.0") == sam().get("/accounts/cy/group").body
     expect sides.json_at("groups.1") == sam().get("/accounts/ann/group").body
@@ -779,14 +782,14 @@ test "a card that's added after signing up links at once, and can be cut and res
 
     kill()
     start([])
-    expect sam().delete("/accounts/bo/cuts/payment").status() == 404
-    expect remove_cut("bo", "payment", "visa").status() == 204
+    expect restore("bo", "payment").status() == 404
+    expect restore_named("bo", "payment", "visa").status() == 204
     for id in ["ann", "bo", "cy"] {
       expect trial(id) == "open 5/19 until 2027-04-14" and days_left(id) == 14
     }
 
     expect labels_of("bo")[1] == "payment visa 2027-03-05"
-    expect remove_cut("bo", "payment", "visa").status() == 404
+    expect restore_named("bo", "payment", "visa").status() == 404
   })
 }
 
@@ -801,7 +804,7 @@ test "a card that's added to an expired trial ends a newcomer's, until either li
     expect trial("ed") == "open 0/14 until 2027-06-03"
     add("ed", payment: "visa")
     expect trial("ed") == "expired 1/14 until 2027-04-14"
-    expect cut_label(each("di", "ed"), "payment", "visa").int_at("groups.size") == 2
+    expect cut_named(each("di", "ed"), "payment", "visa").int_at("groups.size") == 2
     expect trial("ed") == "open 0/14 until 2027-06-03"
     expect started("ed") == "2027-04-20" and days_left("ed") == 14
   })
@@ -813,10 +816,10 @@ test "a cut that names no label is of the sign-up's, and DELETE restores only th
     sign_up("ivy", "b")
     add("hal", "b")
     add("ivy", "a")
-    expect cut_label("ivy", "domain", "a").int_at("groups.size") == 1
+    expect cut_named("ivy", "domain", "a").int_at("groups.size") == 1
     expect cut("ivy", "domain").int_at("groups.size") == 2
     expect seen("ivy").domain is none and seen("ivy").cuts.map(each => each.label) == ["b", "a"]
-    expect sam().delete("/accounts/ivy/cuts/domain").status() == 204
+    expect restore("ivy", "domain").status() == 204
     expect group_sizes() == "hal 2" and seen("ivy").domain == "b"
     expect labels_of("ivy") == ["domain b 2027-03-01", "domain a 2027-03-01 cut"]
   })
@@ -836,29 +839,29 @@ test "a named cut keeps its first reason and outlasts a resent label, whenever t
     expect seen("bo").cuts == [SeenCut { link: "payment", label, reason: "why", by: "sue" }]
     wait(hour)
     add("bo", payment: label)
-    expect cut_label("bo", "payment", label).body == first.body
+    expect cut_named("bo", "payment", label).body == first.body
 
-    for (id, link, other) in [
+    for (id, kind, other) in [
       ("ann", "payment", label),
       ("bo", "domain", label),
       ("bo", "payment", "cash"),
       ("nobody", "payment", label),
     ] {
-      expect remove_cut(id, link, other).status() == 404
+      expect restore_named(id, kind, other).status() == 404
     }
 
-    expect remove_cut("bo", "payment", label).status() == 204
+    expect restore_named("bo", "payment", label).status() == 204
     expect sam().get("/accounts/bo/group").body == uncut
   })
 }
 
 test "a bad request to cut or restore a named label changes nothing" {
-  with_server(() => {
+  with_short_terms(() => {
     sign_up("ann", "acme", "visa")
     expect cut("ann", "payment").status() == 200
     for label in ["", " ", "a".repeat(513)] {
-      expect cut_label("ann", "domain", label).status() == 400
-      expect remove_cut("ann", "payment", label).status() == 400
+      expect cut_named("ann", "domain", label).status() == 400
+      expect restore_named("ann", "payment", label).status() == 400
     }
 
     for body in [`{"link":"payment"}`, `{"link":"payment","label":null}`, `{"label":"visa"}`] {
@@ -866,8 +869,8 @@ test "a bad request to cut or restore a named label changes nothing" {
     }
 
     expect app().post("/accounts/ann/cuts/remove", link_body("payment", "visa")).status() == 403
-    expect cut_label("nobody", "payment", "visa").status() == 404
-    keyed = sam().with_header("idempotency-key", "1")
+    expect cut_named("nobody", "payment", "visa").status() == 404
+    keyed = with_key(sam(), "1")
     for _ in 0..2 {
       expect keyed.post("/accounts/ann/cuts", link_body("domain", "bolt")).status() == 409
     }
@@ -878,23 +881,24 @@ test "a bad request to cut or restore a named label changes nothing" {
 }
 
 test "a keyed retry of a named cut or its removal doesn't undo what sales have done since" {
-  with_server(() => {
+  with_short_terms(() => {
     for id in ["ann", "bo"] { sign_up(id) }
-    adder = app().with_header("idempotency-key", "1")
+    adder = with_key(app(), "1")
     for _ in 0..2 {
-      expect adder.post("/accounts/bo/labels", payment_body("visa")).status() == 204
+      expect adder.post("/accounts/bo/labels", label_body("payment", "visa")).status() == 204
     }
 
-    expect adder.post("/accounts/bo/labels", payment_body("amex")).text_at("error") == "key_reused"
+    expect adder.post("/accounts/bo/labels", label_body("payment", "amex")).text_at("error")
+      == "key_reused"
     add("ann", payment: "visa")
 
     body = link_body("payment", "visa")
-    cutter = sam().with_header("idempotency-key", "1")
-    remover = sam().with_header("idempotency-key", "2")
+    cutter = with_key(sam(), "1")
+    remover = with_key(sam(), "2")
     expect cutter.post("/accounts/bo/cuts", body).int_at("groups.size") == 2
     expect remover.post("/accounts/bo/cuts/remove", body).status() == 204
     expect cutter.post("/accounts/bo/cuts", body).int_at("groups.size") == 1
-    expect cut_label("bo", "payment", "visa").int_at("groups.size") == 2
+    expect cut_named("bo", "payment", "visa").int_at("groups.size") == 2
     expect remover.post("/accounts/bo/cuts/remove", body).status() == 204
     expect labels_of("bo") == ["payment visa 2027-03-01 cut"]
   })
@@ -902,7 +906,7 @@ test "a keyed retry of a named cut or its removal doesn't undo what sales have d
 
 test "an added label that's public links nobody until its mark is removed" {
   with_default_terms(() => {
-    expect mark_payment("agency").status() == 204
+    expect mark("payment", "agency").status() == 204
     for id in ["eve", "fay", "gus"] { sign_up(id) }
     for id in ["eve", "fay"] { add(id, payment: "agency") }
     add("gus", domain: "agency")
@@ -910,13 +914,13 @@ test "an added label that's public links nobody until its mark is removed" {
     expect sam().get("/accounts/eve/group").json_at("accounts.0.labels")
       == `[{"link":"payment","label":"agency","added":"2027-03-01","cut":false,"public":true}]`
     expect labels_of("gus") == ["domain agency 2027-03-01"]
-    expect unmark_payment("agency").status() == 204
+    expect unmark("payment", "agency").status() == 204
     expect group_sizes() == "eve 2, gus 1"
   })
 }
 
 test "labels are shown once each, in order of arrival, even if the clock is set back" {
-  with_server(() => {
+  with_short_terms(() => {
     sign_up("ann", "z", "y")
     wait(day)
     add("ann", "x", "a")
@@ -947,7 +951,7 @@ test "a missing or bad label is refused, and nothing is added" {
       expect try_add("jo", label, "good").status() == 400
     }
 
-    expect anonymous().post("/accounts/jo/labels", payment_body("visa")).status() == 401
+    expect anonymous().post("/accounts/jo/labels", label_body("payment", "visa")).status() == 401
     expect labels_of("jo").is_empty()
     expect try_add("nobody", payment: "visa").status() == 404
     sign_up("nobody")
@@ -995,7 +999,7 @@ test "calendar days move the whole group's deadline, add up, and go when they're
       expect trial(id) == "open 1/14 until 2027-04-21" and days_left(id) == 13
     }
 
-    keyed = sam().with_header("idempotency-key", "1")
+    keyed = with_key(sam(), "1")
     body = `{"calendar_days":7,"active_days":2}`
     to_ann = keyed.post("/accounts/ann/extensions", body)
     expect to_ann.status() == 201 and to_ann.text_at("deadline") == "2027-04-28"
@@ -1096,7 +1100,7 @@ test "a bad grant of calendar days is refused, and grants nothing" {
 fn shown_deadline(id: Str) -> Text? { seen(id).extensions[0].deadline }
 
 test "calendar days are counted again after a withdrawal, from the day on which they were granted" {
-  with_server(() => {
+  with_short_terms(() => {
     for id in ["ann", "bo"] { sign_up(id, "acme") }
     mistake = give_deadline("ann", "2027-05-01")
     wait(day * 14)
@@ -1108,7 +1112,7 @@ test "calendar days are counted again after a withdrawal, from the day on which 
 }
 
 test "calendar days stay with their account through a cut, and add up when groups are joined" {
-  with_server(() => {
+  with_short_terms(() => {
     sign_up("ann", payment: "visa")
     wait(day * 5)
     sign_up("bo", payment: "visa")
@@ -1124,7 +1128,7 @@ test "calendar days stay with their account through a cut, and add up when group
 }
 
 test "grants count in their own order, though the clock is set back and the server restarted" {
-  with_server(() => {
+  with_short_terms(() => {
     for id in ["ann", "bo"] { sign_up(id, "acme") }
     wait(day * 20)
     expect give_deadline("bo", "2027-05-01").status() == 201
@@ -1138,7 +1142,7 @@ test "grants count in their own order, though the clock is set back and the serv
 
 test "an account may have 100 grants of calendar days, and a group's stop at the year 9999" {
   set_time_limit(120s)
-  with_server(() => {
+  with_short_terms(() => {
     for n in 0..8 {
       sign_up("a{n}", "acme")
       for _ in 0..100 { expect give_days("a{n}", 3650).status() == 201 }
@@ -1180,7 +1184,7 @@ test "a DELETE that names a label is refused, and doesn't restore the sign-up's 
     expect app().delete("{path}?label=visa").status() == 403
     expect anonymous().delete("{path}?label=visa").status() == 401
 
-    expect remove_cut("bo", "payment", "visa").status() == 204 and days_left("bo") == 14
+    expect restore_named("bo", "payment", "visa").status() == 204 and days_left("bo") == 14
     expect sam().delete(path).status() == 204 and days_left("bo") == 13
     expect cut("bo", "payment").status() == 200 and days_left("bo") == 14
     expect sam().call("DELETE", path, `{}`).status() == 204
@@ -1208,7 +1212,7 @@ test "a write that's refused for its query leaves its key unused, and a read ign
     expect app().get("/accounts/di/trial").status() == 404
     sign_up("di")
 
-    keyed = sam().with_header("idempotency-key", "1")
+    keyed = with_key(sam(), "1")
     expect keyed.post("/accounts/di/extensions?calendar_days=7", `{"active_days":7}`).status()
       == 400
     granted = keyed.post("/accounts/di/extensions", `{"active_days":7,"calendar_days":7}`)
@@ -1223,7 +1227,7 @@ test "a write that's refused for its query leaves its key unused, and a read ign
 }
 
 test "a refusal says what wasn't taken, and a query or a body that says nothing is let through" {
-  with_server(() => {
+  with_short_terms(() => {
     sign_up("ann", "acme")
     path = "/accounts/ann/cuts/domain"
     no_query = "a write takes no query parameters"
@@ -1250,7 +1254,9 @@ test "a refusal says what wasn't taken, and a query or a body that says nothing 
   })
 }
 
-data Write { method: Text, path: Text, body: Text = "" }
+// Whose route it is. Sales may call the product's too.
+type Owner = product | sales
+data Write { owner: Owner, method: Text, path: Text, body: Text }
 
 fn Write.send(self, client: TestClient) -> Reply { client.call(@method, @path, @body) }
 
@@ -1260,19 +1266,19 @@ fn every_write() -> List<Write> {
   granted = extend("ann", `{"active_days":1}`).text_at("id")
   expect cut("ann", "domain").status() == 200
   [
-    ("POST", "/accounts", `{"id":"bo"}`),
-    ("POST", "/accounts/ann/labels", `{"payment":"amex"}`),
-    ("POST", "/accounts/ann/activity", `{"day":"2027-03-01"}`),
-    ("POST", "/accounts/ann/cuts", `{"link":"payment"}`),
-    ("POST", "/accounts/ann/cuts/remove", `{"link":"payment","label":"visa"}`),
-    ("DELETE", "/accounts/ann/cuts/domain", ""),
-    ("POST", "/accounts/ann/extensions", `{"calendar_days":7}`),
-    ("DELETE", "/accounts/ann/extensions/{granted}"[..], ""),
-    ("POST", "/public-domains", `{"domain":"mail"}`),
-    ("POST", "/public-domains/remove", `{"domain":"mail"}`),
-    ("POST", "/public-payments", `{"payment":"agency"}`),
-    ("POST", "/public-payments/remove", `{"payment":"agency"}`),
-  ].map(((method, path, body)) => Write { method, path, body })
+    (Owner.product, "POST", "/accounts", `{"id":"bo"}`),
+    (Owner.product, "POST", "/accounts/ann/labels", `{"payment":"amex"}`),
+    (Owner.product, "POST", "/accounts/ann/activity", `{"day":"2027-03-01"}`),
+    (Owner.sales, "POST", "/accounts/ann/cuts", `{"link":"payment"}`),
+    (Owner.sales, "POST", "/accounts/ann/cuts/remove", `{"link":"payment","label":"visa"}`),
+    (Owner.sales, "DELETE", "/accounts/ann/cuts/domain", ""),
+    (Owner.sales, "POST", "/accounts/ann/extensions", `{"calendar_days":7}`),
+    (Owner.sales, "DELETE", "/accounts/ann/extensions/{granted}"[..], ""),
+    (Owner.sales, "POST", "/public-domains", `{"domain":"mail"}`),
+    (Owner.sales, "POST", "/public-domains/remove", `{"domain":"mail"}`),
+    (Owner.sales, "POST", "/public-payments", `{"payment":"agency"}`),
+    (Owner.sales, "POST", "/public-payments/remove", `{"payment":"agency"}`),
+  ].map(((owner, method, path, body)) => Write { owner, method, path, body })
 }
 
 fn all_that_sales_see() -> List<Text> {
@@ -1308,14 +1314,14 @@ test "a write that's sent anything it can't use is refused, changes nothing and 
     :other(text) => text
   }
 
-  with_server(() => {
+  with_short_terms(() => {
     for at, write in every_write() {
       before = all_that_sales_see()
-      keyed = sam().with_header("idempotency-key", "key-{at}")
+      keyed = with_key(sam(), "key-{at}")
       for mistaken in write.with_extra(name, value) {
         expect mistaken.send(keyed).status() == 400
         expect mistaken.send(anonymous()).status() == 401
-        expect mistaken.send(app()).status() == if at < 3 { 400 } else { 403 }
+        expect mistaken.send(app()).status() == if write.owner is :product { 400 } else { 403 }
       }
 
       expect all_that_sales_see() == before
@@ -1336,6 +1342,7 @@ type World {
 
 fn World.id(self, person: Person) -> Text { "{@prefix}{person.name}" }
 fn World.label(self, name: Name) -> Text { "{@prefix}{name.name}" }
+fn World.label_if(self, name: Name?) -> Text? { @label(try name) }
 
 fn World.sign_up_hold(self, person: Person, kind: Kind) -> Hold? {
   Hold { person, kind, name: try (try @sign_ups.get(person)).of(kind) }
@@ -1356,26 +1363,15 @@ fn World.grant(edit self, person: Person, body: Str) -> Reply {
 fn World.act(edit self, action: Action, today: Int) -> Bool {
   reply = match action {
     :sign_up(person, Labels { domain, payment }) => {
-      new = SignUp {
-        id: @id(person),
-        domain: domain.map(name => @label(name)),
-        payment: payment.map(name => @label(name)),
-      }
-
       _ = @sign_ups.get_or_insert(person, Labels { domain, payment })
-      app().post("/accounts", json.encode(new))
+      try_sign_up(@id(person), @label_if(domain), @label_if(payment))
     }
     :add(person, Labels { domain, payment }) => {
-      new = NewLabels {
-        domain: domain.map(name => @label(name)),
-        payment: payment.map(name => @label(name)),
-      }
-
-      added = app().post("/accounts/{@id(person)}/labels", json.encode(new))
+      added = try_add(@id(person), @label_if(domain), @label_if(payment))
       if added.status() == 400 and added.text_at("error") == "no_labels" { return false }
       added
     }
-    :use_product(person) => app().post("/accounts/{@id(person)}/activity", `{}`)
+    :use_product(person) => try_use(@id(person))
     :report_late(person, days_ago) => {
       reported = report_day(@id(person), model.date_of(today - days_ago))
       if reported.status() == 400 and reported.text_at("error") == "before_sign_up" { return false }
@@ -1408,7 +1404,7 @@ fn World.act(edit self, action: Action, today: Int) -> Bool {
       sides
     }
     :cut(person, kind, some(name)) => {
-      sides = cut_label(@id(person), kind.name, @label(name))
+      sides = cut_named(@id(person), kind.name, @label(name))
       if sides.status() == 200 { @cuts.push_unique(Hold { person, kind, name }) }
       sides
     }
@@ -1416,17 +1412,16 @@ fn World.act(edit self, action: Action, today: Int) -> Bool {
       if @cuts.is_empty() { return false }
       if is_named {
         Hold { person, kind, name } = @cuts.remove(pick % @cuts.size)
-        remove_cut(@id(person), kind.name, @label(name))
+        restore_named(@id(person), kind.name, @label(name))
       } else {
         Hold { person, kind, .. } = @cuts[pick % @cuts.size]
         restored = @sign_up_hold(person, kind)
         @cuts.retain(hold => hold != restored)
-        sam().delete("/accounts/{@id(person)}/cuts/{kind.name}")
+        restore(@id(person), kind.name)
       }
     }
     :set_public(kind, name, is_public) => {
-      path = if is_public { "/public-{kind.name}s" } else { "/public-{kind.name}s/remove" }
-      sam().post(path, json.object().put(kind.name, @label(name)).finish())
+      if is_public { mark(kind.name, @label(name)) } else { unmark(kind.name, @label(name)) }
     }
     :wait_days(days) => {
       wait(day * days)
@@ -1453,7 +1448,7 @@ fn history(first_labels: [Labels; 3], rest: Actions) -> List<Action> {
 
 test "the server agrees with a plain model" (first_labels: [Labels; 3], rest: Actions) {
   set_time_limit(120s)
-  with_server(() => {
+  with_short_terms(() => {
     var world = World { prefix: "" }, expected = Model()
     for action in history(first_labels, rest) {
       expect world.act(action, expected.today) == expected.apply(action)
@@ -1470,12 +1465,11 @@ test "the server agrees with a plain model" (first_labels: [Labels; 3], rest: Ac
         == expected.shown(person)
     }
 
-    expect json.decode<List<model.Listed>>(sam().get("/groups").json_at("groups"))
-      == expected.listed()
+    expect groups_on(sam().get("/groups")) == expected.listed()
     expect pages_of_groups(1) == expected.listed().map(each => "{each.first_account} {each.size}")
     for kind in Kind.all {
       marks = json.parse(sam().get("/public-{kind.name}s").body)
-      expect marks.at("{kind.name}s").items().map(mark => mark.at(kind.name).text())
+      expect marks.at("{kind.name}s").items().map(each => each.at(kind.name).text())
         == expected.public_labels(kind)
     }
   })
@@ -1502,7 +1496,7 @@ test "after cuts, everyone has the trial they'd have had if those links had neve
   var outcome = Model()
   for action in actions { _ = outcome.apply(action) }
 
-  with_server(() => {
+  with_short_terms(() => {
     var with_cuts = World { prefix: "a." }, never_linked = World { prefix: "b." }, today = 0
     for action in actions {
       _ = with_cuts.act(action, today)
@@ -1545,7 +1539,7 @@ test "everyone has the group and the trial they'd have had by giving their label
   var outcome = Model()
   for action in actions { _ = outcome.apply(action) }
 
-  with_server(() => {
+  with_short_terms(() => {
     var late = World { prefix: "a." }, early = World { prefix: "b." }, today = 0
     for action in actions {
       _ = late.act(action, today)
@@ -1590,7 +1584,7 @@ fn World.group(self, person: Person) -> (List<Text>, Text) {
 
 // With `only: []` there are no faults, and just the order of the server's tasks changes.
 test "callers who act at the same time lose nothing, and their day counts once" {
-  with_server(() => {
+  with_short_terms(() => {
     sign_up("ann", "acme", "visa")
     sign_up("bo", "acme", "amex")
     statuses = simulate(only: [], () => tasks.map_index(7, caller => match caller {
@@ -1608,7 +1602,7 @@ test "callers who act at the same time lose nothing, and their day counts once" 
 }
 
 test "callers who undo things on one account at the same time undo nothing else" {
-  with_server(() => {
+  with_short_terms(() => {
     sign_up("ann", "acme", "visa")
     granted = [`{"active_days":1}`, `{"active_days":2}`, `{"active_days":4}`].map(
       body => extend("ann", body).text_at("id")
@@ -1617,7 +1611,7 @@ test "callers who undo things on one account at the same time undo nothing else"
     statuses = simulate(only: [], () => tasks.map_index(7, caller => match caller {
       0 => report_day("ann", "2027-03-01").status()
       1 => cut("ann", "payment").status()
-      2 => sam().delete("/accounts/ann/cuts/domain").status()
+      2 => restore("ann", "domain").status()
       3 => extend("ann", `{"active_days":8}`).status()
       4 => sam().delete("/accounts/ann/extensions/{granted[2]}").status()
       else => sam().delete("/accounts/ann/extensions/{granted[1]}").status()
@@ -1634,17 +1628,17 @@ test "callers who undo things on one account at the same time undo nothing else"
 }
 
 test "marks that are made and removed during other writes lose nothing, and restore no cut" {
-  with_server(() => {
+  with_short_terms(() => {
     for id in ["ann", "bo"] { sign_up(id, payment: "agency") }
     for id in ["di", "ed", "fay"] { sign_up(id, payment: "visa") }
-    expect mark_payment("visa").status() == 204
+    expect mark("payment", "visa").status() == 204
     statuses = simulate(only: [], () => tasks.map_index(8, caller => match caller {
-      0 | 1 => mark_payment("agency").status()
+      0 | 1 => mark("payment", "agency").status()
       2 => try_sign_up("cy", payment: "agency").status()
       3 => report_day("ann", "2027-03-01").status()
       4 => extend("bo", `{"active_days":2}`).status()
       5 => cut("di", "payment").status()
-      else => unmark_payment("visa").status()
+      else => unmark("payment", "visa").status()
     }))
 
     expect statuses[..6] == [204, 204, 201, 204, 201, 200] and statuses[6..].sorted() == [204, 404]
@@ -1655,14 +1649,14 @@ test "marks that are made and removed during other writes lose nothing, and rest
 }
 
 test "labels that are sent at the same time are each kept once, and undo no cut" {
-  with_server(() => {
+  with_short_terms(() => {
     sign_up("ann", payment: "visa")
     add("ann", payment: "amex")
     sign_up("bo", payment: "visa")
     sign_up("cy", payment: "amex")
     statuses = simulate(only: [], () => tasks.map_index(8, caller => match caller {
       0 => cut("ann", "payment").status()
-      1 => cut_label("ann", "payment", "amex").status()
+      1 => cut_named("ann", "payment", "amex").status()
       2 => try_add("ann", payment: "visa").status()
       3 => try_add("ann", "bolt", "amex").status()
       4 => report_day("ann", "2027-03-01").status()
@@ -1678,7 +1672,7 @@ test "labels that are sent at the same time are each kept once, and undo no cut"
 }
 
 test "calendar days that are granted at the same time all count, and each reply has its own date" {
-  with_server(() => {
+  with_short_terms(() => {
     ids = ["ann", "bo"]
     for id in ids { sign_up(id, "acme") }
     replies = simulate(only: [], () => tasks.map_index(4, caller => give_days(ids[caller % 2], 7)))
@@ -1690,11 +1684,11 @@ test "calendar days that are granted at the same time all count, and each reply 
   })
 }
 
-fn one_of_each_write() -> List<Reply> {
+fn sign_up_use_grant_and_cut() -> List<Reply> {
   [
-    app().with_header("idempotency-key", "1").post("/accounts", `{"id":"cy","domain":"bolt"}`),
+    with_key(app(), "1").post("/accounts", `{"id":"cy","domain":"bolt"}`),
     report_day("bo", "2027-03-01"),
-    sam().with_header("idempotency-key", "2").post("/accounts/bo/extensions", `{"active_days":2}`),
+    with_key(sam(), "2").post("/accounts/bo/extensions", `{"active_days":2}`),
     cut("bo", "payment"),
   ]
 }
@@ -1702,10 +1696,10 @@ fn one_of_each_write() -> List<Reply> {
 // This runs many times, with a crash, a power loss or a bad disk at each write and sync in turn.
 test "whatever fails, what was acknowledged is kept, and a retry does nothing twice" {
   set_time_limit(120s)
-  with_server(() => {
+  with_short_terms(() => {
     sign_up("ann", "acme", "visa")
     sign_up("bo", "bolt", "visa")
-    replies = simulate(one_of_each_write)
+    replies = simulate(sign_up_use_grant_and_cut)
 
     bo = sam().get("/accounts/bo/group")
     if replies[0].end is :status(201) { expect bo.contains(`"id":"cy"`) }
@@ -1713,7 +1707,7 @@ test "whatever fails, what was acknowledged is kept, and a retry does nothing tw
     if replies[2].end is :status(201) { expect bo.int_at("trial.days_allowed") == 5 }
     if replies[3].end is :status(200) { expect bo.text_at("accounts.0.id") == "bo" }
 
-    expect one_of_each_write().map(reply => reply.status()) == [201, 204, 201, 200]
+    expect sign_up_use_grant_and_cut().map(reply => reply.status()) == [201, 204, 201, 200]
     expect trial("cy") == "open 1/5 until 2027-03-10"
     expect trial("ann") == "open 0/3 until 2027-03-10"
   })
@@ -1721,17 +1715,17 @@ test "whatever fails, what was acknowledged is kept, and a retry does nothing tw
 
 fn mark_one_card_and_unmark_another() -> List<Reply> {
   [
-    mark_payment("agency"),
-    sam().with_header("idempotency-key", "1").post("/public-payments/remove", payment_body("visa")),
+    mark("payment", "agency"),
+    with_key(sam(), "1").post("/public-payments/remove", label_body("payment", "visa")),
   ]
 }
 
 test "whatever fails, a payment method's mark or its removal is kept once it's acknowledged" {
   set_time_limit(120s)
-  with_server(() => {
+  with_short_terms(() => {
     for id in ["ann", "bo"] { sign_up(id, payment: "agency") }
     for id in ["cy", "di"] { sign_up(id, payment: "visa") }
-    expect mark_payment("visa").status() == 204
+    expect mark("payment", "visa").status() == 204
     replies = simulate(mark_one_card_and_unmark_another)
 
     if replies[0].end is :status(204) { expect sam().get("/accounts/bo/group").int_at("size") == 1 }
@@ -1743,20 +1737,20 @@ test "whatever fails, a payment method's mark or its removal is kept once it's a
 }
 
 fn add_cut_and_restore_labels() -> List<Reply> {
-  restorer = sam().with_header("idempotency-key", "1")
+  restorer = with_key(sam(), "1")
   [
     try_add("ann", "acme", "cash"),
-    cut_label("ann", "payment", "visa"),
+    cut_named("ann", "payment", "visa"),
     restorer.post("/accounts/ann/cuts/remove", link_body("payment", "amex")),
   ]
 }
 
 test "whatever fails, an added label, its cut or its restoring is kept once it's acknowledged" {
   set_time_limit(120s)
-  with_server(() => {
+  with_short_terms(() => {
     sign_up("ann")
     for card in ["visa", "amex"] { add("ann", payment: card) }
-    expect cut_label("ann", "payment", "amex").status() == 200
+    expect cut_named("ann", "payment", "amex").status() == 200
     replies = simulate(add_cut_and_restore_labels)
 
     labels = seen("ann").labels
@@ -1773,15 +1767,13 @@ test "whatever fails, an added label, its cut or its restoring is kept once it's
 
 fn give_two_weeks() -> List<Reply> {
   ["ann", "bo"].map(id => {
-    sam()
-      .with_header("idempotency-key", id)
-      .post("/accounts/{id}/extensions", `{"calendar_days":7}`)
+    with_key(sam(), id).post("/accounts/{id}/extensions", `{"calendar_days":7}`)
   })
 }
 
 test "whatever fails, calendar days are kept once they're acknowledged, and a retry adds none" {
   set_time_limit(120s)
-  with_server(() => {
+  with_short_terms(() => {
     for id in ["ann", "bo"] { sign_up(id, "acme") }
     replies = simulate(give_two_weeks)
 
@@ -1798,7 +1790,7 @@ test "whatever fails, calendar days are kept once they're acknowledged, and a re
 }
 
 test "the product can't use any of sales' routes" {
-  with_server(() => {
+  with_short_terms(() => {
     sign_up("ann", "acme")
     for (method, path) in [
       ("GET", "/groups"),
@@ -1832,21 +1824,20 @@ fn set_up_customer(name: Str) -> Customer {
   _ = give_days(name, 7)
   granted = extend(name, `{"active_days":1}`)
   _ = sam().delete("/accounts/{name}/extensions/{granted.text_at("id")}")
-  for link in ["domain", "payment"] { _ = cut(name, link) }
-  _ = sam().delete("/accounts/{name}/cuts/domain")
-  _ = cut_label(name, "payment", "amex")
-  _ = remove_cut(name, "payment", "amex")
-  for path in ["/public-domains", "/public-domains/remove"] {
-    _ = sam().post(path, `{"domain":"acme"}`)
+  for kind in ["domain", "payment"] { _ = cut(name, kind) }
+  _ = restore(name, "domain")
+  _ = cut_named(name, "payment", "amex")
+  _ = restore_named(name, "payment", "amex")
+  for (kind, label) in [("domain", "acme"), ("payment", "visa")] {
+    _ = mark(kind, label)
+    _ = unmark(kind, label)
   }
 
-  _ = mark_payment("visa")
-  _ = unmark_payment("visa")
   Customer { people: [sam(), app()] }
 }
 
 test "no sequence of requests breaks a rule or causes a panic" (seed: request_search.Seed) {
-  request_search.run(with_server, seed, set_up_customer)
+  request_search.run(with_short_terms, seed, set_up_customer)
 }
 
 test "trials are 14 days within 45 by default, and new terms apply only to new customers" {
@@ -1886,7 +1877,7 @@ test "ids that differ only in case are different accounts, and capitals are list
   with_default_terms(() => {
     for id in ["ann", "Ann"] { sign_up(id) }
     use_product("ann")
-    listed = json.decode<List<model.Listed>>(sam().get("/groups").json_at("groups"))
+    listed = groups_on(sam().get("/groups"))
     expect listed.map(group => (group.first_account, group.trial.days_left))
       == [("Ann", 14), ("ann", 13)]
   })
@@ -1950,8 +1941,8 @@ test "a link that's restored and cut again has only the new reason, whenever its
 
     body = `{"link":"payment","label":"visa","reason":"first"}`
     expect sam().post("/accounts/cy/cuts", body).status() == 200
-    expect remove_cut("cy", "payment", "visa").status() == 204
-    expect cut_label("cy", "payment", "visa").status() == 200
+    expect restore_named("cy", "payment", "visa").status() == 204
+    expect cut_named("cy", "payment", "visa").status() == 200
     expect labels_of("cy") == ["payment visa 2027-03-01 cut"] and cuts_of("cy") == ["visa: "]
   })
 }
@@ -1982,7 +1973,7 @@ test "a grant is refused for its fields, then its account, then its date and the
 test "a grant's fields are checked before its key, and its date after" {
   with_default_terms(() => {
     sign_up("di")
-    keyed = sam().with_header("idempotency-key", "1")
+    keyed = with_key(sam(), "1")
     path = "/accounts/di/extensions"
     expect keyed.post(path, `{"active_days":1}`).status() == 201
     expect refusal(keyed.post(path, `{}`)) == "400 empty_extension"
@@ -1994,7 +1985,7 @@ test "a grant's fields are checked before its key, and its date after" {
 
 test "a missing or bad domain is refused, and nothing is marked" {
   with_default_terms(() => {
-    too_long = json.object().put("domain", "d".repeat(513)).finish()
+    too_long = label_body("domain", "d".repeat(513))
     for path in ["/public-domains", "/public-domains/remove"] {
       for body in [`{}`, `{"domain":" "}`, too_long[..], `{"payment":"mail"}`] {
         expect sam().post(path, body).status() == 400
@@ -2007,11 +1998,11 @@ test "a missing or bad domain is refused, and nothing is marked" {
 
 test "a domain that's marked again is listed once, with the time of its first mark" {
   with_default_terms(() => {
-    expect sam().post("/public-domains", `{"domain":"mail"}`).status() == 204
+    expect mark("domain", "mail").status() == 204
     marked_at = sam().get("/public-domains").text_at("domains.0.at")
     expect marked_at.starts_with("2027-03-01T09:00:")
     wait(hour)
-    expect sam().post("/public-domains", `{"domain":"mail"}`).status() == 204
+    expect mark("domain", "mail").status() == 204
     expect sam().get("/public-domains").body
       == `{"domains":[{"domain":"mail","by":"sam","at":"` + marked_at + `"}],"next":null}`
   })
