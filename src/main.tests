@@ -1,85 +1,19 @@
-// These tests run the real server on a simulated network, disk and clock. Each begins on
-// 2027-03-01 at 09:00 UTC, with the terms that its `with_` function gives.
+// These tests run the real server, with the helpers in scenes/helpers.tests.
 import json
 import tasks
 import server/access_test { Customer }
 import server/request_search
-import server/scenarios {
-  Reply, TestClient, anonymous, as_user, day, hour, kill, move_clock, start, wait,
-}
+import server/scenarios { Reply, TestClient, anonymous, day, hour, kill, move_clock, start, wait }
 import ./model { Action, Hold, Kind, Labels, Model, Name, Person }
+import ./scenes/helpers {
+  Seen, SeenCut, add, app, cut, cut_named, cuts_of, days_left, extend, give_days, give_deadline,
+  group_sizes, groups_on, label_body, labels_of, link_body, mark, pages_of_groups, product_token,
+  report_day, restore, restore_named, sales_token, sam, seen, sign_up, started, sue, trial, try_add,
+  try_sign_up, try_use, unmark, use_product, with_default_terms, with_key, with_short_terms,
+  withdraw,
+}
 
 with scenarios
-
-const product_token = "the-token-of-the-product"
-const sales_token = "the-token-of-sam-in-sales"
-const sue_token = "the-token-of-sue-in-sales"
-
-// Trials have 3 active days within 10 calendar days, as the model's do.
-fn with_short_terms(scenario: fn()) {
-  scenarios.run(
-    main,
-    settings: [
-      "PRODUCT_TOKENS=app:{product_token}",
-      "SALES_TOKENS=sam:{sales_token}",
-      "TRIAL_ACTIVE_DAYS=3",
-      "TRIAL_CALENDAR_DAYS=10",
-    ],
-    scenario,
-  )
-}
-
-// Trials have the default 14 active days within 45, and Sue is in sales too.
-fn with_default_terms(scenario: fn()) {
-  scenarios.run(
-    main,
-    settings: [
-      "PRODUCT_TOKENS=app:{product_token}",
-      "SALES_TOKENS=sam:{sales_token},sue:{sue_token}",
-    ],
-    scenario,
-  )
-}
-
-fn app() -> TestClient {
-  as_user("app").with_header("authorization", "Bearer {product_token}")
-}
-
-fn sam() -> TestClient {
-  as_user("sam").with_header("authorization", "Bearer {sales_token}")
-}
-
-fn sue() -> TestClient {
-  as_user("sue").with_header("authorization", "Bearer {sue_token}")
-}
-
-fn with_key(client: TestClient, key: Str) -> TestClient {
-  client.with_header("idempotency-key", key)
-}
-
-data SignUp is json.Json { id: Text, domain: Text?, payment: Text? }
-
-fn try_sign_up(id: Str, domain: Str? = none, payment: Str? = none) -> Reply {
-  app().post("/accounts", json.encode(SignUp { id, domain, payment }))
-}
-
-fn sign_up(id: Str, domain: Str? = none, payment: Str? = none) {
-  expect try_sign_up(id, domain, payment).status() == 201
-}
-
-fn try_use(id: Str) -> Reply { app().post("/accounts/{id}/activity", `{}`) }
-fn use_product(id: Str) { expect try_use(id).status() == 204 }
-
-fn report_day(id: Str, date: Str) -> Reply {
-  app().post("/accounts/{id}/activity", json.object().put("day", date).finish())
-}
-
-// An account's trial in brief, as in "open 1/3 until 2027-03-10".
-fn trial(id: Str) -> Text {
-  reply = app().get("/accounts/{id}/trial")
-  days = "{reply.int_at("days_used")}/{reply.int_at("days_allowed")}"
-  "{reply.text_at("status")} {days} until {reply.text_at("deadline")}"
-}
 
 test "a sign-up survives a crash, and its id can't be used again" {
   with_short_terms(() => {
@@ -274,8 +208,6 @@ test "public domains are listed in pages" {
   })
 }
 
-fn extend(id: Str, body: Str) -> Reply { sam().post("/accounts/{id}/extensions", body) }
-
 test "an extension reopens the whole group's trial, until it's withdrawn" {
   with_short_terms(() => {
     for id in ["ann", "bo"] { sign_up(id, "acme") }
@@ -334,14 +266,6 @@ test "a bad extension is refused" {
     expect trial("ann") == "open 0/365003 until 2037-02-26"
   })
 }
-
-// These two are for the label that came with the sign-up.
-fn cut(id: Str, kind: Str) -> Reply {
-  body = json.object().put("link", kind).put("reason", "an agency's card").finish()
-  sam().post("/accounts/{id}/cuts", body)
-}
-
-fn restore(id: Str, kind: Str) -> Reply { sam().delete("/accounts/{id}/cuts/{kind}") }
 
 test "a cut gives each side its own start, days and extensions, and can be undone" {
   with_short_terms(() => {
@@ -486,27 +410,6 @@ test "each group is listed once, under its first sign-up" {
   })
 }
 
-fn groups_on(page: Reply) -> List<model.Listed> {
-  json.decode<List<model.Listed>>(page.json_at("groups"))
-}
-
-// Each group's first account and size, as in "ann 1, bo 2".
-fn sizes_on(page: Reply) -> Text {
-  groups_on(page).map(group => "{group.first_account} {group.size}").join(", ")
-}
-
-fn group_sizes() -> Text { sizes_on(sam().get("/groups")) }
-
-fn pages_of_groups(limit: Int) -> List<Text> {
-  var pages = List<Text>(), from = ""
-  loop {
-    page = sam().get("/groups?limit={limit}&from={from}")
-    pages.push(sizes_on(page))
-    if page.json_at("next") == "null" { return pages }
-    from = page.text_at("next")
-  }
-}
-
 test "a group whose first two accounts share no label is listed once, until a cut parts them" {
   with_default_terms(() => {
     for (id, domain) in [("m", "x"), ("z", "y"), ("a", "x"), ("b", "y")] { sign_up(id, domain) }
@@ -517,18 +420,6 @@ test "a group whose first two accounts share no label is listed once, until a cu
     expect pages_of_groups(1) == ["k 1", "m 2", "z 2"]
   })
 }
-
-// A `kind` is "domain" or "payment".
-fn label_body(kind: Str, label: Str) -> Text { json.object().put(kind, label).finish() }
-
-fn mark(kind: Str, label: Str) -> Reply { sam().post("/public-{kind}s", label_body(kind, label)) }
-
-fn unmark(kind: Str, label: Str) -> Reply {
-  sam().post("/public-{kind}s/remove", label_body(kind, label))
-}
-
-fn started(id: Str) -> Text { app().get("/accounts/{id}/trial").text_at("started") }
-fn days_left(id: Str) -> Int { app().get("/accounts/{id}/trial").int_at("days_left") }
 
 test "an agency's card links nobody while it's public, and its mark and its cuts are independent" {
   with_default_terms(() => {
@@ -676,57 +567,6 @@ test "a keyed retry of a mark or its removal doesn't undo what sales have done s
     expect remover.post("/public-payments/remove", body).status() == 204
     expect group_sizes() == "ann 1, bo 1"
   })
-}
-
-data NewLabels is json.Json { domain: Text?, payment: Text? }
-
-fn try_add(id: Str, domain: Str? = none, payment: Str? = none) -> Reply {
-  app().post("/accounts/{id}/labels", json.encode(NewLabels { domain, payment }))
-}
-
-fn add(id: Str, domain: Str? = none, payment: Str? = none) {
-  expect try_add(id, domain, payment).status() == 204
-}
-
-data SeenLabel { link: Text, label: Text, added: Text, cut: Bool, public: Bool }
-data SeenCut { link: Text, label: Text, reason: Text, by: Text }
-data SeenExtension { deadline: Text? }
-
-data Seen {
-  id: Text,
-  domain: Text?,
-  payment: Text?,
-  labels: List<SeenLabel>,
-  extensions: List<SeenExtension>,
-  cuts: List<SeenCut>,
-}
-
-Seen is json.Json
-
-// What sales see of one account in its group.
-fn seen(id: Str) -> Seen {
-  accounts = json.decode<List<Seen>>(sam().get("/accounts/{id}/group").json_at("accounts"))
-  accounts.first_where(account => account.id == id) else panic("an account is in its own group")
-}
-
-// An account's labels in brief, each as in "payment visa 2027-03-05 cut".
-fn labels_of(id: Str) -> List<Text> {
-  seen(id).labels.map(each => {
-    flags = "{if each.cut { " cut" } else { "" }}{if each.public { " public" } else { "" }}"
-    "{each.link} {each.label} {each.added}{flags}"
-  })
-}
-
-fn link_body(kind: Str, label: Str) -> Text {
-  json.object().put("link", kind).put("label", label).finish()
-}
-
-fn cut_named(id: Str, kind: Str, label: Str) -> Reply {
-  sam().post("/accounts/{id}/cuts", link_body(kind, label))
-}
-
-fn restore_named(id: Str, kind: Str, label: Str) -> Reply {
-  sam().post("/accounts/{id}/cuts/remove", link_body(kind, label))
 }
 
 test "a card that's added after signing up links at once, and can be cut and restored by itself" {
@@ -972,18 +812,6 @@ test "an account keeps 1,000 cards in order, and each of them links" {
   })
 }
 
-fn give_days(id: Str, days: Int) -> Reply {
-  extend(id, json.object().put("calendar_days", days).finish())
-}
-
-fn give_deadline(id: Str, date: Str) -> Reply {
-  extend(id, json.object().put("deadline", date).finish())
-}
-
-fn withdraw(id: Str, granted: Reply) {
-  expect sam().delete("/accounts/{id}/extensions/{granted.text_at("id")}").status() == 204
-}
-
 test "calendar days move the whole group's deadline, add up, and go when they're withdrawn" {
   with_default_terms(() => {
     sign_up("ann", "acme")
@@ -1157,9 +985,6 @@ test "an account may have 100 grants of calendar days, and a group's stop at the
   })
 }
 
-// An account's cuts in brief, each as in "visa: why".
-fn cuts_of(id: Str) -> List<Text> { seen(id).cuts.map(each => "{each.label}: {each.reason}") }
-
 test "a DELETE that names a label is refused, and doesn't restore the sign-up's instead" {
   with_default_terms(() => {
     sign_up("ann", payment: "agency")
@@ -1256,6 +1081,7 @@ test "a refusal says what wasn't taken, and a query or a body that says nothing 
 
 // Whose route it is. Sales may call the product's too.
 type Owner = product | sales
+
 data Write { owner: Owner, method: Text, path: Text, body: Text }
 
 fn Write.send(self, client: TestClient) -> Reply { client.call(@method, @path, @body) }
