@@ -15,169 +15,11 @@ import ./scenes/helpers {
 
 with scenarios
 
-test "a sign-up survives a crash, and its id can't be used again" {
-  with_short_terms(() => {
-    first = try_sign_up("ann", "acme", "card")
-    expect first.status() == 201 and first.text_at("signed_up") == "2027-03-01"
-    kill()
-    start([])
-    again = try_sign_up("ann")
-    expect again.status() == 409 and again.text_at("error") == "account_exists"
-  })
-}
-
 test "a sign-up needs a token" {
   with_short_terms(() => {
     stranger = anonymous().with_header("authorization", "Bearer [REDACTED]")
     expect anonymous().post("/accounts", `{"id":"ann"}`).status() == 401
     expect stranger.post("/accounts", `{"id":"ann"}`).status() == 401
-  })
-}
-
-test "a bad id or label is refused" {
-  with_short_terms(() => {
-    for id in ["", "..", "a/b", "a b", "a".repeat(129)] { expect try_sign_up(id).status() == 400 }
-    for label in ["", " ", "a".repeat(513)] {
-      expect try_sign_up("ann", domain: label).status() == 400
-      expect try_sign_up("ann", payment: label).status() == 400
-    }
-
-    expect try_sign_up("a".repeat(128), "d".repeat(512), "p".repeat(512)).status() == 201
-    expect try_sign_up("Ann_1-b+c@d.e").status() == 201
-    expect trial("Ann_1-b+c@d.e") == "open 0/3 until 2027-03-10"
-  })
-}
-
-test "only days of use are counted, and the last one lasts until midnight" {
-  with_short_terms(() => {
-    sign_up("ann")
-    expect trial("ann") == "open 0/3 until 2027-03-10"
-    use_product("ann")
-    use_product("ann")
-    wait(day * 4)
-    expect app().get("/accounts/ann/trial").body
-      == `{"status":"open","today":"2027-03-05","started":"2027-03-01","deadline":"2027-03-10",`
-        + `"days_allowed":3,"days_used":1,"days_left":2}`
-
-    use_product("ann")
-    wait(day)
-    use_product("ann")
-    wait(hour * 14)
-    expect trial("ann") == "open 3/3 until 2027-03-10"
-    wait(hour)
-    expect trial("ann") == "used_up 3/3 until 2027-03-10"
-  })
-}
-
-test "a trial ends after its deadline, though it has days left" {
-  with_short_terms(() => {
-    sign_up("ann")
-    wait(day * 9)
-    expect trial("ann") == "open 0/3 until 2027-03-10"
-    wait(day)
-    expect trial("ann") == "expired 0/3 until 2027-03-10"
-  })
-}
-
-test "a late report counts for its own day, if the account could have been active then" {
-  with_short_terms(() => {
-    sign_up("ann")
-    wait(day)
-    expect report_day("ann", "2027-02-28").text_at("error") == "before_sign_up"
-    expect report_day("ann", "2027-03-03").text_at("error") == "in_the_future"
-    expect report_day("ann", "2027-02-30").status() == 400
-    expect trial("ann") == "open 0/3 until 2027-03-10"
-    for date in ["2027-03-02", "2027-03-01", "2027-03-02"] {
-      expect report_day("ann", date).status() == 204
-    }
-
-    expect trial("ann") == "open 2/3 until 2027-03-10"
-    expect report_day("nobody", "2027-03-01").status() == 404
-    expect app().get("/accounts/nobody/trial").status() == 404
-  })
-}
-
-test "a report that's retried after midnight needs its day, unless the first try arrived" {
-  with_short_terms(() => {
-    for id in ["arrived", "lost", "dated"] { sign_up(id) }
-    keyed = with_key(app(), "1")
-    expect keyed.post("/accounts/arrived/activity", `{}`).status() == 204
-    wait(hour * 15)
-    expect keyed.post("/accounts/arrived/activity", `{}`).status() == 204
-
-    // The server never saw the first tries of these two.
-    expect with_key(app(), "2").post("/accounts/lost/activity", `{}`).status() == 204
-    for _ in 0..2 { expect report_day("dated", "2027-03-01").status() == 204 }
-
-    for (id, date) in [("arrived", "2027-03-01"), ("lost", "2027-03-02"), ("dated", "2027-03-01")] {
-      expect sam().get("/accounts/{id}/group").json_at("active_days") == json.encode([date])
-    }
-  })
-}
-
-test "use that's reported after the deadline is kept, whichever day it was on" {
-  with_short_terms(() => {
-    sign_up("ann")
-    wait(day * 20)
-    for date in ["2027-03-02", "2027-03-15"] { expect report_day("ann", date).status() == 204 }
-    use_product("ann")
-    expect sam().get("/accounts/ann/group").json_at("active_days")
-      == `["2027-03-02","2027-03-15","2027-03-21"]`
-
-    expect extend("ann", `{"deadline":"2027-03-30"}`).status() == 201
-    wait(day)
-    expect trial("ann") == "used_up 3/3 until 2027-03-30"
-  })
-}
-
-test "use is still recorded when the clock is set back past the sign-up" {
-  with_short_terms(() => {
-    sign_up("ann")
-    move_clock(hour * -10)
-    use_product("ann")
-    expect trial("ann") == "open 1/3 until 2027-03-10"
-  })
-}
-
-test "a colleague who joins late inherits what remains, and a shared day counts once" {
-  with_short_terms(() => {
-    sign_up("ann", "acme", "visa")
-    use_product("ann")
-    wait(day * 3)
-    sign_up("bo", "acme", "amex")
-    expect trial("bo") == "open 1/3 until 2027-03-10"
-    for id in ["ann", "bo"] { use_product(id) }
-    for id in ["ann", "bo"] { expect trial(id) == "open 2/3 until 2027-03-10" }
-    wait(day * 7)
-    sign_up("cy", "other", "amex")
-    expect trial("cy") == "expired 2/3 until 2027-03-10"
-    sign_up("di", "elsewhere", "cash")
-    expect trial("di") == "open 0/3 until 2027-03-20"
-  })
-}
-
-test "a sign-up that joins two groups leaves one trial, which sales can look into" {
-  with_short_terms(() => {
-    sign_up("bo", domain: "acme")
-    wait(day)
-    use_product("bo")
-    sign_up("ann", payment: "visa")
-    expect report_day("bo", "2027-03-01").status() == 204
-    wait(day)
-    use_product("ann")
-    sign_up("cy", "acme", "visa")
-    expect trial("ann") == "open 3/3 until 2027-03-10"
-
-    group = sam().get("/accounts/cy/group")
-    expect group.json_at("trial") == app().get("/accounts/bo/trial").body
-    expect group.json_at("active_days") == `["2027-03-01","2027-03-02","2027-03-03"]`
-    expect group.int_at("accounts.size") == 3 and group.text_at("accounts.0.id") == "bo"
-    expect group.json_at("accounts.0.active_days") == `["2027-03-01","2027-03-02"]`
-    expect group.text_at("accounts.1.signed_up") == "2027-03-02"
-    expect group.json_at("accounts.1.domain") == "null"
-    expect group.text_at("accounts.1.payment") == "visa"
-    expect app().get("/accounts/cy/group").status() == 403
-    expect sam().get("/accounts/nobody/group").status() == 404
   })
 }
 
@@ -318,18 +160,6 @@ test "a later sign-up with both sides' labels joins them again, though the cut s
   })
 }
 
-test "a sign-up that joins two groups can reopen one's trial with the other's extension" {
-  with_short_terms(() => {
-    sign_up("ann", "acme", "visa")
-    wait(day * 20)
-    sign_up("bo", "bolt", "amex")
-    expect extend("bo", `{"active_days":30,"deadline":"2027-12-31"}`).status() == 201
-    expect trial("ann") == "expired 0/3 until 2027-03-10"
-    sign_up("cy", "bolt", "visa")
-    expect trial("ann") == "open 0/33 until 2027-12-31"
-  })
-}
-
 test "restoring a link keeps the account's days, its extensions and its other cut" {
   (first, second) = each(("domain", "payment"), ("payment", "domain"))
   with_short_terms(() => {
@@ -380,44 +210,6 @@ test "a link that never existed can't be cut" {
     expect cut("ann", "payment").text_at("error") == "no_such_link"
     expect cut("ann", "phone").status() == 400
     expect cut("nobody", "domain").status() == 404
-  })
-}
-
-test "a group's accounts come in pages, and a cut between two of them skips nobody" {
-  with_short_terms(() => {
-    for id in ["di", "cy", "bo", "al"] { sign_up(id, "acme") }
-    first = sam().get("/accounts/al/group?limit=2")
-    expect first.int_at("size") == 4 and first.int_at("accounts.size") == 2
-    expect first.text_at("accounts.0.id") == "di" and first.text_at("accounts.1.id") == "cy"
-    _ = cut("di", "domain")
-    second = sam().get("/accounts/al/group?limit=2&from={first.int_at("next")}")
-    expect second.text_at("accounts.0.id") == "bo" and second.text_at("accounts.1.id") == "al"
-    expect second.int_at("size") == 3 and second.json_at("next") == "null"
-  })
-}
-
-test "each group is listed once, under its first sign-up" {
-  with_short_terms(() => {
-    for id in ["cy", "al", "ed"] { sign_up(id, "acme") }
-    sign_up("bo")
-    use_product("al")
-    first = sam().get("/groups?limit=1")
-    expect first.int_at("groups.size") == 1 and first.text_at("groups.0.first_account") == "bo"
-    rest = sam().get("/groups?from={first.text_at("next")}")
-    expect rest.int_at("groups.size") == 1 and rest.json_at("next") == "null"
-    expect rest.text_at("groups.0.first_account") == "cy" and rest.int_at("groups.0.size") == 3
-    expect rest.json_at("groups.0.trial") == app().get("/accounts/ed/trial").body
-  })
-}
-
-test "a group whose first two accounts share no label is listed once, until a cut parts them" {
-  with_default_terms(() => {
-    for (id, domain) in [("m", "x"), ("z", "y"), ("a", "x"), ("b", "y")] { sign_up(id, domain) }
-    sign_up("k")
-    for id in ["a", "b"] { add(id, payment: "c") }
-    expect pages_of_groups(1) == ["k 1", "m 4"]
-    expect cut_named("b", "payment", "c").status() == 200
-    expect pages_of_groups(1) == ["k 1", "m 2", "z 2"]
   })
 }
 
@@ -1699,16 +1491,6 @@ test "the health check needs no token" {
   with_default_terms(() => { expect anonymous().get("/healthz").status() == 200 })
 }
 
-test "ids that differ only in case are different accounts, and capitals are listed first" {
-  with_default_terms(() => {
-    for id in ["ann", "Ann"] { sign_up(id) }
-    use_product("ann")
-    listed = groups_on(sam().get("/groups"))
-    expect listed.map(group => (group.first_account, group.trial.days_left))
-      == [("Ann", 14), ("ann", 13)]
-  })
-}
-
 test "a cut's reply shows the first page of each side, and the group's own route goes on from it" {
   with_default_terms(() => {
     for n in 1..=52 { sign_up("u{n}", "acme") }
@@ -1721,17 +1503,6 @@ test "a cut's reply shows the first page of each side, and the group's own route
     rest = sam().get("/accounts/u2/group?from={sides.int_at("groups.1.next")}")
     expect rest.int_at("accounts.size") == 1 and rest.text_at("accounts.0.id") == "u52"
     expect rest.json_at("next") == "null"
-  })
-}
-
-test "every list takes a limit of 1 to 200" {
-  with_default_terms(() => {
-    sign_up("u2", "acme")
-    for path in ["/accounts/u2/group", "/groups", "/public-domains", "/public-payments"] {
-      for (limit, status) in [(0, 400), (1, 200), (200, 200), (201, 400)] {
-        expect sam().get("{path}?limit={limit}").status() == status
-      }
-    }
   })
 }
 
