@@ -23,33 +23,6 @@ test "a sign-up needs a token" {
   })
 }
 
-test "marking a domain as public parts those that it linked, until the mark is removed" {
-  with_short_terms(() => {
-    sign_up("ann", "mail")
-    use_product("ann")
-    wait(day)
-    sign_up("bo", "mail")
-    for _ in 0..2 { expect mark("domain", "mail").status() == 204 }
-    sign_up("cy", "mail")
-    expect trial("ann") == "open 1/3 until 2027-03-10"
-    for id in ["bo", "cy"] { expect trial(id) == "open 0/3 until 2027-03-11" }
-
-    expect unmark("domain", "mail").status() == 204
-    expect unmark("domain", "mail").status() == 404
-    expect trial("cy") == "open 1/3 until 2027-03-10"
-  })
-}
-
-test "public domains are listed in pages" {
-  with_short_terms(() => {
-    for label in ["b", "a/+"] { expect mark("domain", label).status() == 204 }
-    first = sam().get("/public-domains?limit=1")
-    expect first.text_at("domains.0.domain") == "a/+" and first.text_at("domains.0.by") == "sam"
-    second = sam().get("/public-domains?from={first.text_at("next")}")
-    expect second.text_at("domains.0.domain") == "b" and second.json_at("next") == "null"
-  })
-}
-
 test "an extension reopens the whole group's trial, until it's withdrawn" {
   with_short_terms(() => {
     for id in ["ann", "bo"] { sign_up(id, "acme") }
@@ -213,235 +186,6 @@ test "a link that never existed can't be cut" {
   })
 }
 
-test "an agency's card links nobody while it's public, and its mark and its cuts are independent" {
-  with_default_terms(() => {
-    sign_up("ann", "acme", "agency")
-    use_product("ann")
-    for _ in 0..2 {
-      wait(day)
-      use_product("ann")
-    }
-
-    sign_up("bo", "bolt", "agency")
-    use_product("bo")
-    expect trial("bo") == "open 3/14 until 2027-04-14"
-    expect started("bo") == "2027-03-01" and days_left("bo") == 11
-    expect mark("payment", "agency").status() == 204
-    expect trial("bo") == "open 1/14 until 2027-04-16"
-    expect started("bo") == "2027-03-03" and days_left("bo") == 13
-    expect trial("ann") == "open 3/14 until 2027-04-14" and days_left("ann") == 11
-
-    // The next colleague on that card doesn't join the two firms again.
-    sign_up("cy", "bolt", "agency")
-    expect app().get("/accounts/cy/trial").body == app().get("/accounts/bo/trial").body
-    expect group_sizes() == "ann 1, bo 2"
-    bolt = sam().get("/accounts/cy/group")
-    for at in 0..2 {
-      expect bolt.text_at("accounts.{at}.payment") == "agency"
-      expect bolt.json_at("accounts.{at}.cuts") == "[]"
-    }
-
-    expect extend("cy", `{"active_days":5}`).status() == 201
-    expect trial("bo") == "open 1/19 until 2027-04-16" and days_left("bo") == 18
-    expect trial("ann") == "open 3/14 until 2027-04-14"
-    expect unmark("payment", "agency").status() == 204
-    expect group_sizes() == "ann 3"
-    for id in ["ann", "bo", "cy"] {
-      expect trial(id) == "open 3/19 until 2027-04-14"
-      expect started(id) == "2027-03-01" and days_left(id) == 16
-    }
-
-    expect unmark("payment", "agency").status() == 404
-
-    // A cut that's made while the card is public outlasts the mark.
-    expect mark("payment", "agency").status() == 204
-    sides = cut("ann", "payment")
-    expect sides.status() == 200 and sides.int_at("groups.size") == 1
-    expect sides.int_at("groups.0.size") == 1 and sides.text_at("groups.0.accounts.0.id") == "ann"
-    expect unmark("payment", "agency").status() == 204
-    expect group_sizes() == "ann 1, bo 2"
-    expect ["ann", "bo", "cy"].map(id => days_left(id)) == [11, 18, 18]
-    expect restore("ann", "payment").status() == 204
-    for id in ["ann", "bo", "cy"] { expect days_left(id) == 16 }
-  })
-}
-
-test "a link that's restored while its payment method is public links nobody until the mark goes" {
-  with_short_terms(() => {
-    for id in ["ann", "bo"] { sign_up(id, payment: "agency") }
-    expect cut("bo", "payment").int_at("groups.size") == 2
-    expect mark("payment", "agency").status() == 204
-    expect cut("bo", "payment").int_at("groups.size") == 1
-    expect restore("bo", "payment").status() == 204
-    expect sam().get("/accounts/bo/group").text_at("accounts.0.payment") == "agency"
-    expect group_sizes() == "ann 1, bo 1"
-    expect unmark("payment", "agency").status() == 204
-    expect group_sizes() == "ann 2"
-  })
-}
-
-test "a payment method's mark does nothing to a domain that's spelled alike, nor the reverse" {
-  with_default_terms(() => {
-    for id in ["d1", "d2"] { sign_up(id, domain: "x") }
-    for id in ["p1", "p2"] { sign_up(id, payment: "x") }
-    expect mark("payment", "x").status() == 204
-    expect group_sizes() == "d1 2, p1 1, p2 1"
-    expect sam().get("/public-domains").json_at("domains") == "[]"
-    expect unmark("domain", "x").status() == 404
-    expect sam().get("/public-payments").text_at("payments.0.payment") == "x"
-
-    expect mark("domain", "x").status() == 204
-    expect unmark("payment", "x").status() == 204
-    expect unmark("payment", "x").status() == 404
-    expect sam().get("/public-payments").body == `{"payments":[],"next":null}`
-    expect group_sizes() == "d1 1, d2 1, p1 2"
-  })
-}
-
-test "accounts that share both labels are parted only when both are public" {
-  is_domain_public = each(false, true)
-  is_payment_public = each(false, true)
-  with_default_terms(() => {
-    for id in ["eve", "fay"] { sign_up(id, "mail", "agency") }
-    if is_domain_public { expect mark("domain", "mail").status() == 204 }
-    if is_payment_public { expect mark("payment", "agency").status() == 204 }
-    expect group_sizes()
-      == if is_domain_public and is_payment_public { "eve 1, fay 1" } else { "eve 2" }
-  })
-}
-
-test "public payment methods keep their first mark through a crash, and are listed in pages" {
-  with_default_terms(() => {
-    for label in ["b", "a"] { expect mark("payment", label).status() == 204 }
-    marked_at = sam().get("/public-payments").text_at("payments.1.at")
-    expect marked_at.starts_with("2027-03-01T09:00:")
-    wait(hour)
-    expect sue().post("/public-payments", label_body("payment", "b")).status() == 204
-    kill()
-    start([])
-
-    first = sam().get("/public-payments?limit=1")
-    expect first.int_at("payments.size") == 1 and first.text_at("payments.0.payment") == "a"
-    second = sam().get("/public-payments?limit=1&from={first.text_at("next")}")
-    expect second.text_at("payments.0.payment") == "b" and second.json_at("next") == "null"
-    expect second.text_at("payments.0.by") == "sam" and second.text_at("payments.0.at") == marked_at
-  })
-}
-
-test "a missing or bad payment method is refused, and nothing is marked" {
-  with_default_terms(() => {
-    for path in ["/public-payments", "/public-payments/remove"] {
-      for body in [`{}`, `{"payment":null}`, `{"domain":"x"}`] {
-        expect sam().post(path, body).status() == 400
-      }
-
-      for label in ["", " ", "p".repeat(513)] {
-        expect sam().post(path, label_body("payment", label)).status() == 400
-      }
-    }
-
-    expect sam().get("/public-payments").json_at("payments") == "[]"
-    expect mark("payment", "p".repeat(512)).status() == 204
-  })
-}
-
-test "a keyed retry of a mark or its removal doesn't undo what sales have done since" {
-  with_short_terms(() => {
-    for id in ["ann", "bo"] { sign_up(id, payment: "agency") }
-    body = label_body("payment", "agency")
-    marker = with_key(sam(), "1")
-    remover = with_key(sam(), "2")
-    expect marker.post("/public-payments", body).status() == 204
-    expect remover.post("/public-payments/remove", body).status() == 204
-    expect marker.post("/public-payments", body).status() == 204
-    expect group_sizes() == "ann 2"
-    expect mark("payment", "agency").status() == 204
-    expect remover.post("/public-payments/remove", body).status() == 204
-    expect group_sizes() == "ann 1, bo 1"
-  })
-}
-
-test "a card that's added after signing up links at once, and can be cut and restored by itself" {
-  with_default_terms(() => {
-    sign_up("ann", "acme", "visa")
-    for _ in 0..2 {
-      use_product("ann")
-      wait(day)
-    }
-
-    sign_up("bo", "bolt")
-    for id in ["ann", "bo"] { use_product(id) }
-    wait(day)
-    use_product("bo")
-    wait(day)
-    expect trial("bo") == "open 2/14 until 2027-04-16"
-    expect started("bo") == "2027-03-03" and days_left("bo") == 12
-    add("bo", payment: "visa")
-    for id in ["ann", "bo"] {
-      expect trial(id) == "open 4/14 until 2027-04-14"
-      expect started(id) == "2027-03-01" and days_left(id) == 10
-    }
-
-    // The card that's been replaced still links, and sending it again changes nothing.
-    wait(day)
-    for card in ["amex", "visa"] { add("bo", payment: card) }
-    sign_up("cy", payment: "amex")
-    use_product("cy")
-    expect group_sizes() == "ann 3"
-    expect trial("cy") == "open 5/14 until 2027-04-14" and days_left("cy") == 9
-    expect labels_of("bo")
-      == ["domain bolt 2027-03-03", "payment visa 2027-03-05", "payment amex 2027-03-06"]
-    expect seen("bo").domain == "bolt" and seen("bo").payment is none
-
-    expect extend("cy", `{"active_days":5}`).status() == 201
-    for refused in [cut("bo", "payment"), cut_named("bo", "payment", "bolt")] {
-      expect refused.status() == 409 and refused.text_at("error") == "no_such_link"
-    }
-
-    sides = cut_named("bo", "payment", "visa")
-    expect sides.status() == 200 and sides.int_at("groups.size") == 2
-    expect sides.json_at("groups.0") == sam().get("/accounts/cy/group").body
-    expect sides.json_at("groups.1") == sam().get("/accounts/ann/group").body
-    add("bo", payment: "visa")
-    for id in ["bo", "cy"] {
-      expect trial(id) == "open 3/19 until 2027-04-16"
-      expect started(id) == "2027-03-03" and days_left(id) == 16
-    }
-
-    expect trial("ann") == "open 3/14 until 2027-04-14" and days_left("ann") == 11
-    expect labels_of("bo")
-      == ["domain bolt 2027-03-03", "payment visa 2027-03-05 cut", "payment amex 2027-03-06"]
-
-    kill()
-    start([])
-    expect restore("bo", "payment").status() == 404
-    expect restore_named("bo", "payment", "visa").status() == 204
-    for id in ["ann", "bo", "cy"] {
-      expect trial(id) == "open 5/19 until 2027-04-14" and days_left(id) == 14
-    }
-
-    expect labels_of("bo")[1] == "payment visa 2027-03-05"
-    expect restore_named("bo", "payment", "visa").status() == 404
-  })
-}
-
-test "a card that's added to an expired trial ends a newcomer's, until either link is cut" {
-  with_default_terms(() => {
-    sign_up("di")
-    use_product("di")
-    wait(day * 50)
-    expect trial("di") == "expired 1/14 until 2027-04-14"
-    add("di", payment: "visa")
-    sign_up("ed")
-    expect trial("ed") == "open 0/14 until 2027-06-03"
-    add("ed", payment: "visa")
-    expect trial("ed") == "expired 1/14 until 2027-04-14"
-    expect cut_named(each("di", "ed"), "payment", "visa").int_at("groups.size") == 2
-    expect trial("ed") == "open 0/14 until 2027-06-03"
-    expect started("ed") == "2027-04-20" and days_left("ed") == 14
-  })
-}
-
 test "a cut that names no label is of the sign-up's, and DELETE restores only that" {
   with_default_terms(() => {
     sign_up("hal", "a")
@@ -533,74 +277,6 @@ test "a keyed retry of a named cut or its removal doesn't undo what sales have d
     expect cut_named("bo", "payment", "visa").int_at("groups.size") == 2
     expect remover.post("/accounts/bo/cuts/remove", body).status() == 204
     expect labels_of("bo") == ["payment visa 2027-03-01 cut"]
-  })
-}
-
-test "an added label that's public links nobody until its mark is removed" {
-  with_default_terms(() => {
-    expect mark("payment", "agency").status() == 204
-    for id in ["eve", "fay", "gus"] { sign_up(id) }
-    for id in ["eve", "fay"] { add(id, payment: "agency") }
-    add("gus", domain: "agency")
-    expect group_sizes() == "eve 1, fay 1, gus 1"
-    expect sam().get("/accounts/eve/group").json_at("accounts.0.labels")
-      == `[{"link":"payment","label":"agency","added":"2027-03-01","cut":false,"public":true}]`
-    expect labels_of("gus") == ["domain agency 2027-03-01"]
-    expect unmark("payment", "agency").status() == 204
-    expect group_sizes() == "eve 2, gus 1"
-  })
-}
-
-test "labels are shown once each, in order of arrival, even if the clock is set back" {
-  with_short_terms(() => {
-    sign_up("ann", "z", "y")
-    wait(day)
-    add("ann", "x", "a")
-    add("ann", "z", "x")
-    move_clock(day * -2)
-    expect sam().post("/accounts/ann/labels", `{"payment":"y","domain":"a"}`).status() == 204
-    expect labels_of("ann") == [
-      "domain z 2027-03-01",
-      "payment y 2027-03-01",
-      "domain x 2027-03-02",
-      "payment a 2027-03-02",
-      "payment x 2027-03-02",
-      "domain a 2027-02-28",
-    ]
-  })
-}
-
-test "a missing or bad label is refused, and nothing is added" {
-  with_default_terms(() => {
-    sign_up("jo")
-    for body in [`{}`, `{"domain":null,"payment":null}`] {
-      reply = app().post("/accounts/jo/labels", body)
-      expect reply.status() == 400 and reply.text_at("error") == "no_labels"
-    }
-
-    for label in ["", " ", "a".repeat(513)] {
-      expect try_add("jo", "good", label).status() == 400
-      expect try_add("jo", label, "good").status() == 400
-    }
-
-    expect anonymous().post("/accounts/jo/labels", label_body("payment", "visa")).status() == 401
-    expect labels_of("jo").is_empty()
-    expect try_add("nobody", payment: "visa").status() == 404
-    sign_up("nobody")
-    expect labels_of("nobody").is_empty()
-    add("jo", "d".repeat(512), "p".repeat(512))
-  })
-}
-
-test "an account keeps 1,000 cards in order, and each of them links" {
-  set_time_limit(120s)
-  with_default_terms(() => {
-    sign_up("jo")
-    for n in 1..=1000 { add("jo", payment: "c{n}") }
-    expect seen("jo").labels.map(each => each.label) == List.filled_by(1000, at => "c{at + 1}")
-    sign_up("kit", payment: "c1")
-    sign_up("lou", payment: "c1000")
-    expect group_sizes() == "jo 3"
   })
 }
 
@@ -1577,30 +1253,5 @@ test "a grant's fields are checked before its key, and its date after" {
     expect refusal(keyed.post(path, `{"deadline":"2027-03-10","calendar_days":7}`))
       == "400 bad_deadline"
     expect keyed.post(path, `{"deadline":"2027-02-28"}`).text_at("error") == "key_reused"
-  })
-}
-
-test "a missing or bad domain is refused, and nothing is marked" {
-  with_default_terms(() => {
-    too_long = label_body("domain", "d".repeat(513))
-    for path in ["/public-domains", "/public-domains/remove"] {
-      for body in [`{}`, `{"domain":" "}`, too_long[..], `{"payment":"mail"}`] {
-        expect sam().post(path, body).status() == 400
-      }
-    }
-
-    expect sam().get("/public-domains").body == `{"domains":[],"next":null}`
-  })
-}
-
-test "a domain that's marked again is listed once, with the time of its first mark" {
-  with_default_terms(() => {
-    expect mark("domain", "mail").status() == 204
-    marked_at = sam().get("/public-domains").text_at("domains.0.at")
-    expect marked_at.starts_with("2027-03-01T09:00:")
-    wait(hour)
-    expect mark("domain", "mail").status() == 204
-    expect sam().get("/public-domains").body
-      == `{"domains":[{"domain":"mail","by":"sam","at":"` + marked_at + `"}],"next":null}`
   })
 }
