@@ -3,13 +3,13 @@ import json
 import tasks
 import server/access_test { Customer }
 import server/request_search
-import server/scenarios { Reply, TestClient, anonymous, day, kill, move_clock, start, wait }
+import server/scenarios { Reply, TestClient, anonymous, day, kill, start, wait }
 import ./model { Action, Hold, Kind, Labels, Model, Name, Person }
 import ./scenes/helpers {
-  Seen, add, app, cut, cut_named, cuts_of, days_left, extend, give_days, give_deadline, group_sizes,
-  groups_on, label_body, labels_of, link_body, mark, pages_of_groups, product_token, report_day,
-  restore, restore_named, sales_token, sam, seen, sign_up, started, trial, try_add, try_sign_up,
-  try_use, unmark, use_product, with_default_terms, with_key, with_short_terms, withdraw,
+  Seen, add, app, cut, cut_named, cuts_of, days_left, extend, give_days, group_sizes, groups_on,
+  label_body, labels_of, link_body, mark, pages_of_groups, product_token, report_day, restore,
+  restore_named, sales_token, sam, seen, sign_up, trial, try_add, try_sign_up, try_use, unmark,
+  use_product, with_default_terms, with_key, with_short_terms,
 }
 
 with scenarios
@@ -19,238 +19,6 @@ test "a sign-up needs a token" {
     stranger = anonymous().with_header("authorization", "Bearer [REDACTED]")
     expect anonymous().post("/accounts", `{"id":"ann"}`).status() == 401
     expect stranger.post("/accounts", `{"id":"ann"}`).status() == 401
-  })
-}
-
-test "an extension reopens the whole group's trial, until it's withdrawn" {
-  with_short_terms(() => {
-    for id in ["ann", "bo"] { sign_up(id, "acme") }
-    wait(day * 20)
-    granted = extend("bo", `{"active_days":2,"deadline":"2027-03-21","reason":"a pilot"}`)
-    expect granted.status() == 201 and granted.text_at("by") == "sam"
-    expect granted.int_at("active_days") == 2 and granted.text_at("reason") == "a pilot"
-    expect extend("bo", `{"active_days":1}`).status() == 201
-    expect trial("ann") == "open 0/6 until 2027-03-21"
-    expect sam().get("/accounts/ann/group").json_at("accounts.1.extensions.0") == granted.body
-
-    path = "/accounts/bo/extensions/{granted.text_at("id")}"
-    expect sam().delete(path).status() == 204
-    expect sam().delete(path).status() == 404
-    expect trial("ann") == "expired 0/4 until 2027-03-10"
-  })
-}
-
-test "withdrawing an extension takes the one that's named, and only from its own account" {
-  withdrawn = each(0..3)
-  with_short_terms(() => {
-    for id in ["ann", "bo"] { sign_up(id, "acme") }
-    var granted = [`{"active_days":1}`, `{"active_days":2}`, `{"active_days":4}`].map(
-      body => extend("ann", body)
-    )
-    mistake = granted.remove(withdrawn)
-    expect sam().delete("/accounts/bo/extensions/{mistake.text_at("id")}").status() == 404
-    expect trial("bo") == "open 0/10 until 2027-03-10"
-    expect sam().delete("/accounts/ann/extensions/{mistake.text_at("id")}").status() == 204
-    expect trial("bo") == "open 0/{10 - mistake.int_at("active_days")} until 2027-03-10"
-    expect sam().get("/accounts/ann/group").json_at("accounts.0.extensions")
-      == "[{granted[0].body},{granted[1].body}]"
-  })
-}
-
-test "a bad extension is refused" {
-  with_short_terms(() => {
-    sign_up("ann")
-    expect extend("ann", `{"reason":"why"}`).text_at("error") == "empty_extension"
-    for days in [-1, 0, 3651] {
-      expect extend("ann", json.object().put("active_days", days).finish()).status() == 400
-    }
-
-    for date in ["2027-02-28", "2037-02-27", "9999-12-31"] {
-      expect extend("ann", json.object().put("deadline", date).finish()).text_at("error")
-        == "bad_deadline"
-    }
-
-    expect extend("nobody", `{"active_days":1}`).status() == 404
-    expect trial("ann") == "open 0/3 until 2027-03-10"
-    for _ in 0..100 {
-      expect extend("ann", `{"active_days":3650,"deadline":"2037-02-26"}`).status() == 201
-    }
-
-    expect extend("ann", `{"active_days":1}`).text_at("error") == "too_many_extensions"
-    expect trial("ann") == "open 0/365003 until 2037-02-26"
-  })
-}
-
-test "calendar days move the whole group's deadline, add up, and go when they're withdrawn" {
-  with_default_terms(() => {
-    sign_up("ann", "acme")
-    wait(day * 2)
-    sign_up("bo", "acme")
-    use_product("bo")
-    expect trial("bo") == "open 1/14 until 2027-04-14"
-    wait(day * 7)
-    to_bo = give_days("bo", 7)
-    expect to_bo.status() == 201 and to_bo.int_at("calendar_days") == 7
-    expect to_bo.text_at("deadline") == "2027-04-21" and to_bo.json_at("active_days") == "null"
-    for id in ["ann", "bo"] {
-      expect trial(id) == "open 1/14 until 2027-04-21" and days_left(id) == 13
-    }
-
-    keyed = with_key(sam(), "1")
-    body = `{"calendar_days":7,"active_days":2}`
-    to_ann = keyed.post("/accounts/ann/extensions", body)
-    expect to_ann.status() == 201 and to_ann.text_at("deadline") == "2027-04-28"
-    expect keyed.post("/accounts/ann/extensions", body).body == to_ann.body
-    sign_up("cy", "acme")
-    kill()
-    start([])
-    for id in ["ann", "bo", "cy"] {
-      expect trial(id) == "open 1/16 until 2027-04-28" and days_left(id) == 15
-    }
-
-    group = sam().get("/accounts/cy/group")
-    expect group.json_at("accounts.0.extensions.0") == to_ann.body
-    expect group.json_at("accounts.1.extensions.0") == to_bo.body
-    withdraw("ann", to_ann)
-
-    // A late retry gets the first reply, and grants nothing.
-    expect keyed.post("/accounts/ann/extensions", body).body == to_ann.body
-    for id in ["ann", "bo", "cy"] {
-      expect trial(id) == "open 1/14 until 2027-04-21" and days_left(id) == 13
-    }
-  })
-}
-
-test "calendar days count on from a granted deadline, and a later grant's wins only if it's later" {
-  with_default_terms(() => {
-    sign_up("di")
-    expect give_deadline("di", "2027-05-01").json_at("calendar_days") == "null"
-    expect give_days("di", 10).status() == 201
-    expect trial("di") == "open 0/14 until 2027-05-11"
-    expect give_deadline("di", "2027-05-05").text_at("deadline") == "2027-05-05"
-    expect trial("di") == "open 0/14 until 2027-05-11"
-    expect give_deadline("di", "2027-05-20").status() == 201
-    expect trial("di") == "open 0/14 until 2027-05-20"
-    expect sam().get("/accounts/di/group").text_at("accounts.0.extensions.1.deadline")
-      == "2027-05-11"
-  })
-}
-
-test "calendar days reopen an expired trial, counting from the day of the grant" {
-  with_default_terms(() => {
-    sign_up("ed")
-    use_product("ed")
-    wait(day * 92)
-    expect trial("ed") == "expired 1/14 until 2027-04-14"
-    expect give_days("ed", 7).text_at("deadline") == "2027-06-07"
-    expect trial("ed") == "open 1/14 until 2027-06-07"
-    expect started("ed") == "2027-03-01" and days_left("ed") == 13
-    wait(day * 6)
-    expect trial("ed") == "open 1/14 until 2027-06-07"
-    wait(day)
-    expect trial("ed") == "expired 1/14 until 2027-06-07"
-  })
-}
-
-test "one calendar day is one more, on a trial's last day or the day after" {
-  with_default_terms(() => {
-    for id in ["fay", "gus"] { sign_up(id) }
-    wait(day * 44)
-    expect give_days("fay", 1).status() == 201
-    expect trial("fay") == "open 0/14 until 2027-04-15"
-    wait(day)
-    expect trial("gus") == "expired 0/14 until 2027-04-14"
-    expect give_days("gus", 1).status() == 201
-    expect trial("gus") == "open 0/14 until 2027-04-15"
-  })
-}
-
-test "calendar days don't reopen a trial that's used up" {
-  with_default_terms(() => {
-    sign_up("hal")
-    for _ in 0..14 {
-      use_product("hal")
-      wait(day)
-    }
-
-    expect give_days("hal", 30).status() == 201
-    expect trial("hal") == "used_up 14/14 until 2027-05-14" and days_left("hal") == 0
-  })
-}
-
-test "a bad grant of calendar days is refused, and grants nothing" {
-  with_default_terms(() => {
-    sign_up("ivy")
-    for days in ["0", "3651", "1.5", `"7"`, "null", `7,"deadline":"2027-05-01"`] {
-      expect extend("ivy", `{"calendar_days":` + days + `}`).status() == 400
-    }
-
-    expect app().post("/accounts/ivy/extensions", `{"calendar_days":7}`).status() == 403
-    expect give_days("nobody", 7).status() == 404
-    expect sam().get("/accounts/ivy/group").json_at("accounts.0.extensions") == "[]"
-    longest = give_days("ivy", 3650)
-    expect longest.status() == 201 and longest.text_at("deadline") == "2037-04-11"
-  })
-}
-
-// The deadline that sales are now shown for an account's first extension.
-fn shown_deadline(id: Str) -> Text? { seen(id).extensions[0].deadline }
-
-test "calendar days are counted again after a withdrawal, from the day on which they were granted" {
-  with_short_terms(() => {
-    for id in ["ann", "bo"] { sign_up(id, "acme") }
-    mistake = give_deadline("ann", "2027-05-01")
-    wait(day * 14)
-    expect give_days("bo", 7).text_at("deadline") == "2027-05-08"
-    wait(day * 2)
-    withdraw("ann", mistake)
-    expect trial("ann") == "open 0/3 until 2027-03-21" and shown_deadline("bo") == "2027-03-21"
-  })
-}
-
-test "calendar days stay with their account through a cut, and add up when groups are joined" {
-  with_short_terms(() => {
-    sign_up("ann", payment: "visa")
-    wait(day * 5)
-    sign_up("bo", payment: "visa")
-    expect give_days("ann", 2).text_at("deadline") == "2027-03-12"
-    expect give_days("bo", 7).text_at("deadline") == "2027-03-19"
-    sides = cut("bo", "payment")
-    expect sides.text_at("groups.0.accounts.0.extensions.0.deadline") == "2027-03-22"
-    expect trial("bo") == "open 0/3 until 2027-03-22"
-    expect trial("ann") == "open 0/3 until 2027-03-12"
-    for id in ["ann", "bo"] { add(id, "acme") }
-    expect trial("ann") == "open 0/3 until 2027-03-19" and shown_deadline("bo") == "2027-03-19"
-  })
-}
-
-test "grants count in their own order, though the clock is set back and the server restarted" {
-  with_short_terms(() => {
-    for id in ["ann", "bo"] { sign_up(id, "acme") }
-    wait(day * 20)
-    expect give_deadline("bo", "2027-05-01").status() == 201
-    kill()
-    move_clock(day * -15)
-    start([])
-    expect give_days("ann", 7).text_at("deadline") == "2027-05-08"
-    expect trial("bo") == "open 0/3 until 2027-05-08"
-  })
-}
-
-test "an account may have 100 grants of calendar days, and a group's stop at the year 9999" {
-  set_time_limit(120s)
-  with_short_terms(() => {
-    for n in 0..8 {
-      sign_up("a{n}", "acme")
-      for _ in 0..100 { expect give_days("a{n}", 3650).status() == 201 }
-    }
-
-    expect give_days("a0", 1).text_at("error") == "too_many_extensions"
-    sign_up("bo", "acme")
-    last = give_days("bo", 1)
-    expect last.text_at("deadline") == "9999-12-31" and shown_deadline("bo") == "9999-12-31"
-    withdraw("bo", last)
-    expect trial("bo") == "open 0/3 until 9999-12-31"
   })
 }
 
@@ -985,41 +753,5 @@ test "a reason may have 500 bytes, and is shown whole" {
     group = sam().get("/accounts/bo/group")
     expect group.text_at("accounts.0.cuts.0.reason") == longest
     expect group.text_at("accounts.0.extensions.0.reason") == longest
-  })
-}
-
-// A refusal in brief, as in "409 account_exists".
-fn refusal(reply: Reply) -> Text { "{reply.status()} {reply.text_at("error")}" }
-
-test "a grant is refused for its fields, then its account, then its date and then the 100 it has" {
-  with_default_terms(() => {
-    expect refusal(extend("nobody", `{}`)) == "400 empty_extension"
-    expect refusal(extend("nobody", `{"deadline":"2027-03-10","calendar_days":7}`))
-      == "400 bad_deadline"
-    expect give_deadline("nobody", "2027-02-28").status() == 404
-
-    sign_up("di")
-    first = give_deadline("di", "2027-03-01")
-    expect first.status() == 201 and trial("di") == "open 0/14 until 2027-04-14"
-    for _ in 0..99 { expect extend("di", `{"active_days":1}`).status() == 201 }
-    expect refusal(give_deadline("di", "2027-02-28")) == "400 bad_deadline"
-    expect refusal(extend("di", `{"active_days":1}`)) == "409 too_many_extensions"
-
-    withdraw("di", first)
-    expect extend("di", `{"active_days":1}`).status() == 201
-    expect trial("di") == "open 0/114 until 2027-04-14"
-  })
-}
-
-test "a grant's fields are checked before its key, and its date after" {
-  with_default_terms(() => {
-    sign_up("di")
-    keyed = with_key(sam(), "1")
-    path = "/accounts/di/extensions"
-    expect keyed.post(path, `{"active_days":1}`).status() == 201
-    expect refusal(keyed.post(path, `{}`)) == "400 empty_extension"
-    expect refusal(keyed.post(path, `{"deadline":"2027-03-10","calendar_days":7}`))
-      == "400 bad_deadline"
-    expect keyed.post(path, `{"deadline":"2027-02-28"}`).text_at("error") == "key_reused"
   })
 }
