@@ -1,11 +1,11 @@
 // However accounts are grouped, and whatever their ids, going through the list of groups has to
 // take less time than asking for a lone account's trial once for each account and each label. That
 // yardstick is measured on the same server, so it allows for a slow or busy machine.
-import json { Json }
+import json
 import random
-import tasks
-import ./built_server
-import ./group_list { Listing, Row, SignUp, go_through, on_empty_server, sign_up_all }
+import ./helpers {
+  Labels, Listing, Row, SignUp, add_all, group_of, list_groups, on_empty_server, sign_up_all,
+}
 
 const linked = 3_000
 
@@ -36,15 +36,6 @@ fn labels_in(shape: Shape, n: Int, edit rng: random.Rng) -> (Text, Text) {
   }
 }
 
-data Labels is Json { domain: Text?, payment: Text? }
-
-fn add_all(labels: [(Text, Labels)]) {
-  app = built_server.app()
-  _ = tasks.map(labels, 32, ((id, new)) => {
-    _ = app.post("/accounts/{id}/labels", :json(json.encode(new)))
-  })
-}
-
 // Returns the number of accounts.
 fn sign_up_in(shape: Shape, order: Order, labels_come_late: Bool, edit rng: random.Rng) -> Int {
   var ids = List.filled_by(linked, _ => rng.next().hex(16))
@@ -58,7 +49,7 @@ fn sign_up_in(shape: Shape, order: Order, labels_come_late: Bool, edit rng: rand
 
   var added = List<(Text, Labels)>()
   if shape is :star {
-    added = accounts.map(each => ("agency", Labels { domain: none, payment: each.payment }))
+    added = accounts.map(each => ("agency", Labels { payment: each.payment }))
   }
 
   if labels_come_late {
@@ -67,7 +58,7 @@ fn sign_up_in(shape: Shape, order: Order, labels_come_late: Bool, edit rng: rand
     }
   }
 
-  accounts.push(SignUp { id: "agency", domain: none, payment: none })
+  accounts.push(SignUp { id: "agency" })
   accounts.push(SignUp { id: "yardstick", domain: "yardstick", payment: "yardstick" })
   for n in 0..alone {
     accounts.push(SignUp { id: rng.next().hex(16), domain: "own-{n}", payment: "own-{n}" })
@@ -79,20 +70,16 @@ fn sign_up_in(shape: Shape, order: Order, labels_come_late: Bool, edit rng: rand
 }
 
 fn time_of_lone_reads(count: Int) -> Duration {
-  app = built_server.app()
+  app = helpers.app()
   began = Clock.monotonic()
   for _ in 0..count / 20 { _ = app.get_json<json.Tree>("/accounts/yardstick/trial") }
   (Clock.monotonic() - began) * 20
 }
 
-data Member { id: Text }
-data Group is Json { size: Int, trial: json.RawJson, accounts: List<Member> }
-
 fn check_rows(listing: Listing, accounts: Int) {
   if listing.rows.sum(row => row.size) != accounts { panic("the list doesn't have everyone once") }
-  sam = built_server.sam()
   for row in listing.rows.filter(each => each.size > 1) {
-    own = sam.get_json<Group>("/accounts/{row.first_account}/group?limit=1")
+    own = group_of(row.first_account, limit: 1)
     if row != (Row { first_account: own.accounts[0].id, size: own.size, trial: own.trial }) {
       panic("a row isn't what its group's page shows")
     }
@@ -102,7 +89,7 @@ fn check_rows(listing: Listing, accounts: Int) {
 // A busy machine can slow any one try.
 fn is_quick(accounts: Int) -> Bool {
   for _ in 0..6 {
-    listing = go_through(page_size)
+    listing = list_groups(page_size)
     check_rows(listing, accounts)
     allowed = time_of_lone_reads(accounts * 3)  // An account has about two labels.
     Console.print("  took {listing.took}, of {allowed}")
@@ -119,7 +106,7 @@ fn main() {
       // Each shape and each order is tried with labels of both sorts.
       labels_come_late = (Int(shape) + Int(order)) % 2 == 1
       Console.print("{shape.name}, {order.name}, with late labels: {labels_come_late}")
-      on_empty_server(() => {
+      on_empty_server(_ => {
         if not is_quick(sign_up_in(shape, order, labels_come_late, edit rng)) { too_slow += 1 }
       })
     }
