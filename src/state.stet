@@ -1,18 +1,18 @@
 // The stored data, the changes that are made to it, and the rules that every change has to pass.
+part state/accounts, state/marks, state/rules
+
 import time { Date }
 import server/saved_state { Tx }
 import server/store
 import ./access { sales_role }
 import ./account { Account, AccountId, Extension, Label, LabelKind, Link, Reason, Terms }
 
-pub data Marking { by: Text, at: Moment }
-
 pub data Cut { label: Label, reason: Reason, by: Text, at: Moment }
 
 // A label that an account was given after its sign-up. `number` is its place among that account's.
 pub data AddedLabel { number: Int, added: Date, cut: Cut? = none }
 
-// Only this module can edit the tables, so every write is one of the methods below. Their claims
+// Only this module can edit the tables, so every write is one of its methods. Their claims
 // say just what each one changes.
 pub type State {
   pub readonly accounts: store.Table<Text, Account, store.InMemory, ByLabel> = store.Table(),
@@ -53,20 +53,6 @@ ByLink is store.Indexes<(Text, Text, Text), AddedLabel> {
   fn add_keys(edit self, key: (Text, Text, Text), row: AddedLabel) {
     if row.cut is none { @link.add((key.1, key.2)) }
   }
-}
-
-// No two accounts tie for first, and the next number is above all of theirs.
-pub spec fn State.is_numbered_in_order(self) -> Bool {
-  every id: Text {
-    if @accounts.row(id) is some(account) { account.number <= @accounts.size() }
-  }
-    and every a: Text {
-      every b: Text {
-        if @accounts.row(a) is some(one) and @accounts.row(b) is some(other) and a != b {
-          one.number != other.number
-        }
-      }
-    }
 }
 
 // A label is on its account, in the cut of a sign-up's label or among the added ones, and never in
@@ -164,21 +150,6 @@ pub fn State.cut_of(self, id: Str, link: Link) -> Cut? {
 
   if @cuts.get((id, link.kind.name)) is some(cut) and cut.label == link.label { return cut }
   @added_labels.get((id, link.kind.name, link.label))?.cut
-}
-
-// Who marked this label as public and when, or none if it isn't public.
-pub spec fn State.marking(self, kind: LabelKind, label: Str) -> Marking? {
-  match kind {
-    :domain => @public_domains.row(label)
-    :payment => @public_payments.row(label)
-  }
-}
-
-pub fn State.is_public(self, kind: LabelKind, label: Str) -> Bool {
-  match kind {
-    :domain => @public_domains.has(label)
-    :payment => @public_payments.has(label)
-  }
 }
 
 // The ids of the accounts that hold this label.
@@ -322,37 +293,6 @@ fn kind_named(name: Str) -> LabelKind {
   LabelKind.from_name(name) else panic("a label is stored under its kind's name")
 }
 
-pub spec fn State.only_account_differs(self, was: State, id: Str) -> Bool {
-  @accounts.differs_only_at(was.accounts, id)
-    and identical(@public_domains, was.public_domains)
-    and identical(@public_payments, was.public_payments)
-    and identical(@cuts, was.cuts)
-    and identical(@added_labels, was.added_labels)
-}
-
-// Returns false if the id is taken.
-pub fn State.sign_up(
-  edit self,
-  id: AccountId,
-  domain: Label?,
-  payment: Label?,
-  terms: Terms,
-  today: Date,
-) -> Bool {
-  claim result == ((old @accounts).row(id) is none)
-  claim if result {
-    @accounts.row(id)
-      == Account { number: (old @accounts).size() + 1, signed_up: today, terms, domain, payment }
-  }
-
-  claim if result { @only_account_differs(old self, id) } else { identical(self, old self) }
-
-  if @accounts.has(id) { return false }
-  number = @accounts.size() + 1
-  @accounts.insert(id, Account { number, signed_up: today, terms, domain, payment })
-  true
-}
-
 // Returns false if there's no such account.
 pub fn State.add_labels(edit self, id: Str, domain: Label?, payment: Label?, today: Date) -> Bool {
   claim result == ((old @accounts).row(id) is not none)
@@ -389,71 +329,6 @@ fn State.add_label(edit self, id: Str, kind: LabelKind, label: Label, today: Dat
   if @sign_up_label(id, kind) == label or @added_labels.has((id, kind.name, label)) { return }
   number = @added_labels.count_under(id) + 1
   @added_labels.insert((id, kind.name, label), AddedLabel { number, added: today })
-}
-
-// Returns false if there's no such account.
-pub fn State.record_use(edit self, id: Str, day: Date, today: Date) -> Bool {
-  claim if (old @accounts).row(id) is some(was) {
-    // Only the sign-up's date can get a day refused, and never the state of a trial.
-    succeeds == (day == today or was.signed_up <= day < today)
-  } else {
-    succeeds
-  }
-
-  claim if succeeds and (old @accounts).row(id) is some(was) {
-    result
-      and @only_account_differs(old self, id)
-      and @accounts.row(id) is some(now)
-      and now == Account { ..was, active_days: now.active_days }
-      and now.active_days
-        == if was.active_days.has(day) { was.active_days } else { was.active_days + [day] }
-  } else {
-    (fails or not result) and identical(self, old self)
-  }
-
-  var account = @accounts.get(id) else return false
-  account.record_use(day, today)
-  @accounts.put(id, account)
-  true
-}
-
-const max_extensions = 100  // for each account
-
-// Returns false if there's no such account, or it has too many extensions.
-pub fn State.grant_extension(edit self, id: Str, extension: Extension) -> Bool {
-  claim result == ((old @accounts).row(id) is some(was) and was.extensions.size < 100)
-  claim if result { @only_account_differs(old self, id) } else { identical(self, old self) }
-  claim if result and (old @accounts).row(id) is some(was) {
-    @accounts.row(id) is some(now)
-      and now == Account { ..was, extensions: now.extensions }
-      and now.extensions == was.extensions + [extension]
-  }
-
-  var account = @accounts.get(id) else return false
-  if account.extensions.size >= max_extensions { return false }
-  account.extensions.push(extension)
-  @accounts.put(id, account)
-  true
-}
-
-// Returns false if there's no such account, or it has no such extension.
-pub fn State.withdraw_extension(edit self, id: Str, extension_id: Str) -> Bool {
-  claim result
-    == ((old @accounts).row(id) is some(was)
-      and was.extensions.any(each => each.id == extension_id))
-  claim if result { @only_account_differs(old self, id) } else { identical(self, old self) }
-  claim if result and (old @accounts).row(id) is some(was) {
-    @accounts.row(id) is some(now)
-      and now == Account { ..was, extensions: now.extensions }
-      and was.extensions.find_where(each => each.id == extension_id) is some(at)
-      and now.extensions == was.extensions.without(at)
-  }
-
-  var account = @accounts.get(id) else return false
-  at = account.extensions.find_where(extension => extension.id == extension_id) else return false
-  _ = account.extensions.remove(at)
-  @accounts.put(id, account)
-  true
 }
 
 // Parts an account from the label that's meant. Returns false unless it holds that label.
@@ -607,195 +482,4 @@ pub spec fn State.only_link_differs(self, was: State, id: Str, kind: LabelKind) 
     and identical(@added_labels, was.added_labels)
 }
 
-// A label that's public already keeps its first marking.
-pub fn State.mark_public(edit self, kind: LabelKind, label: Str, marking: Marking) {
-  claim @marking(kind, label) == ((old self).marking(kind, label) else marking)
-  claim @only_marking_differs(old self, kind, label)
-
-  if @is_public(kind, label) { return }
-  match kind {
-    :domain => @public_domains.insert(label, marking)
-    :payment => @public_payments.insert(label, marking)
-  }
-}
-
-// Returns false if the label isn't public.
-pub fn State.unmark_public(edit self, kind: LabelKind, label: Str) -> Bool {
-  claim result == ((old self).marking(kind, label) is not none)
-  claim @marking(kind, label) is none
-  claim @only_marking_differs(old self, kind, label)
-
-  if not @is_public(kind, label) { return false }
-  match kind {
-    :domain => @public_domains.remove(label)
-    :payment => @public_payments.remove(label)
-  }
-
-  true
-}
-
-pub spec fn State.only_marking_differs(self, was: State, kind: LabelKind, label: Str) -> Bool {
-  identical(@accounts, was.accounts)
-    and identical(@cuts, was.cuts)
-    and identical(@added_labels, was.added_labels)
-    and match kind {
-      :domain => {
-        @public_domains.differs_only_at(was.public_domains, label)
-          and identical(@public_payments, was.public_payments)
-      }
-      :payment => {
-        @public_payments.differs_only_at(was.public_payments, label)
-          and identical(@public_domains, was.public_domains)
-      }
-    }
-}
-
 fn State.cut_label(self, id: Str, kind: LabelKind) -> Label? { @cuts.get((id, kind.name))?.label }
-
-// Whether one extension has gone, and the account is otherwise as it was.
-fn is_withdrawal(was: Account, now: Account) -> Bool {
-  now == Account { ..was, extensions: now.extensions } and any at in 0..was.extensions.size {
-    now.extensions == was.extensions[..at] + was.extensions[at + 1..]
-  }
-}
-
-pub State is saved_state.Stored {
-  fn rules(before: State, after: State, edit tx: Tx) {
-    State { accounts, public_domains, public_payments, cuts, added_labels } = after
-
-    start_is_fixed = accounts.all_changes(before.accounts, (_, old_row, new_row) => {
-      was = old_row else return true
-      now = new_row else return false
-      now.number == was.number and now.signed_up == was.signed_up and now.terms == was.terms
-    })
-
-    kept_start = tx.keeps_rule("a sign-up is never removed or started again", start_is_fixed)
-    proved require kept_start
-
-    newcomers_come_last = accounts.all_changes(before.accounts, (_, old_row, new_row) => {
-      (none, some(now)) = (old_row, new_row) else return true
-      now.number > before.accounts.size()
-    })
-
-    kept_order = tx.keeps_rule("a new sign-up comes after all the others", newcomers_come_last)
-    proved require kept_order
-    if not tx.skips_proof {
-      proved require if before.is_numbered_in_order() { after.is_numbered_in_order() }
-    }
-
-    days_are_kept = accounts.all_changes(before.accounts, (_, old_row, new_row) => {
-      was = old_row else return true
-      now = new_row else return false
-      was.active_days.all(day => now.active_days.has(day))
-    })
-
-    kept_days = tx.keeps_rule("a day of use is never forgotten", days_are_kept)
-    proved require kept_days
-
-    // By these two rules, a label only moves between an account and the record of its cut.
-    labels_are_kept = accounts.all_changes(before.accounts, (id, old_row, new_row) => {
-      (some(was), some(now)) = (old_row, new_row) else return true
-      LabelKind.all.all(kind => match (was.label(kind), now.label(kind)) {
-        (some(label), none) => after.cut_label(id, kind) == label
-        (none, some(label)) => {
-          before.cut_label(id, kind) == label and after.cut_label(id, kind) is none
-        }
-        (old_label, new_label) => old_label == new_label
-      })
-    })
-
-    kept_labels = tx.keeps_rule("a label only changes by being cut or restored", labels_are_kept)
-    proved require kept_labels
-
-    cuts_are_kept = cuts.all_changes(before.cuts, ((id, link), old_row, new_row) => {
-      (some(was), some(now)) = (before.accounts.get(id), accounts.get(id)) else return false
-      LabelKind.all.any(
-        kind => kind.name == link and match (old_row, new_row) {
-          (none, some(cut)) => was.label(kind) == cut.label and now.label(kind) is none
-          (some(cut), none) => now.label(kind) == cut.label
-          else => false
-        }
-      )
-    })
-      and added_labels.all_changes(before.added_labels, (_, old_row, new_row) => {
-        (some(was), some(now)) = (old_row?.cut, new_row?.cut) else return true
-        now == was
-      })
-
-    kept_cuts = tx.keeps_rule("a cut is on record until it's restored", cuts_are_kept)
-    proved require kept_cuts
-
-    added_are_kept = added_labels.all_changes(before.added_labels, (_, old_row, new_row) => {
-      was = old_row else return true
-      new_row is some(now) and now.number == was.number and now.added == was.added
-    })
-
-    kept_added = tx.keeps_rule("an added label is never lost, moved or dated again", added_are_kept)
-    proved require kept_added
-
-    // A second copy of a label would still link once the first was cut.
-    added_are_new = added_labels.all_changes(
-      before.added_labels,
-      ((id, link, label), old_row, _) => {
-        old_row is not none
-          or (accounts.has(id)
-            and LabelKind.all.any(
-              kind => kind.name == link and after.sign_up_label(id, kind) != label
-            ))
-      },
-    )
-
-    kept_added_new = tx.keeps_rule("an account is given each label only once", added_are_new)
-    proved require kept_added_new
-    if not tx.skips_proof {
-      proved require if before.has_each_label_once() { after.has_each_label_once() }
-    }
-
-    // A rule can't see the request, so which one goes is left to `withdraw_extension`'s claims.
-    extensions_are_kept = accounts.all_changes(before.accounts, (_, old_row, new_row) => {
-      (some(was), some(now)) = (old_row, new_row) else return true
-      now.extensions.first_items(was.extensions.size) == was.extensions or is_withdrawal(was, now)
-    })
-
-    kept_extensions = tx.keeps_rule("an extension stands until it's withdrawn", extensions_are_kept)
-    proved require kept_extensions
-
-    is_sales = tx.role >= sales_role
-    marked_by_sales = public_domains.all_changes(before.public_domains, (_, _, _) => is_sales)
-    kept_marked_by_sales =
-      tx.keeps_rule("only sales can say which domains are public", marked_by_sales)
-    proved require kept_marked_by_sales
-
-    payments_marked_by_sales =
-      public_payments.all_changes(before.public_payments, (_, _, _) => is_sales)
-    kept_payments_marked_by_sales =
-      tx.keeps_rule("only sales can say which payment methods are public", payments_marked_by_sales)
-    proved require kept_payments_marked_by_sales
-
-    extended_by_sales = accounts.all_changes(before.accounts, (_, old_row, new_row) => {
-      now = new_row else return true
-      is_sales
-        or if old_row is some(was) {
-          now.extensions == was.extensions
-        } else {
-          now.extensions.is_empty()
-        }
-    })
-
-    kept_extended_by_sales =
-      tx.keeps_rule("only sales can grant or withdraw an extension", extended_by_sales)
-    proved require kept_extended_by_sales
-
-    cut_by_sales = cuts.all_changes(before.cuts, (_, _, _) => is_sales)
-      and accounts.all_changes(before.accounts, (_, old_row, new_row) => {
-        (some(was), some(now)) = (old_row, new_row) else return true
-        is_sales or (now.domain == was.domain and now.payment == was.payment)
-      })
-      and added_labels.all_changes(before.added_labels, (_, old_row, new_row) => {
-        is_sales or new_row?.cut == old_row?.cut
-      })
-
-    kept_cut_by_sales = tx.keeps_rule("only sales can cut or restore a link", cut_by_sales)
-    proved require kept_cut_by_sales
-  }
-}
