@@ -1,5 +1,5 @@
-// The stored data, the changes that are made to it, and the rules that every change has to pass.
-part state/accounts, state/marks, state/rules
+// The stored tables. The parts in state/ have the writes to them, and the rules that those pass.
+part state/accounts, state/labels, state/cuts, state/marks, state/rules
 
 import time { Date }
 import server/saved_state { Tx }
@@ -7,22 +7,16 @@ import server/store
 import ./access { sales_role }
 import ./account { Account, AccountId, Extension, Label, LabelKind, Link, Reason, Terms }
 
-pub data Cut { label: Label, reason: Reason, by: Text, at: Moment }
-
-// A label that an account was given after its sign-up. `number` is its place among that account's.
-pub data AddedLabel { number: Int, added: Date, cut: Cut? = none }
-
-// Only this module can edit the tables, so every write is one of its methods. Their claims
-// say just what each one changes.
+// Only this module can edit the tables, so every write is one of its methods. Their claims say just
+// what each one changes.
 pub type State {
   pub readonly accounts: store.Table<Text, Account, store.InMemory, ByLabel> = store.Table(),
   pub readonly public_domains: store.Table<Text, Marking> = store.Table(),
   pub readonly public_payments: store.Table<Text, Marking> = store.Table(),
 
-  // The cuts of sign-ups' labels, by account and kind. No group or trial reads them.
+  // state/labels.stet explains these two. Both are keyed by an account's id and a kind's name, and
+  // the second by a label too.
   pub readonly cuts: store.Table<(Text, Text), Cut> = store.Table(),
-
-  // By account, kind and label. Each has its own row, so no write grows with how many there are.
   pub readonly added_labels: store.Table<(Text, Text, Text), AddedLabel, store.InMemory, ByLink> =
     store.Table(),
 }
@@ -37,42 +31,6 @@ pub fn State.new() -> State {
 }
 
 pub const database = saved_state.Database<State>.new()
-
-pub data ByLabel { domain: store.Index<Text>, payment: store.Index<Text> }
-
-ByLabel is store.Indexes<Text, Account> {
-  fn add_keys(edit self, _id: Text, account: Account) {
-    if account.domain is some(label) { @domain.add(label) }
-    if account.payment is some(label) { @payment.add(label) }
-  }
-}
-
-pub data ByLink { link: store.Index<(Text, Text)> }
-
-ByLink is store.Indexes<(Text, Text, Text), AddedLabel> {
-  fn add_keys(edit self, key: (Text, Text, Text), row: AddedLabel) {
-    if row.cut is none { @link.add((key.1, key.2)) }
-  }
-}
-
-// A label is on its account, in the cut of a sign-up's label or among the added ones, and never in
-// two of those.
-pub spec fn State.has_each_label_once(self) -> Bool {
-  every id: Text {
-    every kind: LabelKind {
-      if @cuts.row((id, kind.name)) is not none {
-        @accounts.row(id) is some(account) and account.label(kind) is none
-      }
-    }
-  }
-    and every id: Text {
-      every link: Link {
-        if @added_row(id, link) is not none {
-          @accounts.row(id) is not none and not @came_with_sign_up(id, link)
-        }
-      }
-    }
-}
 
 // These are all that a group or a trial may depend on.
 pub spec fn State.has_same_facts(self, other: State) -> Bool {
@@ -93,120 +51,6 @@ pub spec fn State.has_same_facts(self, other: State) -> Bool {
 pub spec fn unlabeled(row: Account?) -> Account? {
   account = row else return none
   Account { ..account, domain: none, payment: none }
-}
-
-// Whether the account was given this label, at its sign-up or since, and it isn't cut.
-pub spec fn State.holds(self, id: Str, link: Link) -> Bool {
-  (@accounts.row(id) is some(account) and account.label(link.kind) == link.label)
-    or @holds_added(id, link)
-}
-
-pub spec fn State.holds_added(self, id: Str, link: Link) -> Bool {
-  @added_row(id, link) is some(row) and row.cut is none
-}
-
-pub spec fn State.added_row(self, id: Str, link: Link) -> AddedLabel? {
-  @added_labels.row((id, link.kind.name, link.label))
-}
-
-// These two are true whether or not the label is cut.
-pub spec fn State.came_with_sign_up(self, id: Str, link: Link) -> Bool {
-  (@accounts.row(id) is some(account) and account.label(link.kind) == link.label)
-    or (@cuts.row((id, link.kind.name)) is some(cut) and cut.label == link.label)
-}
-
-pub spec fn State.was_given(self, id: Str, link: Link) -> Bool {
-  @came_with_sign_up(id, link) or @added_row(id, link) is not none
-}
-
-pub spec fn State.is_cut(self, id: Str, link: Link) -> Bool {
-  @was_given(id, link) and not @holds(id, link)
-}
-
-// Whether a request for this kind of label, which may or may not name one, is about `link`.
-pub spec fn State.means(self, id: Str, kind: LabelKind, named: Label?, link: Link) -> Bool {
-  link.kind == kind
-    and if named is some(label) { link.label == label } else { @came_with_sign_up(id, link) }
-}
-
-// The label of this kind that came with the account's sign-up, whether or not it's cut.
-pub fn State.sign_up_label(self, id: Str, kind: LabelKind) -> Label? {
-  account = try @accounts.get(id)
-  account.label(kind) else @cut_label(id, kind)
-}
-
-// A request that names no label means the sign-up's.
-pub fn State.link_meant(self, id: Str, kind: LabelKind, named: Label?) -> Link? {
-  claim if @has_each_label_once() {
-    every link: Link { (result == link) == @means(id, kind, named, link) }
-  }
-
-  Link { kind, label: try (named else @sign_up_label(id, kind)) }
-}
-
-// Returns none unless the account was given this label, and it stands cut.
-pub fn State.cut_of(self, id: Str, link: Link) -> Cut? {
-  claim if @has_each_label_once() { (result is not none) == @is_cut(id, link) }
-
-  if @cuts.get((id, link.kind.name)) is some(cut) and cut.label == link.label { return cut }
-  @added_labels.get((id, link.kind.name, link.label))?.cut
-}
-
-// The ids of the accounts that hold this label.
-pub fn State.holders(self, link: Link) -> List<Text> {
-  claim every id: Text { result.has(id) == @holds(id, link) }
-
-  from_sign_up = match link.kind {
-    :domain => @accounts.all_with_key(it => it.domain, link.label).keys()
-    :payment => @accounts.all_with_key(it => it.payment, link.label).keys()
-  }
-
-  added = @added_labels.all_with_key(it => it.link, (link.kind.name, link.label)).keys()
-  from_sign_up + added.map(key => key.0)
-}
-
-// The labels that this account holds.
-pub fn State.links_of(self, id: Str) -> List<Link> {
-  claim every link: Link { result.has(link) == @holds(id, link) }
-
-  account = @accounts.get(id) else panic("a linked account exists")
-  var links = List<Link>()
-  if account.domain is some(label) { links.push(Link { kind: :domain, label }) }
-  if account.payment is some(label) { links.push(Link { kind: :payment, label }) }
-  links + @added_links_of(id)
-}
-
-fn State.added_links_of(self, id: Str) -> List<Link> {
-  claim every link in result { @holds_added(id, link) }
-  claim every link: Link {
-    if @holds_added(id, link) { result.has(link) }
-  }
-
-  rows = @added_labels.all().under(id).to_list()
-  var links = List<Link>()
-  for done, ((_, name, label), row) in rows {
-    invariant every link in links { @holds_added(id, link) }
-    invariant every link: Link {
-      every (key, earlier) in rows[..done] {
-        if key.1 == link.kind.name and key.2 == link.label and earlier.cut is none {
-          links.has(link)
-        }
-      }
-    }
-
-    if row.cut is none { links.push(Link { kind: kind_named(name), label }) }
-  }
-
-  links
-}
-
-pub fn State.holder_count(self, link: Link) -> Int {
-  from_sign_up = match link.kind {
-    :domain => @accounts.count_by(it => it.domain, link.label)
-    :payment => @accounts.count_by(it => it.payment, link.label)
-  }
-
-  from_sign_up + @added_labels.count_by(it => it.link, (link.kind.name, link.label))
 }
 
 pub type Side = before | after
@@ -268,218 +112,3 @@ pub fn State.added_links_beside(
 
   Stretch { items, next: if rows.size == most { last } else { none } }
 }
-
-// One of an account's labels, whenever it came.
-pub data GivenLabel { kind: LabelKind, label: Text, added: Date, cut: Cut? }
-
-// Every label that the account was ever given, in order of arrival.
-pub fn State.labels_of(self, id: Str) -> List<GivenLabel> {
-  account = @accounts.get(id) else panic("a group's member exists")
-  from_sign_up = LabelKind.all.filter_map(kind => {
-    label = try @sign_up_label(id, kind)
-    GivenLabel { kind, label, added: account.signed_up, cut: @cuts.get((id, kind.name)) }
-  })
-
-  var rows = @added_labels.all().under(id).to_list()
-  rows.sort_by_int(((_, row)) => row.number)
-  from_sign_up + rows.map((((_, link, label), row)) => {
-    GivenLabel { kind: kind_named(link), label, added: row.added, cut: row.cut }
-  })
-}
-
-fn kind_named(name: Str) -> LabelKind {
-  claim result.name == name
-
-  LabelKind.from_name(name) else panic("a label is stored under its kind's name")
-}
-
-// Returns false if there's no such account.
-pub fn State.add_labels(edit self, id: Str, domain: Label?, payment: Label?, today: Date) -> Bool {
-  claim result == ((old @accounts).row(id) is not none)
-  claim if result { @only_added_labels_differ(old self) } else { identical(self, old self) }
-
-  // Only a label that's sent for the first time gets a row, and no other row changes.
-  claim if (old self).has_each_label_once() {
-    every who: Text {
-      every link: Link {
-        if result
-            and who == id
-            and link.is_among(domain, payment)
-            and not (old self).was_given(id, link) {
-          @added_row(who, link) is some(row) and row.added == today and row.cut is none
-        } else {
-          @added_row(who, link) == (old self).added_row(who, link)
-        }
-      }
-    }
-  }
-
-  if not @accounts.has(id) { return false }
-  if domain is some(label) { @add_label(id, :domain, label, today) }
-  if payment is some(label) { @add_label(id, :payment, label, today) }
-  true
-}
-
-pub spec fn State.only_added_labels_differ(self, was: State) -> Bool {
-  identical(self, State { ..was, added_labels: @added_labels })
-}
-
-// A label that the account was already given stays as it is, even if it's cut.
-fn State.add_label(edit self, id: Str, kind: LabelKind, label: Label, today: Date) {
-  if @sign_up_label(id, kind) == label or @added_labels.has((id, kind.name, label)) { return }
-  number = @added_labels.count_under(id) + 1
-  @added_labels.insert((id, kind.name, label), AddedLabel { number, added: today })
-}
-
-// Parts an account from the label that's meant. Returns false unless it holds that label.
-pub fn State.cut_link(
-  edit self,
-  id: Str,
-  kind: LabelKind,
-  named: Label?,
-  reason: Reason,
-  by: Str,
-  at: Moment,
-) -> Bool {
-  claim if not result { identical(self, old self) }
-  claim if (old self).has_each_label_once() {
-    if (old self).link_meant(id, kind, named) is some(link) and (old self).holds(id, link) {
-      result
-        and @only_hold_differs(old self, id, link)
-        and not @holds(id, link)
-        and @cut_of(id, link) is some(cut)
-        and cut == Cut { label: cut.label, reason, by, at }
-    } else {
-      not result
-    }
-  }
-
-  if not @accounts.has(id) { return false }
-  if named is some(label) and @sign_up_label(id, kind) != label {
-    @set_added_cut(id, Link { kind, label }, Cut { label, reason, by, at })
-  } else {
-    @cut_sign_up_link(id, kind, reason, by, at)
-  }
-}
-
-// Gives an account back the label that's meant. Returns false unless that label stands cut.
-pub fn State.restore_link(edit self, id: Str, kind: LabelKind, named: Label?) -> Bool {
-  claim if not result { identical(self, old self) }
-  claim if (old self).has_each_label_once() {
-    if (old self).link_meant(id, kind, named) is some(link) and (old self).is_cut(id, link) {
-      result
-        and @only_hold_differs(old self, id, link)
-        and @holds(id, link)
-        and @cut_of(id, link) is none
-    } else {
-      not result
-    }
-  }
-
-  if named is some(label) and @sign_up_label(id, kind) != label {
-    @set_added_cut(id, Link { kind, label }, none)
-  } else {
-    @restore_sign_up_link(id, kind)
-  }
-}
-
-// Nothing differs but whether this account's link to this label is cut.
-pub spec fn State.only_hold_differs(self, was: State, id: Str, link: Link) -> Bool {
-  if was.came_with_sign_up(id, link) {
-    @only_link_differs(was, id, link.kind)
-      and @came_with_sign_up(id, link)
-      and lacking(@accounts.row(id), link.kind) == lacking(was.accounts.row(id), link.kind)
-  } else {
-    @only_added_labels_differ(was)
-      and @added_labels.differs_only_at(was.added_labels, (id, link.kind.name, link.label))
-      and was.added_row(id, link) is some(old_row)
-      and @added_row(id, link) is some(row)
-      and row == AddedLabel { ..old_row, cut: row.cut }
-  }
-}
-
-pub spec fn lacking(row: Account?, kind: LabelKind) -> Account? {
-  account = row else return none
-  match kind {
-    :domain => Account { ..account, domain: none }
-    :payment => Account { ..account, payment: none }
-  }
-}
-
-// Cuts an added label, or restores it if `cut` is none. Returns false if there's no such label, or
-// it's cut or restored already.
-fn State.set_added_cut(edit self, id: Str, link: Link, cut: Cut?) -> Bool {
-  var row = @added_labels.get((id, link.kind.name, link.label)) else return false
-  if (row.cut is none) == (cut is none) { return false }
-  row.cut = cut
-  @added_labels.put((id, link.kind.name, link.label), row)
-  true
-}
-
-// Takes a label from an account, which is left just as if it had signed up without it. Returns
-// false if there's no such account, or it has no such label.
-fn State.cut_sign_up_link(
-  edit self,
-  id: Str,
-  kind: LabelKind,
-  reason: Reason,
-  by: Str,
-  at: Moment,
-) -> Bool {
-  claim result == ((old @accounts).row(id) is some(was) and was.label(kind) is not none)
-  claim if (old @accounts).row(id) is some(was) {
-    @accounts.row(id) is some(now)
-      and now == match kind {
-        :domain => Account { ..was, domain: none }
-        :payment => Account { ..was, payment: none }
-      }
-  }
-
-  claim if result and (old @accounts).row(id) is some(was) {
-    @cuts.row((id, kind.name)) is some(cut)
-      and was.label(kind) == cut.label
-      and cut == Cut { label: cut.label, reason, by, at }
-  }
-
-  claim if result { @only_link_differs(old self, id, kind) } else { identical(self, old self) }
-
-  var account = @accounts.get(id) else return false
-  label = account.label(kind) else return false
-  @cuts.insert((id, kind.name), Cut { label, reason, by, at })
-  account.set_label(kind, none)
-  @accounts.put(id, account)
-  true
-}
-
-// Gives an account back a label that was cut. Returns false if there's no such cut.
-fn State.restore_sign_up_link(edit self, id: Str, kind: LabelKind) -> Bool {
-  claim result == ((old @cuts).row((id, kind.name)) is not none)
-  claim if (old @cuts).row((id, kind.name)) is some(cut) {
-    (old @accounts).row(id) is some(was)
-      and @accounts.row(id) == match kind {
-        :domain => Account { ..was, domain: cut.label }
-        :payment => Account { ..was, payment: cut.label }
-      }
-  }
-
-  claim @cuts.row((id, kind.name)) is none
-  claim if result { @only_link_differs(old self, id, kind) } else { identical(self, old self) }
-
-  cut = @cuts.get((id, kind.name)) else return false
-  var account = @accounts.get(id) else panic("an account is never removed")
-  if account.label(kind) is not none { panic("a label that was cut isn't on its account") }
-  account.set_label(kind, cut.label)
-  @accounts.put(id, account)
-  @cuts.remove((id, kind.name))
-  true
-}
-
-pub spec fn State.only_link_differs(self, was: State, id: Str, kind: LabelKind) -> Bool {
-  @accounts.differs_only_at(was.accounts, id)
-    and identical(@public_domains, was.public_domains)
-    and identical(@public_payments, was.public_payments)
-    and @cuts.differs_only_at(was.cuts, (id, kind.name))
-    and identical(@added_labels, was.added_labels)
-}
-
-fn State.cut_label(self, id: Str, kind: LabelKind) -> Label? { @cuts.get((id, kind.name))?.label }

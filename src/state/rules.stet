@@ -98,9 +98,9 @@ fn labels_are_kept(before: State, after: State) -> Bool {
   after.accounts.all_changes(before.accounts, (id, old_row, new_row) => {
     (some(was), some(now)) = (old_row, new_row) else return true
     LabelKind.all.all(kind => match (was.label(kind), now.label(kind)) {
-      (some(label), none) => after.cut_label(id, kind) == label
+      (some(label), none) => after.label_kept_in_cut(id, kind) == label
       (none, some(label)) => {
-        before.cut_label(id, kind) == label and after.cut_label(id, kind) is none
+        before.label_kept_in_cut(id, kind) == label and after.label_kept_in_cut(id, kind) is none
       }
       (old_label, new_label) => old_label == new_label
     })
