@@ -67,21 +67,11 @@ fn cut_link(caller: Staff<Text>, request: Request, _: NothingElse, id: Str, new:
 
   _ = database.write(request, caller, (state, tx) => {
     claim if succeeds { is_saved_with(result) }
-
-    // A link that's cut already stays as it is.
-    claim if (old state).accounts.row(id) is not none
-        and (old state).link_meant(id, new.link, new.label) is some(link)
-        and (old state).cut_of(id, link) is not none {
-      succeeds and identical(state, old state)
-    } else {
-      outcome(old state, :cut_link(id, new.link, new.label, new.reason, tx.user_id, tx.now))
-        .matches(state, succeeds)
-    }
+    claim outcome(old state, :cut_link(id, new.link, new.label, new.reason, tx.user_id, tx.now))
+      .matches(state, succeeds)
 
     if not state.accounts.has(id) { fail error.not_found() }
-    was_cut =
-      state.link_meant(id, new.link, new.label) is some(link) and state.cut_of(id, link) is not none
-    if not was_cut and not state.cut_link(id, new.link, new.label, new.reason, tx.user_id, tx.now) {
+    if not state.cut_link(id, new.link, new.label, new.reason, tx.user_id, tx.now) {
       fail error.conflict("that account has no such label", code: "no_such_link")
     }
 

@@ -1,7 +1,7 @@
 // Cutting the link between an account and one of its labels, and restoring it.
 part of state
 
-// Parts an account from the label that's meant. Returns false unless it holds that label.
+// Parts an account from the label that's meant. Returns false unless it was given that label.
 pub fn State.cut_link(
   edit self,
   id: Str,
@@ -12,24 +12,32 @@ pub fn State.cut_link(
   at: Moment,
 ) -> Bool {
   claim if not result { identical(self, old self) }
+
+  // A link that's cut already stays as it is, with its first reason.
+  claim if (old @accounts).row(id) is not none
+      and (old self).link_meant(id, kind, named) is some(link)
+      and (old self).cut_of(id, link) is not none {
+    result and identical(self, old self)
+  }
+
   claim if (old self).has_each_label_once() {
-    if (old self).link_meant(id, kind, named) is some(link) and (old self).holds(id, link) {
+    if (old self).link_meant(id, kind, named) is some(link) and (old self).was_given(id, link) {
       result
-        and @only_cut_status_differs(old self, id, link)
-        and not @holds(id, link)
-        and @cut_of(id, link) is some(cut)
-        and cut == Cut { label: cut.label, reason, by, at }
+        and if (old self).holds(id, link) {
+          @only_cut_status_differs(old self, id, link)
+            and not @holds(id, link)
+            and @cut_of(id, link) is some(cut)
+            and cut == Cut { label: cut.label, reason, by, at }
+        }
     } else {
       not result
     }
   }
 
   if not @accounts.has(id) { return false }
-  if named is some(label) and @sign_up_label(id, kind) != label {
-    @set_added_cut(id, Link { kind, label }, Cut { label, reason, by, at })
-  } else {
-    @cut_sign_up_link(id, kind, reason, by, at)
-  }
+  link = @link_meant(id, kind, named) else return false
+  if @cut_of(id, link) is not none { return true }
+  @set_cut(id, link, Cut { label: link.label, reason, by, at })
 }
 
 // Gives an account back the label that's meant. Returns false unless that label stands cut.
@@ -46,11 +54,8 @@ pub fn State.restore_link(edit self, id: Str, kind: LabelKind, named: Label?) ->
     }
   }
 
-  if named is some(label) and @sign_up_label(id, kind) != label {
-    @set_added_cut(id, Link { kind, label }, none)
-  } else {
-    @restore_sign_up_link(id, kind)
-  }
+  link = @link_meant(id, kind, named) else return false
+  @set_cut(id, link, none)
 }
 
 // A request that names no label means the sign-up's.

@@ -221,8 +221,14 @@ pub spec fn State.only_added_labels_differ(self, was: State) -> Bool {
 
 // Storing cuts, for cuts.stet.
 
-// Cuts an added label, or restores it if `cut` is none. Returns false if there's no such label, or
-// it's cut or restored already.
+// Cuts a link, or restores it if `cut` is none. Returns false if there's no such link, or it's cut
+// or restored already.
+fn State.set_cut(edit self, id: Str, link: Link, cut: Cut?) -> Bool {
+  if @sign_up_label(id, link.kind) != link.label { return @set_added_cut(id, link, cut) }
+  new = cut else return @restore_sign_up_link(id, link.kind)
+  @cut_sign_up_link(id, link.kind, new)
+}
+
 fn State.set_added_cut(edit self, id: Str, link: Link, cut: Cut?) -> Bool {
   var row = @added_labels.get((id, link.kind.name, link.label)) else return false
   if (row.cut is none) == (cut is none) { return false }
@@ -233,16 +239,9 @@ fn State.set_added_cut(edit self, id: Str, link: Link, cut: Cut?) -> Bool {
 
 // Takes a label from an account, which is left just as if it had signed up without it. Returns
 // false if there's no such account, or it has no such label.
-fn State.cut_sign_up_link(
-  edit self,
-  id: Str,
-  kind: LabelKind,
-  reason: Reason,
-  by: Str,
-  at: Moment,
-) -> Bool {
-  claim result == ((old @accounts).row(id) is some(was) and was.label(kind) is not none)
-  claim if (old @accounts).row(id) is some(was) {
+fn State.cut_sign_up_link(edit self, id: Str, kind: LabelKind, cut: Cut) -> Bool {
+  claim result == ((old @accounts).row(id) is some(was) and was.label(kind) == cut.label)
+  claim if result and (old @accounts).row(id) is some(was) {
     @accounts.row(id) is some(now)
       and now == match kind {
         :domain => Account { ..was, domain: none }
@@ -250,12 +249,7 @@ fn State.cut_sign_up_link(
       }
   }
 
-  claim if result and (old @accounts).row(id) is some(was) {
-    @cuts.row((id, kind.name)) is some(cut)
-      and was.label(kind) == cut.label
-      and cut == Cut { label: cut.label, reason, by, at }
-  }
-
+  claim if result { @cuts.row((id, kind.name)) == cut }
   claim if result {
     @only_sign_up_rows_differ(old self, id, kind)
   } else {
@@ -263,8 +257,8 @@ fn State.cut_sign_up_link(
   }
 
   var account = @accounts.get(id) else return false
-  label = account.label(kind) else return false
-  @cuts.insert((id, kind.name), Cut { label, reason, by, at })
+  if account.label(kind) != cut.label { return false }
+  @cuts.insert((id, kind.name), cut)
   account.set_label(kind, none)
   @accounts.put(id, account)
   true
