@@ -3,8 +3,6 @@
 // of each account, and only looks far enough to meet someone who signed up earlier.
 part of groups
 
-import ./state { Side }
-
 // What one page has learned so far.
 pub type Lister { state: read State, joined_later: Set<Text>, steps_left: Int }
   claim every id: Text {
@@ -63,87 +61,6 @@ fn Lister.finds_earlier(edit self, start: Str) -> Bool {
   }
 
   false
-}
-
-// A label's holders, like an account's labels, are read a few at a time, and both ways from where
-// the search came in. If each search began at the same end, then ids in the wrong order could make
-// them all read the same thousands. This way n holders cost about n log n reads in any order.
-type Step = along_holders(Text, Link, Side) | along_labels(Text, Link?, Side)
-
-const stride = 4
-const many_steps = 32
-
-type Search {
-  state: read State,
-  start: Str,
-  steps: Deque<Step> = Deque(),
-  taken: Size = 0,
-  met: Set<Text> = Set(),
-  followed: Set<Link> = Set(),
-}
-  claim every step in @steps { stays_in_group(@state, @start, step) }
-
-// Taking the oldest step finds the nearest accounts first. But where links branch a lot, nearly the
-// whole group may be nearer than any early account. So there the search takes turns, of 100, 300,
-// 500 steps and so on, with following one path as far as it goes.
-fn Search.dives(self) -> Bool { @steps.size > many_steps and @taken.isqrt() / 10 % 2 == 1 }
-
-// Takes a step, and returns the accounts that it reaches, each with the label that led there.
-// Returns none if there are no more steps.
-fn Search.step(edit self) -> List<(Text, Link)>? {
-  claim identical(@state, old @state) and @start == old @start
-  claim if result is some(reached) {
-    every (id, _) in reached { are_colleagues(@state, @start, id) }
-  }
-
-  dives = @dives()
-  @taken += 1
-  most = if dives { 1 } else { stride }
-  match try (if dives { @steps.pop_back() } else { @steps.pop_front() }) {
-    :along_holders(id, link, side) => {
-      near = @state.holders_beside(link, id, side, most)
-      proof holders_are_colleagues(@state, @start, id, link)
-      if near.next is some(next) { @steps.push_back(:along_holders(next, link, side)) }
-      near.items.map(other => (other, link))
-    }
-    :along_labels(id, link, side) => {
-      near = @state.added_links_beside(id, link, side, most)
-      for other in near.items { @follow(id, other) }
-      if near.next is some(next) { @steps.push_back(:along_labels(id, next, side)) }
-      List<(Text, Link)>()
-    }
-  }
-}
-
-fn Search.visit(edit self, id: Str, account: Account, via: Link?) {
-  proved require are_colleagues(@state, @start, id), @state.accounts.row(id) == account
-  claim identical(@state, old @state) and @start == old @start
-
-  if account.domain is some(label) { @follow(id, Link { kind: :domain, label }) }
-  if account.payment is some(label) { @follow(id, Link { kind: :payment, label }) }
-  if @state.added_labels.count_under(id) == 0 { return }
-  @steps.push_back(:along_labels(id, via, :before))
-  @steps.push_back(:along_labels(id, via, :after))
-}
-
-fn Search.follow(edit self, id: Str, link: Link) {
-  proved require are_colleagues(@state, @start, id), @state.holds(id, link)
-  claim identical(@state, old @state) and @start == old @start
-
-  if @followed.has(link) or @state.holder_count(link) == 1 { return }
-  if @state.is_public(link.kind, link.label) { return }
-  @followed.add(link)
-  @steps.push_back(:along_holders(id, link, :before))
-  @steps.push_back(:along_holders(id, link, :after))
-}
-
-spec fn stays_in_group(state: State, start: Str, step: Step) -> Bool {
-  match step {
-    :along_holders(id, link, _) => are_colleagues(state, start, id)
-      and state.holds(id, link)
-      and state.marking(link.kind, link.label) is none
-    :along_labels(id, _, _) => are_colleagues(state, start, id)
-  }
 }
 
 // Every change keeps the accounts numbered in order, as `State.rules` proves.

@@ -52,63 +52,3 @@ pub spec fn unlabeled(row: Account?) -> Account? {
   account = row else return none
   Account { ..account, domain: none, payment: none }
 }
-
-pub type Side = before | after
-
-// A few of a label's holders or an account's labels, and where to go on from if there may be more.
-pub data Stretch<T> { items: List<T>, next: T? }
-
-// The `most` holders of this label whose ids are nearest to `id` on that side.
-pub fn State.holders_beside(self, link: Link, id: Str, side: Side, most: Size) -> Stretch<Text> {
-  claim every other in result.items { @holds(other, link) }
-  claim if result.next is some(other) { @holds(other, link) }
-
-  from_sign_up = match link.kind {
-    :domain => @accounts.all_with_key(it => it.domain, link.label)
-    :payment => @accounts.all_with_key(it => it.payment, link.label)
-  }
-
-  added = @added_labels.all_with_key(it => it.link, (link.kind.name, link.label))
-  (own, later) = match side {
-    :before => (from_sign_up.before(id).reversed(), added.before(id).reversed())
-    :after => (from_sign_up.after(id), added.after(id))
-  }
-
-  var ids = own.limit(most).keys() + later.limit(most).keys().map(key => key.0)
-  prove every other in ids { @holds(other, link) }
-  ids.sort()
-  prove every other in ids { @holds(other, link) }
-  if side is :before { ids.reverse() }
-  prove every other in ids { @holds(other, link) }
-  ids.truncate(most)
-  next = if ids.size == most { ids.last() } else { none }
-  Stretch { items: ids, next }
-}
-
-// Of the `most` labels that were added to this account and sort nearest to `link` on that side,
-// those that aren't cut. With no link, it starts from one end.
-pub fn State.added_links_beside(
-  self,
-  id: Str,
-  link: Link?,
-  side: Side,
-  most: Size,
-) -> Stretch<Link> {
-  claim every other in result.items { @holds(id, other) }
-
-  own = @added_labels.all().under(id)
-  key = link.map(each => (id, each.kind.name, each.label))
-  rows = match side {
-    :before => own.before(key).reversed().limit(most).to_list()
-    :after => own.after(key).limit(most).to_list()
-  }
-
-  var items = List<Link>(), last: Link? = none
-  for ((_, name, label), row) in rows {
-    each = Link { kind: kind_named(name), label }
-    if row.cut is none { items.push(each) }
-    last = each
-  }
-
-  Stretch { items, next: if rows.size == most { last } else { none } }
-}

@@ -25,6 +25,13 @@ ByLabel is store.Indexes<Text, Account> {
   }
 }
 
+inline fn ByLabel.of(self, kind: LabelKind) -> store.Index<Text> {
+  match kind {
+    :domain => @domain
+    :payment => @payment
+  }
+}
+
 pub data ByLink { link: store.Index<(Text, Text)> }
 
 ByLink is store.Indexes<(Text, Text, Text), AddedLabel> {
@@ -33,7 +40,7 @@ ByLink is store.Indexes<(Text, Text, Text), AddedLabel> {
   }
 }
 
-fn kind_named(name: Str) -> LabelKind {
+pub fn kind_named(name: Str) -> LabelKind {
   claim result.name == name
 
   LabelKind.from_name(name) else panic("a label is stored under its kind's name")
@@ -104,26 +111,37 @@ pub fn State.cut_of(self, id: Str, link: Link) -> Cut? {
   @added_labels.get((id, link.kind.name, link.label))?.cut
 }
 
-// The ids of the accounts that hold this label.
-pub fn State.holders(self, link: Link) -> List<Text> {
-  claim every id: Text { result.has(id) == @holds(id, link) }
+pub type Side = before | after
 
-  from_sign_up = match link.kind {
-    :domain => @accounts.all_with_key(it => it.domain, link.label).keys()
-    :payment => @accounts.all_with_key(it => it.payment, link.label).keys()
+// The `most` ids that sort nearest to `id`, on one side of it.
+pub data Near { id: Str, side: Side, most: Size }
+
+// The ids of the accounts that hold this label, in no order. With `near`, it reads only the nearest
+// of each shape, so it gives those that were asked for and perhaps a few more.
+pub fn State.holders(self, link: Link, near: Near? = none) -> List<Text> {
+  claim every id in result { @holds(id, link) }
+  claim if near is none {
+    every id: Text { result.has(id) == @holds(id, link) }
   }
 
-  added = @added_labels.all_with_key(it => it.link, (link.kind.name, link.label)).keys()
-  from_sign_up + added.map(key => key.0)
+  var from_sign_up = @accounts.all_with_key(it => it.of(link.kind), link.label)
+  var added = @added_labels.all_with_key(it => it.link, (link.kind.name, link.label))
+  if near is some(Near { id, side, most }) {
+    (from_sign_up, added) = match side {
+      :before => (from_sign_up.before(id).reversed(), added.before(id).reversed())
+      :after => (from_sign_up.after(id), added.after(id))
+    }
+
+    (from_sign_up, added) = (from_sign_up.limit(most), added.limit(most))
+  }
+
+  from_sign_up.keys() + added.keys().map(key => key.0)
 }
 
+// This is quick however many there are.
 pub fn State.holder_count(self, link: Link) -> Int {
-  from_sign_up = match link.kind {
-    :domain => @accounts.count_by(it => it.domain, link.label)
-    :payment => @accounts.count_by(it => it.payment, link.label)
-  }
-
-  from_sign_up + @added_labels.count_by(it => it.link, (link.kind.name, link.label))
+  @accounts.count_by(it => it.of(link.kind), link.label)
+    + @added_labels.count_by(it => it.link, (link.kind.name, link.label))
 }
 
 // The labels that this account holds.
