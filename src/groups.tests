@@ -137,7 +137,22 @@ test "a search with steps to spare finds an earlier colleague whenever there is 
   state = drawn_state(seed)
   for id in state.accounts.all().keys() {
     var lister = Lister { state, joined_later: Set(), steps_left: 10_000 }
-    expect lister.finds_earlier(id) == not is_first(state, id)
+    expect lister.search_from(id) == if is_first(state, id) { :came_first } else { :met_earlier }
+  }
+}
+
+test "a search with no steps left gives up" {
+  var state = State()
+  for id in ["al", "bo"] { sign_up(edit state, id, "acme", none) }
+  var lister = Lister { state, joined_later: Set(), steps_left: 0 }
+  expect lister.search_from(each("al", "bo")) is :gave_up
+}
+
+test "a search may dive in every other turn, of 100, 300, 500 steps and so on" {
+  var turn = Turn {}
+  for taken in 0..2_500 {
+    expect turn.may_dive == (taken is 100..=399 | 900..=1_599)
+    turn.count_step()
   }
 }
 

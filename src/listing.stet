@@ -24,7 +24,9 @@ pub fn Lister.group_begun_by(edit self, id: Str) -> Group? {
     has_earlier_colleague(@state, id)
   }
 
-  if @joined_later.has(id) or @finds_earlier(id) { return none }
+  if @joined_later.has(id) or @search_from(id) is :met_earlier { return none }
+
+  // The account came first, or the search gave up. Either way, the whole group settles it.
   group = group_of(@state, id) else panic("a listed account exists")
   proof others_joined_later(@state, id, group)
   first = group.members[0].id
@@ -35,11 +37,13 @@ pub fn Lister.group_begun_by(edit self, id: Str) -> Group? {
   if first == id { group } else { none }
 }
 
-// Searches outward from `start`, and notes the later colleagues that it meets on the way. Returns
-// false if there's no earlier one, or the page runs out of steps.
-fn Lister.finds_earlier(edit self, start: Str) -> Bool {
+type Finding = met_earlier | came_first | gave_up
+
+// Searches outward from `start` for a colleague who signed up earlier. It spends the page's steps,
+// and gives up if those run out. The later colleagues that it meets go in `joined_later`.
+fn Lister.search_from(edit self, start: Str) -> Finding {
   claim identical(@state, old @state)
-  claim if result { has_earlier_colleague(@state, start) }
+  claim if result is :met_earlier { has_earlier_colleague(@state, start) }
 
   state = @state
   own = state.accounts.get(start) else panic("a listed account exists")
@@ -50,17 +54,17 @@ fn Lister.finds_earlier(edit self, start: Str) -> Bool {
     invariant identical(@state, state)
 
     @steps_left -= 1
-    for (id, via) in search.step() else return false {
+    for (id, via) in search.step() else return :came_first {
       if id == start or not search.met.add(id) { continue }
       account = state.accounts.get(id) else panic("a label's holder exists")
       proof one_came_first(state, start, id)
-      if account.number < own.number { return true }
+      if account.number < own.number { return :met_earlier }
       @joined_later.add(id)
       search.visit(id, account, via)
     }
   }
 
-  false
+  :gave_up
 }
 
 // Every change keeps the accounts numbered in order, as `State.rules` proves.

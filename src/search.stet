@@ -9,23 +9,41 @@ import ./state { Near, Side, kind_named }
 // them all read the same thousands. This way n holders cost about n log n reads in any order.
 type Step = along_holders(Text, Link, Side) | along_labels(Text, Link?, Side)
 
-const stride = 4
-const many_steps = 32
+// These three affect only the speed, which test/list_shapes.stet times.
+
+// How many rows a step reads. Finding its place in an index costs more than reading on from there,
+// but most searches end after a few rows, and any more would be wasted.
+const rows_per_step = 4
+
+// With more steps than this waiting, the links branch a lot. A chain or one shared label keeps just
+// a few waiting, and there the nearest accounts are the best ones to try.
+const many_waiting = 32
+
+// In steps. Most searches end within their first turn, and so never dive.
+const first_turn = 100
 
 type Search {
   state: read State,
   start: Str,
   steps: Deque<Step> = Deque(),
-  taken: Size = 0,
+  turn: Turn = Turn {},
   met: Set<Text> = Set(),
   followed: Set<Link> = Set(),
 }
   claim every step in @steps { stays_in_group(@state, @start, step) }
 
 // Taking the oldest step finds the nearest accounts first. But where links branch a lot, nearly the
-// whole group may be nearer than any early account. So there the search takes turns, of 100, 300,
-// 500 steps and so on, with following one path as far as it goes.
-fn Search.dives(self) -> Bool { @steps.size > many_steps and @taken.isqrt() / 10 % 2 == 1 }
+// whole group may be nearer than any early account. So every other turn may dive: it takes the
+// newest step, which follows one path as far as it goes. The turns grow, to 100, 300, 500 steps and
+// so on, so that a long search makes deeper dives.
+type Turn { may_dive: Bool = false, length: Int = first_turn, taken: Int = 0 }
+
+fn Turn.count_step(edit self) {
+  @taken += 1
+  if @taken == @length {
+    self = Turn { may_dive: not @may_dive, length: @length + 2 * first_turn }
+  }
+}
 
 // Takes a step, and returns the accounts that it reaches, each with the label that led there.
 // Returns none if there are no more steps.
@@ -35,9 +53,9 @@ fn Search.step(edit self) -> List<(Text, Link)>? {
     every (id, _) in reached { are_colleagues(@state, @start, id) }
   }
 
-  dives = @dives()
-  @taken += 1
-  most = if dives { 1 } else { stride }
+  dives = @turn.may_dive and @steps.size > many_waiting
+  @turn.count_step()
+  most = if dives { 1 } else { rows_per_step }
   match try (if dives { @steps.pop_back() } else { @steps.pop_front() }) {
     :along_holders(id, link, side) => {
       near = holders_beside(@state, link, id, side, most)
@@ -54,6 +72,8 @@ fn Search.step(edit self) -> List<(Text, Link)>? {
   }
 }
 
+// Goes on to an account's labels: the sign-up's at once, and the added ones, which may be many, by
+// further steps.
 fn Search.visit(edit self, id: Str, account: Account, via: Link?) {
   proved require are_colleagues(@state, @start, id), @state.accounts.row(id) == account
   claim identical(@state, old @state) and @start == old @start
@@ -65,6 +85,7 @@ fn Search.visit(edit self, id: Str, account: Account, via: Link?) {
   @steps.push_back(:along_labels(id, via, :after))
 }
 
+// Goes on to a label's other holders, if it links any.
 fn Search.follow(edit self, id: Str, link: Link) {
   proved require are_colleagues(@state, @start, id), @state.holds(id, link)
   claim identical(@state, old @state) and @start == old @start
