@@ -1,6 +1,6 @@
 // Which accounts belong to one customer. Groups are found when they're read, and never stored, so
 // there's nothing to bring up to date when a link comes or goes.
-part listing, search, proofs/groups
+part listing, search, proofs/groups, proofs/listing, proofs/same_facts, proofs/calendar_days
 
 import time { Date }
 import ./account { Account, Extension, Link }

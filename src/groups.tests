@@ -168,3 +168,24 @@ test "a page has just the groups that its accounts began, whenever it runs out o
     expect lister.group_begun_by(id) == if is_first(state, id) { group_of(state, id) } else { none }
   }
 }
+
+// The proof about calendar days covers only runs that return.
+test "a grant of calendar days to a colleague runs to its end, whenever it's made" {
+  first = Date { year: 2027, month: 3, day: 1 }
+  week = Extension {
+    id: "2",
+    active_days: none,
+    deadline: none,
+    calendar_days: 7,
+    reason: "",
+    by: "sam",
+    at: Moment.epoch(),
+  }
+
+  var state = State()
+  for id in ["ann", "bo"] { sign_up(edit state, id, "acme", none) }
+  expect state.record_use("ann", first, first)
+  expect state.grant_extension("ann", Extension { ..week, id: "1" })
+  at = first.start_of_day() + 24h * each(-1, 0, 16, 17, 18, 2_911_000, 2_912_018)
+  expect calendar_days_are_all_ahead(edit state, "bo", Extension { ..week, at }, "ann")
+}

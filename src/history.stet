@@ -1,6 +1,5 @@
-// The proofs of rules 4, 5 and 7: a cut leaves everyone the trial that they'd have had without
-// the link, a label that comes late links just as it would have at sign-up, and calendar days add
-// just that many days that aren't past.
+// The proofs of rules 4 and 5 in NOTES.md: a label that comes late links just as it would have at
+// sign-up, and a cut leaves everyone the trial that they'd have had without the link.
 // The server never runs this code. Each route that writes claims that its change has the `outcome`
 // of one Write, so what's proved here of any list of those holds of any series of requests.
 import time { Date }
@@ -68,34 +67,6 @@ pub fn late_label_links_alike(
   if not (real.links_of(id).has(link) and early.links_of(id).has(link)) { return true }
   have_same_group_and_trial(real, early, asked)
 }
-
-// Grants calendar days to `id`, and compares the trial of anyone in its group before and after.
-// They have that many more days from today on, or all that there are, and have used no more and no
-// fewer active days. Only active days that come with the grant change how many they're allowed.
-pub fn calendar_days_are_all_ahead(edit state: State, id: Str, new: Extension, asked: Str) -> Bool
-    fails nothing {
-  proved require state.is_numbered_in_order()
-  proved require groups.has_newest_id(state, new)  // as the store promises of a new id
-  claim result
-
-  days = new.calendar_days else return true
-  was = groups.group_of(state, asked) else return true
-  if not was.members.any(member => member.id == id) { return true }
-  if not state.grant_extension(id, new) { return true }
-  now = groups.group_of(state, asked) else return false
-  proof groups.grant_counts_on(old state, state, id, new, asked, was, now)
-
-  today = time.date(new.at)
-  all_days = days_ahead(today, Date { year: 9999, month: 12, day: 31 })
-  days_ahead(today, now.trial.deadline)
-      == min(days_ahead(today, was.trial.deadline) + days, all_days)
-    and now.trial.deadline_given_by(new) == now.trial.deadline
-    and now.trial.active_days == was.trial.active_days
-    and now.trial.days_allowed - was.trial.days_allowed == (new.active_days else 0)
-}
-
-// How many days there are from today to the deadline, counting both.
-fn days_ahead(today: Date, deadline: Date) -> Int { max(time.days_between(today, deadline) + 1, 0) }
 
 fn have_same_group_and_trial(a: State, b: State, id: Str) -> Bool {
   proved require a.has_same_facts(b)

@@ -4,16 +4,6 @@ const first = Date { year: 2027, month: 3, day: 1 }
 const second = Date { year: 2027, month: 3, day: 2 }
 const terms = Terms { active_days: 3, calendar_days: 10 }
 
-const week = Extension {
-  id: "2",
-  active_days: none,
-  deadline: none,
-  calendar_days: 7,
-  reason: "",
-  by: "sam",
-  at: Moment.epoch(),
-}
-
 test "a history with every kind of write runs to its end" {
   at = Moment.epoch()
   extension = Extension { id: "1", active_days: 5, deadline: none, reason: "", by: "sam", at }
@@ -23,7 +13,7 @@ test "a history with every kind of write runs to its end" {
     :add_labels("bo", "bolt", "cash", second),
     :grant_extension("ann", extension),
     :grant_extension("bo", Extension { ..extension, id: "2" }),
-    :grant_extension("bo", Extension { ..week, id: "3" }),
+    :grant_extension("bo", Extension { ..extension, id: "3", active_days: none, calendar_days: 7 }),
     :cut_link("bo", :domain, none, "", "sam", at),
     :record_use("ann", first, second),
     :record_use("bo", first, second),
@@ -67,13 +57,4 @@ test "a history with a late label runs to its end, with the label held" {
   expect with_label(history[1], "bo", :payment, "visa")
     == :sign_up("bo", "bolt", "visa", terms, second)
   expect late_label_links_alike(history, "bo", :payment, "visa", each("ann", "bo", "nobody"))
-}
-
-test "a grant of calendar days to a colleague runs to its end, whenever it's made" {
-  var state = State()
-  for id in ["ann", "bo"] { expect state.sign_up(id, "acme", none, terms, first) }
-  expect state.record_use("ann", first, first)
-  expect state.grant_extension("ann", Extension { ..week, id: "1" })
-  at = first.start_of_day() + 24h * each(-1, 0, 16, 17, 18, 2_911_000, 2_912_018)
-  expect calendar_days_are_all_ahead(edit state, "bo", Extension { ..week, at }, "ann")
 }
