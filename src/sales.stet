@@ -1,6 +1,8 @@
 // The routes that only sales staff may call.
+part sales/marks
+
 import error
-import json { Json }
+import json { Json, RawJson }
 import time { Date }
 import server/http { Created, Reply, Request, Response, Staff }
 import server/saved_state { Database, Tx }
@@ -20,12 +22,12 @@ pub fn add_routes(edit router: http.Router<Text>) {
   router.write("DELETE /accounts/:id/cuts/:link", restore_link)
   router.write("POST /accounts/:id/extensions", grant_extension)
   router.write("DELETE /accounts/:id/extensions/:extension_id", withdraw_extension)
-  router.read("GET /public-domains", list_public_domains)
-  router.write("POST /public-domains", mark_public_domain)
-  router.write("POST /public-domains/remove", unmark_public_domain)
-  router.read("GET /public-payments", list_public_payments)
-  router.write("POST /public-payments", mark_public_payment)
-  router.write("POST /public-payments/remove", unmark_public_payment)
+  router.read("GET /public-domains", list_domains)
+  router.write("POST /public-domains", mark_domain)
+  router.write("POST /public-domains/remove", unmark_domain)
+  router.read("GET /public-payments", list_payments)
+  router.write("POST /public-payments", mark_payment)
+  router.write("POST /public-payments/remove", unmark_payment)
 }
 
 data Wanted is http.Query { from: Text = "", limit: PageSize = usual_page_size }
@@ -225,113 +227,6 @@ fn withdraw_extension(
     claim outcome(old state, :withdraw_extension(id, extension_id)).matches(state, succeeds)
 
     if not state.withdraw_extension(id, extension_id) { fail error.not_found() }
-    http.empty(204)
-  })
-}
-
-data PublicDomain { domain: Text, by: Text, at: Moment }
-data PublicDomains { domains: List<PublicDomain>, next: Text? }
-PublicDomains is Json { writes_null = true }
-
-fn list_public_domains(_: Staff<Text>, request: Request, wanted: Wanted) -> PublicDomains {
-  database.read(request, state => {
-    page = state.public_domains.all().page(wanted.from, wanted.limit, (domain, marking) => {
-      some(PublicDomain { domain, by: marking.by, at: marking.at })
-    })
-
-    PublicDomains { domains: page.items, next: page.next }
-  })
-}
-
-// A label goes in the body, since it may have characters that a URL would change.
-data Domain is Json { domain: Label }
-
-fn mark_public_domain(
-  caller: Staff<Text>,
-  request: Request,
-  _: NothingElse,
-  given: Domain,
-) -> Response {
-  claim if succeeds { Database.write returned _ } else { Database.write called }
-
-  database.write(request, caller, (state, tx) => {
-    claim if succeeds { is_saved_with(result) }
-    claim outcome(old state, :mark_public(:domain, given.domain, Marking {
-      by: tx.user_id,
-      at: tx.now,
-    })).matches(state, succeeds)
-
-    state.mark_public(:domain, given.domain, Marking { by: tx.user_id, at: tx.now })
-    http.empty(204)
-  })
-}
-
-fn unmark_public_domain(
-  caller: Staff<Text>,
-  request: Request,
-  _: NothingElse,
-  given: Domain,
-) -> Response {
-  claim if succeeds { Database.write returned _ } else { Database.write called }
-
-  database.write(request, caller, (state, _) => {
-    claim if succeeds { is_saved_with(result) }
-    claim outcome(old state, :unmark_public(:domain, given.domain)).matches(state, succeeds)
-
-    if not state.unmark_public(:domain, given.domain) { fail error.not_found() }
-    http.empty(204)
-  })
-}
-
-data PublicPayment { payment: Text, by: Text, at: Moment }
-data PublicPayments { payments: List<PublicPayment>, next: Text? }
-PublicPayments is Json { writes_null = true }
-
-fn list_public_payments(_: Staff<Text>, request: Request, wanted: Wanted) -> PublicPayments {
-  database.read(request, state => {
-    page = state.public_payments.all().page(wanted.from, wanted.limit, (payment, marking) => {
-      some(PublicPayment { payment, by: marking.by, at: marking.at })
-    })
-
-    PublicPayments { payments: page.items, next: page.next }
-  })
-}
-
-data Payment is Json { payment: Label }
-
-fn mark_public_payment(
-  caller: Staff<Text>,
-  request: Request,
-  _: NothingElse,
-  given: Payment,
-) -> Response {
-  claim if succeeds { Database.write returned _ } else { Database.write called }
-
-  database.write(request, caller, (state, tx) => {
-    claim if succeeds { is_saved_with(result) }
-    claim outcome(old state, :mark_public(:payment, given.payment, Marking {
-      by: tx.user_id,
-      at: tx.now,
-    })).matches(state, succeeds)
-
-    state.mark_public(:payment, given.payment, Marking { by: tx.user_id, at: tx.now })
-    http.empty(204)
-  })
-}
-
-fn unmark_public_payment(
-  caller: Staff<Text>,
-  request: Request,
-  _: NothingElse,
-  given: Payment,
-) -> Response {
-  claim if succeeds { Database.write returned _ } else { Database.write called }
-
-  database.write(request, caller, (state, _) => {
-    claim if succeeds { is_saved_with(result) }
-    claim outcome(old state, :unmark_public(:payment, given.payment)).matches(state, succeeds)
-
-    if not state.unmark_public(:payment, given.payment) { fail error.not_found() }
     http.empty(204)
   })
 }

@@ -11,6 +11,13 @@ pub spec fn State.marking(self, kind: LabelKind, label: Str) -> Marking? {
   }
 }
 
+pub fn State.markings(self, kind: LabelKind) -> read store.Table<Text, Marking> {
+  match kind {
+    :domain => @public_domains
+    :payment => @public_payments
+  }
+}
+
 pub fn State.is_public(self, kind: LabelKind, label: Str) -> Bool {
   match kind {
     :domain => @public_domains.has(label)
