@@ -1,5 +1,5 @@
 // The routes that only sales staff may call.
-part sales/marks
+part sales/cuts, sales/marks
 
 import error
 import json { Json, RawJson }
@@ -18,8 +18,8 @@ pub fn add_routes(edit router: http.Router<Text>) {
   router.read("GET /groups", list_groups)
   router.read("GET /accounts/:id/group", show_group)
   router.write("POST /accounts/:id/cuts", cut_link)
-  router.write("POST /accounts/:id/cuts/remove", remove_cut)
-  router.write("DELETE /accounts/:id/cuts/:link", restore_link)
+  router.write("POST /accounts/:id/cuts/remove", restore_named_link)
+  router.write("DELETE /accounts/:id/cuts/:link", restore_sign_up_link)
   router.write("POST /accounts/:id/extensions", grant_extension)
   router.write("DELETE /accounts/:id/extensions/:extension_id", withdraw_extension)
   router.read("GET /public-domains", list_domains)
@@ -58,74 +58,6 @@ fn show_group(_: Staff<Text>, request: Request, id: Str, wanted: WantedMembers) 
   database.read(request, state => {
     group = error.found(groups.group_of(state, id))
     views.group_view(state, group, today, wanted.from, wanted.limit)
-  })
-}
-
-data NewCut is Json { link: LabelKind, label: Label?, reason: Reason = "" }
-data Sides is Json { groups: List<GroupView> }
-
-fn cut_link(caller: Staff<Text>, request: Request, _: NothingElse, id: Str, new: NewCut) -> Sides {
-  claim if succeeds { Database.write returned _ } else { Database.write called }
-
-  _ = database.write(request, caller, (state, tx) => {
-    claim if succeeds { is_saved_with(result) }
-    claim outcome(old state, :cut_link(id, new.link, new.label, new.reason, tx.user_id, tx.now))
-      .matches(state, succeeds)
-
-    if not state.accounts.has(id) { fail error.not_found() }
-    if not state.cut_link(id, new.link, new.label, new.reason, tx.user_id, tx.now) {
-      fail error.conflict("that account has no such label", code: "no_such_link")
-    }
-
-    http.empty(204)
-  })
-
-  // The groups are found after the change, so that a large one doesn't hold up other writers. If
-  // this read fails, the caller can safely send the same cut again.
-  today = time.date(Clock.now())
-  database.read(request, state => {
-    link = state.link_meant(id, new.link, new.label) else panic("a label is never lost")
-    sides = groups.sides_of_cut(state, id, link)
-    Sides { groups: sides.map(group => views.group_view(state, group, today)) }
-  })
-}
-
-data NamedCut is Json { link: LabelKind, label: Label }
-
-fn remove_cut(
-  caller: Staff<Text>,
-  request: Request,
-  _: NothingElse,
-  id: Str,
-  named: NamedCut,
-) -> Response {
-  claim if succeeds { Database.write returned _ } else { Database.write called }
-
-  database.write(request, caller, (state, _) => {
-    claim if succeeds { is_saved_with(result) }
-    claim outcome(old state, :restore_link(id, named.link, named.label)).matches(state, succeeds)
-
-    if not state.restore_link(id, named.link, named.label) { fail error.not_found() }
-    http.empty(204)
-  })
-}
-
-// Restores only the label that came with the sign-up.
-fn restore_link(
-  caller: Staff<Text>,
-  request: Request,
-  _: NothingElse,
-  id: Str,
-  link: LabelKind,
-) -> Response {
-  claim if succeeds { Database.write returned _ } else { Database.write called }
-
-  database.write(request, caller, (state, _) => {
-    claim if succeeds { is_saved_with(result) }
-    claim outcome(old state, :restore_link(id, link, none)).matches(state, succeeds)
-
-    if not state.restore_link(id, link, none) { fail error.not_found() }
-    http.empty(204)
   })
 }
 

@@ -55,8 +55,11 @@ pub data MemberView {
 
 pub MemberView is Json { writes_null = true }
 
-pub data LabelView { link: LabelKind, label: Text, added: Date, cut: Bool, public: Bool }
-pub data CutView { link: LabelKind, label: Text, reason: Text, by: Text, at: Moment }
+pub data LabelView { kind: LabelKind, label: Text, added: Date, cut: Bool, public: Bool }
+pub LabelView is Json { kind as "link" }
+
+pub data CutView { kind: LabelKind, label: Text, reason: Text, by: Text, at: Moment }
+pub CutView is Json { kind as "link" }
 
 // The page starts at the account whose number is `from`, so a cut between two pages skips nobody.
 pub fn group_view(
@@ -85,7 +88,7 @@ fn member_view(state: State, trial: Trial, member: Member) -> MemberView {
     domain: account.domain,
     payment: account.payment,
     labels: labels.map(given => LabelView {
-      link: given.kind,
+      kind: given.kind,
       label: given.label,
       added: given.added,
       cut: given.cut is not none,
@@ -95,7 +98,7 @@ fn member_view(state: State, trial: Trial, member: Member) -> MemberView {
     extensions: account.extensions.map(each => extension_view(each, trial.deadline_given_by(each))),
     cuts: labels.filter_map(given => {
       cut = try given.cut
-      CutView { link: given.kind, label: given.label, reason: cut.reason, by: cut.by, at: cut.at }
+      CutView { kind: given.kind, label: given.label, reason: cut.reason, by: cut.by, at: cut.at }
     }),
   }
 }
