@@ -1,5 +1,6 @@
-// The routes that only sales staff may call.
-part sales/cuts, sales/marks
+// The routes that only sales staff may call. Those that show groups are here, and the rest are in
+// the parts.
+part sales/cuts, sales/extensions, sales/marks
 
 import error
 import json { Json, RawJson }
@@ -58,107 +59,5 @@ fn show_group(_: Staff<Text>, request: Request, id: Str, wanted: WantedMembers) 
   database.read(request, state => {
     group = error.found(groups.group_of(state, id))
     views.group_view(state, group, today, wanted.from, wanted.limit)
-  })
-}
-
-data NewExtension is Json {
-  active_days: Days?,
-  deadline: Date?,
-  calendar_days: Days?,
-  reason: Reason = "",
-}
-
-fn grant_extension(
-  caller: Staff<Text>,
-  request: Request,
-  _: NothingElse,
-  id: Str,
-  new: NewExtension,
-) -> Response {
-  claim if succeeds {
-    Database.write returned _
-  } else {
-    Database.write called
-      or (new.active_days is none and new.deadline is none and new.calendar_days is none)
-      or (new.deadline is not none and new.calendar_days is not none)
-  }
-
-  if new.active_days is none and new.deadline is none and new.calendar_days is none {
-    fail error.bad_request("give active_days, calendar_days or a deadline", code: "empty_extension")
-  }
-
-  if new.deadline is not none and new.calendar_days is not none {
-    fail error.bad_request("give calendar_days or a deadline, not both", code: "bad_deadline")
-  }
-
-  database.write(request, caller, (state, tx) => {
-    claim if succeeds { is_saved_with(result) }
-    claim succeeds
-      == ((old state).accounts.row(id) is some(account)
-        and account.extensions.size < 100
-        and if new.deadline is some(day) {
-          0 <= time.days_between(time.date(tx.now), day) <= 3_650
-        })
-
-    claim if succeeds {
-      any extension: Extension {
-        any Tx.new_id(_) returned fresh { extension.id == fresh }
-          and extension.active_days == new.active_days
-          and extension.deadline == new.deadline
-          and extension.calendar_days == new.calendar_days
-          and extension.reason == new.reason
-          and extension.by == (old tx).user_id
-          and extension.at == (old tx).now
-          and outcome(old state, :grant_extension(id, extension)).matches(state, true)
-      }
-    }
-
-    if not state.accounts.has(id) { fail error.not_found() }
-    if new.deadline is some(day)
-        and not (0 <= time.days_between(time.date(tx.now), day) <= max_days) {
-      fail error.bad_request("the deadline is past, or over ten years away", code: "bad_deadline")
-    }
-
-    extension = Extension {
-      id: tx.new_id(),
-      active_days: new.active_days,
-      deadline: new.deadline,
-      calendar_days: new.calendar_days,
-      reason: new.reason,
-      by: tx.user_id,
-      at: tx.now,
-    }
-
-    if not state.grant_extension(id, extension) {
-      fail error.conflict("that account has too many extensions", code: "too_many_extensions")
-    }
-
-    // The date is found in the change, so that a keyed retry gets the same one.
-    Created(views.extension_view(extension, deadline_to_tell(state, id, extension))).respond()
-  })
-}
-
-// Other writers wait while this runs, so it only looks for the group if it has to.
-fn deadline_to_tell(state: State, id: Str, extension: Extension) -> Date? {
-  if extension.calendar_days is none { return extension.deadline }
-  group = groups.group_of(state, id) else panic("the account has just been granted an extension")
-  group.trial.deadline_given_by(extension)
-}
-
-fn withdraw_extension(
-  caller: Staff<Text>,
-  request: Request,
-  _: NothingElse,
-  id: Str,
-  extension_id: Str,
-) -> Response {
-  claim if succeeds { Database.write returned _ } else { Database.write called }
-
-  database.write(request, caller, (state, _) => {
-    claim if succeeds { is_saved_with(result) }
-    claim outcome(old state, :withdraw_extension(id, extension_id)).matches(state, succeeds)
-
-    if not state.withdraw_extension(id, extension_id) { fail error.not_found() }
-    http.empty(204)
   })
 }

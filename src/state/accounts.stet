@@ -68,6 +68,7 @@ const max_extensions = 100  // for each account
 
 // Returns false if there's no such account, or it has too many extensions.
 pub fn State.grant_extension(edit self, id: Str, extension: Extension) -> Bool {
+  // The limit is spelled out, so that a slip in `max_extensions` fails the proof.
   claim result == ((old @accounts).row(id) is some(was) and was.extensions.size < 100)
   claim if result { @only_account_differs(old self, id) } else { identical(self, old self) }
   claim if result and (old @accounts).row(id) is some(was) {
