@@ -15,8 +15,8 @@ type Step = along_holders(Text, Link, Side) | along_labels(Text, Link?, Side)
 // but most searches end after a few rows, and any more would be wasted.
 const rows_per_step = 4
 
-// With more steps than this waiting, the links branch a lot. A chain or one shared label keeps just
-// a few waiting, and there the nearest accounts are the best ones to try.
+// With more steps than this waiting, the links branch a lot. A label that thousands share keeps
+// just a few waiting, and there it's quicker not to dive.
 const many_waiting = 32
 
 // In steps. Most searches end within their first turn, and so never dive.

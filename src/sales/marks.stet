@@ -72,15 +72,19 @@ fn list_payments(_: Staff<Text>, request: Request, wanted: Wanted) -> RawJson {
   list_marks(request, :payment, wanted)
 }
 
-// The reply's fields are named for the kind, as in {"domains": [{"domain": …}], "next": null}.
+// A mark has a `domain` or a `payment`, and its JSON leaves the other out.
+data Mark is Json { domain: Text? = none, payment: Text? = none, by: Text, at: Moment }
+
+// The list is named for its kind, as "domains" or "payments".
 fn list_marks(request: Request, kind: LabelKind, wanted: Wanted) -> RawJson {
   database.read(request, state => {
-    marks = state.markings(kind).all()
-    page = marks.page(wanted.from, wanted.limit, (label, marking) => some((label, marking)))
-    items = page.items.map(((label, marking)) => {
-      json.object().put(kind.name, label).put("by", marking.by).put("at", marking.at).finish_raw()
+    page = state.markings(kind).all().page<Mark>(wanted.from, wanted.limit, (label, marking) => {
+      match kind {
+        :domain => Mark { domain: label, by: marking.by, at: marking.at }
+        :payment => Mark { payment: label, by: marking.by, at: marking.at }
+      }
     })
 
-    json.object().put("{kind.name}s", items).put("next", page.next).finish_raw()
+    json.object().put("{kind.name}s", page.items).put("next", page.next).finish_raw()
   })
 }

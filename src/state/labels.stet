@@ -124,18 +124,19 @@ pub fn State.holders(self, link: Link, near: Near? = none) -> List<Text> {
     every id: Text { result.has(id) == @holds(id, link) }
   }
 
-  var from_sign_up = @accounts.all_with_key(it => it.of(link.kind), link.label)
-  var added = @added_labels.all_with_key(it => it.link, (link.kind.name, link.label))
-  if near is some(Near { id, side, most }) {
-    (from_sign_up, added) = match side {
-      :before => (from_sign_up.before(id).reversed(), added.before(id).reversed())
-      :after => (from_sign_up.after(id), added.after(id))
+  own = @accounts.all_with_key(it => it.of(link.kind), link.label)
+  added = @added_labels.all_with_key(it => it.link, (link.kind.name, link.label))
+  (ids, keys) = match near {
+    none => (own.keys(), added.keys())
+    some(Near { id, side: :before, most }) => {
+      (own.before(id).reversed().limit(most).keys(), added.before(id).reversed().limit(most).keys())
     }
-
-    (from_sign_up, added) = (from_sign_up.limit(most), added.limit(most))
+    some(Near { id, side: :after, most }) => {
+      (own.after(id).limit(most).keys(), added.after(id).limit(most).keys())
+    }
   }
 
-  from_sign_up.keys() + added.keys().map(key => key.0)
+  ids + keys.map(key => key.0)
 }
 
 // This is quick however many there are.
