@@ -17,7 +17,7 @@
 
 ### Days
 - The day of the sign-up is the first calendar day, and the deadline is the last day on which the trial is open. The last active day lasts until midnight UTC, for everyone in the group.
-- Neither signing up nor adding a label is use. Use that's reported after a trial is over is still counted.
+- Neither signing up nor adding a label is use. The service turns nobody away itself, so use that's reported after a trial is over is still counted.
 - An expired trial still shows its unspent days in `days_left`.
 - An account keeps the terms that were in force when it signed up, so new settings apply only to later sign-ups.
 
@@ -33,7 +33,7 @@
 
 ### Cuts
 - A link is one account's hold on one label, and can be cut or restored even while that label is public. A cut parts the account from everyone who holds the label, now or later, but any account that holds a linking label of each side joins them again.
-- A cut that names no label means the sign-up's label of that kind, even if there was none and just one has been added since.
+- A cut that names no label never means an added one, even if the sign-up had none of that kind and just one has been added since.
 - Cutting a link that's cut already succeeds, and keeps the first reason. The reply shows the groups as they are now, even for a keyed retry.
 - An extension stays with the account that it was granted to, and so with that account's side of a cut.
 - A day on which a mistaken link kept someone out isn't use, and isn't added to their deadline either. Sales can grant an extension for that.
@@ -44,4 +44,5 @@
 - Calendar days are counted for the group as it is now, as if it had always been so: two groups that were each given 7 have 14 once they're joined. An extension shows its `deadline` as it's now counted, but a keyed retry of its grant gets the first reply.
 
 ### Requests
-- A `?` with no parameter after it isn't a query. A `DELETE`'s `{}` may have white space in or around it, but a body of only white space isn't empty. A refusal names just the first parameter or field that wasn't taken.
+- A `?` with no parameter after it isn't a query. A `DELETE`'s `{}` may have white space in or around it, but a body of only white space isn't empty.
+- A refusal of a field, a query or a body names just the first thing that wasn't taken. It comes after 401 and 403, and leaves the idempotency key unused.

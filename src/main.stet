@@ -1,5 +1,5 @@
 // One Fair Trial: a service that gives each customer one trial, counted in days of use.
-// NOTES.md lists the rules that must always hold, and README.md says what checks each of them.
+// NOTES.md lists the rules that must always hold, and README.md says what's proved.
 
 import cores
 import settings
