@@ -8,6 +8,8 @@
 // write would grow with them if they were in one row.
 //
 // This file joins the two, so that other code can speak of a `Link` without asking when it came.
+// Only rules.stet, which checks each table, and the list's search, which reads added labels a few
+// at a time, have to tell them apart.
 part of state
 
 pub data Cut { label: Label, reason: Reason, by: Text, at: Moment }
