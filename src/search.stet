@@ -118,7 +118,6 @@ fn holders_beside(state: State, link: Link, id: Str, side: Side, most: Size) -> 
   ids.sort()
   prove every other in ids { state.holds(other, link) }
   if side is :before { ids.reverse() }
-  prove every other in ids { state.holds(other, link) }
   ids.truncate(most)
   next = if ids.size == most { ids.last() } else { none }
   Stretch { items: ids, next }
