@@ -10,13 +10,12 @@ import web
 
 const product_token: Literal = "the-token-of-the-product"
 const sales_token: Literal = "the-token-of-sam-in-sales"
-const folder: Literal = "script-data"
 
 pub type Server { process: exec.Child }
 
 // Runs the scene on a server that has no data, and checks that the server then stops cleanly.
 pub fn on_empty_server<T: Owned, E>(scene: fn(edit Server) -> T fails E) -> T {
-  io.remove_tree("{folder}")
+  io.remove_tree("script-data")
   var server = Server { process: start() }
   outcome = scene(edit server)
   if exec.stop(server.process, :term, 10s) is not :exited(0) {
@@ -40,7 +39,7 @@ fn start() -> exec.Child {
     error: :discard,
     overrides: exec.any_environment(),
     settings: [
-      exec.EnvVar { name: "DATA", value: "{folder}" },
+      exec.EnvVar { name: "DATA", value: "script-data" },
       exec.EnvVar { name: "PRODUCT_TOKENS", value: "app:{product_token}" },
       exec.EnvVar { name: "SALES_TOKENS", value: "sam:{sales_token}" },
     ],
